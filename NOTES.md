@@ -1,0 +1,30 @@
+# Notes
+
+## Open questions for the owner
+The spec is silent on these. Each line says what the program does today.
+
+- **Is the allowance set by job?** The manager gives each job a percentage of the fine weight
+  issued. It applies to each issue by itself, and what isn't used doesn't carry over.
+- **Does too much gold back count as a match?** No. A surplus over the allowance withholds metal as
+  a shortfall does, since it means that a weight or an alloy is wrong.
+- **May a goldsmith hold two alloys at once, such as sheet and solder?** No. An issue is one alloy,
+  and the next is withheld until it's accounted for, even on the same job.
+- **Which period does a loss belong to?** The one in which the metal left the safe, by days in UTC.
+  So a late return or a correction changes the report for that earlier period.
+- **Does anyone work both at the bench and at the safe?** A person has one role, for good. The
+  program can't tell that two accounts are one human, so the manager mustn't give anyone both.
+
+## Rules that must always hold
+1. Nobody gets new metal until what they've handed back matches the fine weight issued, within the
+   allowance, or the manager has settled the difference. That holds even if two requests arrive
+   together.
+2. Goldsmiths never confirm their own returns. Only a weight that the storekeeper has confirmed
+   counts.
+3. A confirmed weight stays on record. A correction is a separate entry, which says who made it and
+   why.
+4. Rounding never makes gold appear or vanish.
+5. Only the manager sets shares and allowances, or settles a difference. A new share or allowance
+   never changes what's already on record.
+6. Every gram issued shows in the loss report, as returned, lost or still outstanding. Settling a
+   shortfall doesn't hide it.
+7. A goldsmith sees and changes only their own issues and returns.
