@@ -1,0 +1,74 @@
+// Who is calling, and which rows they may reach. A statement takes each table from one of these
+// functions, so a handler can't reach rows that its caller may not.
+import json { Json }
+import keys
+import sql { Row }
+import server/auth
+import server/http { SignedIn }
+import server/row_ids { Id }
+import server/tables
+import server/verbs { NoDatabase }
+
+// ## Signing in
+
+// The library knows a role by its position here.
+pub type Role = goldsmith | storekeeper | manager
+pub Role is Json
+pub Role is Row
+
+// The first migration adds this person, whose token is the setting MANAGER_TOKEN.
+pub const first_manager_id = 1
+
+data TokenOwner is Row { id: Int, role: Role }
+
+// Every other token is stored, as its hash.
+pub fn sign_in(request: http.SignInRequest, manager_token: keys.Key) -> auth.SignIn<Text> {
+  proof = auth.verify_key("MANAGER_TOKEN", request.bearer(), manager_token) catch e {
+    return auth.key_unavailable(e)
+  }
+
+  if proof is not none {
+    return auth.by_proof_lookup(proof, _ => :found("{first_manager_id}", Int(Role.manager)))
+  }
+
+  auth.by_hash(request.bearer(), hash => {
+    owner = People.whole().find_by_token<TokenOwner>("token_hash", hash) else return :unknown
+    :found("{owner.id}", Int(owner.role))
+  })
+}
+
+// ## Callers
+// A handler's first parameter is one of these. A person's role never changes, so the one that
+// sign-in read is still right when the handler runs.
+
+// Anyone who works here.
+pub check Worker { pub id: Int, pub role: Role }
+
+pub Worker is verbs.Caller<Text> {
+  checks = []
+  fn admit(take by: SignedIn<Text>, _given: (), edit _tx: NoDatabase) -> Worker {
+    id = by.id.to_int() else panic("sign_in names a person by their row's id")
+    Worker { id, role: Role.all[by.role] }
+  }
+}
+
+// ## Tables
+
+pub type People {}
+
+People is tables.Shared {
+  name = "person"
+  fixed = ["role"]
+}
+
+// Goldsmiths see only themselves.
+pub fn people_seen_by(worker: Worker) -> sql.Rows<People> {
+  if worker.role == :goldsmith { return People.rows().where("id = {worker.id}").read_only() }
+  People.rows().read_only()
+}
+
+// A change that replies with a row's text has to name the row by its `Id`.
+pub People is row_ids.Table {
+  Key = Int
+  fn column() -> row_ids.Column { People.whole().ids_in("id") }
+}
