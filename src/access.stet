@@ -1,5 +1,6 @@
 // Who is calling, and which rows they may reach. A statement takes each table from one of these
 // functions, so a handler can't reach rows that its caller may not.
+import error
 import json { Json }
 import keys
 import sql { Row }
@@ -47,9 +48,23 @@ pub check Worker { pub id: Int, pub role: Role }
 pub Worker is verbs.Caller<Text> {
   checks = []
   fn admit(take by: SignedIn<Text>, _given: (), edit _tx: NoDatabase) -> Worker {
-    id = by.id.to_int() else panic("sign_in names a person by their row's id")
-    Worker { id, role: Role.all[by.role] }
+    let_in(by, Role.all)
   }
+}
+
+pub check Manager { pub id: Int }
+
+pub Manager is verbs.Caller<Text> {
+  checks = ["not goldsmith", "not storekeeper"]
+  fn admit(take by: SignedIn<Text>, _given: (), edit _tx: NoDatabase) -> Manager {
+    Manager { id: let_in(by, [:manager]).id }
+  }
+}
+
+fn let_in(by: SignedIn<Text>, allowed: [Role]) -> Worker {
+  role = Role.all[by.role]
+  if not allowed.has(role) { fail error.forbidden("Your role may not do this.") }
+  Worker { id: by.id.to_int() else panic("sign_in names a person by their row's id"), role }
 }
 
 // ## Tables
@@ -66,6 +81,8 @@ pub fn people_seen_by(worker: Worker) -> sql.Rows<People> {
   if worker.role == :goldsmith { return People.rows().where("id = {worker.id}").read_only() }
   People.rows().read_only()
 }
+
+pub fn people_to_manage(_: Manager) -> sql.Writable<People, sql.Everyone> { People.rows() }
 
 // A change that replies with a row's text has to name the row by its `Id`.
 pub People is row_ids.Table {

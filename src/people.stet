@@ -1,17 +1,64 @@
-// The people of the workshop.
+// The manager adds the people of the workshop, and hands out their tokens.
 import error
 import json { Json }
 import sql { Row }
-import server/db
-import server/http
+import server/auth
+import server/db { Page, Tx }
+import server/http { Created }
+import server/row
 import server/row_ids { Id }
 import server/verbs { Verbs }
-import ./access { People, Role, Worker }
+import ./access { Manager, People, Role, Worker }
+import ./inputs { Name, Paging }
 
-pub fn add_routes(edit router: http.Router<Text>) { router.read("GET /me", show_me) }
+pub fn add_routes(edit router: http.Router<Text>) {
+  router.read("GET /me", show_me)
+  router.read("GET /people", list_people)
+  router.change("POST /people", add_person)
+
+  // A token is never stored, so a retry can't be sent the same one. It gets a new one.
+  router.change("POST /people/:id/token", replace_token, key: :ignored)
+  router.change("DELETE /people/:id/token", revoke_token)
+}
 
 data Person is Json, Row { id: Id<People>, name: Text, role: Role }
 
 fn show_me(worker: Worker) -> Person {
   error.found(db.find<Person>(access.people_seen_by(worker), worker.id))
+}
+
+fn list_people(worker: Worker, paging: Paging) -> Page<Person> {
+  db.page<Person>(access.people_seen_by(worker), "id", paging.page())
+}
+
+data NewPerson is Json { name: Name, role: Role }
+
+fn add_person(manager: Manager, edit tx: Tx, new: NewPerson) -> Created<Person> {
+  Created(row.required(tx.execute_one<Person>("""
+    insert into {access.people_to_manage(manager)} (name, role) values ({new.name}, {new.role})
+    returning *
+    """)))
+}
+
+// The person's last token stops working.
+fn replace_token(manager: Manager, edit tx: Tx, id: Int) -> http.Response {
+  refuse_first_manager(id)
+  token = auth.new_token()
+  tx.must_change(
+    "update {access.people_to_manage(manager)} set token_hash = {token.hash} where id = {id}"
+  )
+  http.json_with_token(201, "token", token)
+}
+
+// This is for someone who leaves. Their records stay.
+fn revoke_token(manager: Manager, edit tx: Tx, id: Int) {
+  refuse_first_manager(id)
+  tx.must_change("update {access.people_to_manage(manager)} set token_hash = null where id = {id}")
+}
+
+// MANAGER_TOKEN would go on working, so the reply mustn't suggest that it has ended.
+fn refuse_first_manager(id: Int) {
+  if id == access.first_manager_id {
+    fail error.conflict("This token is the setting MANAGER_TOKEN.", code: "token_is_a_setting")
+  }
 }
