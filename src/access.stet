@@ -84,8 +84,21 @@ pub fn people_seen_by(worker: Worker) -> sql.Rows<People> {
 
 pub fn people_to_manage(_: Manager) -> sql.Writable<People, sql.Everyone> { People.rows() }
 
+pub type Alloys {}
+Alloys is tables.Shared { name = "alloy" }
+
+pub fn alloys() -> sql.Rows<Alloys> { Alloys.rows().read_only() }
+pub fn alloys_to_manage(_: Manager) -> sql.Writable<Alloys, sql.Everyone> { Alloys.rows() }
+
+// ## Ids
 // A change that replies with a row's text has to name the row by its `Id`.
+
 pub People is row_ids.Table {
   Key = Int
   fn column() -> row_ids.Column { People.whole().ids_in("id") }
+}
+
+pub Alloys is row_ids.Table {
+  Key = Int
+  fn column() -> row_ids.Column { Alloys.whole().ids_in("id") }
 }

@@ -23,5 +23,14 @@ pub Migrations is db.Schema {
         """,
     ),
     db_rules.on_update("role_is_for_good", "person", "new.role = old.role"),
+    db.step(
+      "create_alloy",
+      """
+        create table alloy (
+          id bigserial primary key,
+          name text not null unique,
+          share numeric(5, 4) not null check (share > 0 and share <= 1))
+        """,
+    ),
   ]
 }

@@ -10,11 +10,13 @@ import server/config
 import server/db { Db }
 import server/http
 import ./access
+import ./alloys
 import ./database
 import ./people
 
 fn add_routes(edit router: http.Router<Text>) {
   people.add_routes(edit router)
+  alloys.add_routes(edit router)
   router.health("/healthz", () => true)
 }
 
