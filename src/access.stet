@@ -90,6 +90,12 @@ Alloys is tables.Shared { name = "alloy" }
 pub fn alloys() -> sql.Rows<Alloys> { Alloys.rows().read_only() }
 pub fn alloys_to_manage(_: Manager) -> sql.Writable<Alloys, sql.Everyone> { Alloys.rows() }
 
+pub type Jobs {}
+Jobs is tables.Shared { name = "job" }
+
+pub fn jobs() -> sql.Rows<Jobs> { Jobs.rows().read_only() }
+pub fn jobs_to_manage(_: Manager) -> sql.Writable<Jobs, sql.Everyone> { Jobs.rows() }
+
 // ## Ids
 // A change that replies with a row's text has to name the row by its `Id`.
 
@@ -101,4 +107,9 @@ pub People is row_ids.Table {
 pub Alloys is row_ids.Table {
   Key = Int
   fn column() -> row_ids.Column { Alloys.whole().ids_in("id") }
+}
+
+pub Jobs is row_ids.Table {
+  Key = Int
+  fn column() -> row_ids.Column { Jobs.whole().ids_in("id") }
 }

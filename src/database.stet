@@ -32,5 +32,14 @@ pub Migrations is db.Schema {
           share numeric(5, 4) not null check (share > 0 and share <= 1))
         """,
     ),
+    db.step(
+      "create_job",
+      """
+        create table job (
+          id bigserial primary key,
+          name text not null,
+          allowed_loss_percent numeric(4, 2) not null check (allowed_loss_percent >= 0))
+        """,
+    ),
   ]
 }

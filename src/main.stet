@@ -12,11 +12,13 @@ import server/http
 import ./access
 import ./alloys
 import ./database
+import ./jobs
 import ./people
 
 fn add_routes(edit router: http.Router<Text>) {
   people.add_routes(edit router)
   alloys.add_routes(edit router)
+  jobs.add_routes(edit router)
   router.health("/healthz", () => true)
 }
 
