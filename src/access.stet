@@ -52,6 +52,15 @@ pub Worker is verbs.Caller<Text> {
   }
 }
 
+pub check Goldsmith { pub worker: Worker }
+
+pub Goldsmith is verbs.Caller<Text> {
+  checks = ["not storekeeper", "not manager"]
+  fn admit(take by: SignedIn<Text>, _given: (), edit _tx: NoDatabase) -> Goldsmith {
+    Goldsmith { worker: let_in(by, [:goldsmith]) }
+  }
+}
+
 pub check Manager { pub id: Int }
 
 pub Manager is verbs.Caller<Text> {
@@ -95,6 +104,18 @@ Jobs is tables.Shared { name = "job" }
 
 pub fn jobs() -> sql.Rows<Jobs> { Jobs.rows().read_only() }
 pub fn jobs_to_manage(_: Manager) -> sql.Writable<Jobs, sql.Everyone> { Jobs.rows() }
+
+pub type Issues {}
+Issues is tables.Shared { name = "issue" }
+
+// A goldsmith reaches only their own, and the storekeeper and the manager reach everyone's.
+pub fn issues_of(worker: Worker) -> sql.Writable<Issues, sql.Everyone> {
+  if worker.role == :goldsmith {
+    return Issues.rows().restrict_to("goldsmith_id = {worker.id}")
+  }
+
+  Issues.rows()
+}
 
 // ## Ids
 // A change that replies with a row's text has to name the row by its `Id`.

@@ -41,5 +41,35 @@ pub Migrations is db.Schema {
           allowed_loss_percent numeric(4, 2) not null check (allowed_loss_percent >= 0))
         """,
     ),
+    db.step(
+      "create_issue",
+      """
+        create table issue (
+          id bigserial primary key,
+          goldsmith_id bigint not null references person,
+          job_id bigint not null references job,
+          signed_alloy_id bigint not null references alloy,
+          signed_grams numeric(10, 3) not null check (signed_grams > 0),
+          signed_at timestamptz not null default now(),
+          stage text not null default 'pending'
+            check (stage in ('pending', 'confirmed', 'canceled')),
+          canceled_by bigint references person,
+          allowed_loss_percent numeric(4, 2) not null check (allowed_loss_percent >= 0),
+          check ((stage = 'canceled') = (canceled_by is not null)));
+        create index issue_by_goldsmith on issue (goldsmith_id, id);
+        create index issue_by_job on issue (job_id, id);
+        create unique index one_pending_issue on issue (goldsmith_id) where stage = 'pending'
+        """,
+    ),
+    db_rules.on_update(
+      "issue_terms_are_final",
+      "issue",
+      """
+        (new.goldsmith_id, new.job_id, new.signed_alloy_id, new.signed_grams, new.signed_at)
+          = (old.goldsmith_id, old.job_id, old.signed_alloy_id, old.signed_grams, old.signed_at)
+        and new.allowed_loss_percent = old.allowed_loss_percent
+        and (old.stage = 'pending' or new.stage = old.stage)
+        """,
+    ),
   ]
 }

@@ -12,6 +12,7 @@ import server/http
 import ./access
 import ./alloys
 import ./database
+import ./issues
 import ./jobs
 import ./people
 
@@ -19,6 +20,7 @@ fn add_routes(edit router: http.Router<Text>) {
   people.add_routes(edit router)
   alloys.add_routes(edit router)
   jobs.add_routes(edit router)
+  issues.add_routes(edit router)
   router.health("/healthz", () => true)
 }
 

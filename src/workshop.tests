@@ -31,6 +31,40 @@ pub fn hire(name: Str, role: Role) -> TestClient {
   with_token(name, manager().post("/people/{id}/token", "").text_at("token"))
 }
 
+// Ann (2) and Bo (3) are goldsmiths, and Sam (4) is the storekeeper.
+pub data Shop { ann: TestClient, bo: TestClient, sam: TestClient }
+
+pub const gold_18k = 1  // 0.7500
+pub const gold_14k = 2  // 0.5850
+pub const ring = 1      // 2% may be lost.
+pub const chain = 2     // Nothing may be lost.
+
+pub fn open_shop() -> Shop {
+  for alloy in [`{"name":"18k","share":0.75}`, `{"name":"14k","share":0.585}`] {
+    expect manager().post("/alloys", alloy).status() == 201
+  }
+
+  for job in [
+    `{"name":"ring","allowed_loss_percent":2}`,
+    `{"name":"chain","allowed_loss_percent":0}`,
+  ] {
+    expect manager().post("/jobs", job).status() == 201
+  }
+
+  Shop { ann: hire("ann", :goldsmith), bo: hire("bo", :goldsmith), sam: hire("sam", :storekeeper) }
+}
+
+pub fn with_workshop(scene: fn(Shop)) { with_server(() => scene(open_shop())) }
+
+pub fn ask_for(
+  goldsmith: TestClient,
+  grams: Str,
+  alloy_id: Int = gold_18k,
+  job_id: Int = ring,
+) -> Reply {
+  goldsmith.post("/issues", "\{\"job_id\":{job_id},\"alloy_id\":{alloy_id},\"grams\":{grams}}")
+}
+
 // The code of a 409.
 pub fn conflict(reply: Reply) -> Text {
   expect reply.status() == 409
