@@ -61,6 +61,18 @@ pub Goldsmith is verbs.Caller<Text> {
   }
 }
 
+// A storekeeper or a manager.
+pub check Staff { pub worker: Worker }
+
+pub check Storekeeper { pub staff: Staff }
+
+pub Storekeeper is verbs.Caller<Text> {
+  checks = ["not goldsmith", "not manager"]
+  fn admit(take by: SignedIn<Text>, _given: (), edit _tx: NoDatabase) -> Storekeeper {
+    Storekeeper { staff: Staff { worker: let_in(by, [:storekeeper]) } }
+  }
+}
+
 pub check Manager { pub id: Int }
 
 pub Manager is verbs.Caller<Text> {
@@ -116,6 +128,19 @@ pub fn issues_of(worker: Worker) -> sql.Writable<Issues, sql.Everyone> {
 
   Issues.rows()
 }
+
+pub type Weighings {}
+Weighings is tables.Shared { name = "weighing" }
+
+pub fn weighings_seen_by(worker: Worker) -> sql.Rows<Weighings> {
+  if worker.role == :goldsmith {
+    return Weighings.rows().where("goldsmith_id = {worker.id}").read_only()
+  }
+
+  Weighings.rows().read_only()
+}
+
+pub fn weighings_to_add(_: Staff) -> sql.Writable<Weighings, sql.Everyone> { Weighings.rows() }
 
 // ## Ids
 // A change that replies with a row's text has to name the row by its `Id`.

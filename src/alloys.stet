@@ -38,6 +38,7 @@ fn add_alloy(manager: Manager, edit tx: Tx, new: AlloyDetails) -> Created<Alloy>
     """)))
 }
 
+// Once some of the alloy has been weighed, a new share gets a 409 from the weighing's foreign key.
 fn replace_alloy(manager: Manager, edit tx: Tx, id: Int, new: AlloyDetails) -> Alloy {
   error.found(tx.execute_one<Alloy>("""
     update {access.alloys_to_manage(manager)} set name = {new.name}, share = {new.share}

@@ -6,9 +6,10 @@ import server/db { Page, Tx }
 import server/http { Created }
 import server/row
 import server/verbs { Verbs }
-import ./access { Goldsmith, Worker }
+import ./access { Goldsmith, Staff, Worker }
 import ./alloys
-import ./gold { AllowedLoss, Weight }
+import ./balance { Balance, Difference, Standing }
+import ./gold { AllowedLoss, FineWeight, Weight }
 import ./inputs { Lot, Paging }
 import ./jobs
 import ./stage { Stage }
@@ -20,7 +21,19 @@ pub fn add_routes(edit router: http.Router<Text>) {
   router.change("POST /issues/:id/cancel", cancel)
 }
 
-pub data Issue is Json, Row {
+pub data Issue is Row {
+  id: Int,
+  goldsmith_id: Int,
+  job_id: Int,
+  signed_alloy_id: Int,
+  signed_grams: Weight,
+  signed_at: Moment,
+  stage: Stage,
+  canceled_by: Int?,
+  balance: Balance,
+}
+
+pub data IssueView is Json {
   id: Int,
   goldsmith_id: Int,
   job_id: Int,
@@ -30,44 +43,109 @@ pub data Issue is Json, Row {
   stage: Stage,
   canceled_by: Int?,
   allowed_loss_percent: AllowedLoss,
+  balance: BalanceView?,  // Only a confirmed issue has one.
 }
 
-data Filter is http.Query { goldsmith_id: Int?, job_id: Int?, stage: Stage? }
+pub data BalanceView is Json {
+  issued_fine: FineWeight,
+  returned_fine: FineWeight,
+  missing_fine: Difference,
+  allowance_fine: FineWeight,
+  standing: Standing,
+}
 
-fn list_issues(worker: Worker, filter: Filter, paging: Paging) -> Page<Issue> {
+fn Issue.view(self) -> IssueView {
+  IssueView {
+    id: @id,
+    goldsmith_id: @goldsmith_id,
+    job_id: @job_id,
+    signed_alloy_id: @signed_alloy_id,
+    signed_grams: @signed_grams,
+    signed_at: @signed_at,
+    stage: @stage,
+    canceled_by: @canceled_by,
+    allowed_loss_percent: @balance.allowed_loss_percent,
+    balance: if @stage is :confirmed { view_of(@balance) } else { none },
+  }
+}
+
+fn view_of(balance: Balance) -> BalanceView {
+  BalanceView {
+    issued_fine: balance.issued_fine,
+    returned_fine: balance.returned_fine,
+    missing_fine: balance.missing(),
+    allowance_fine: balance.allowance(),
+    standing: balance.standing(),
+  }
+}
+
+// Another goldsmith's issue gets 404, as if it didn't exist.
+pub fn find(edit tx: Tx, worker: Worker, id: Int) -> Issue {
+  error.found(tx.find<Issue>(access.issues_of(worker), id))
+}
+
+// Fails unless all the metal that this goldsmith has had is accounted for. Transactions are
+// serializable, so that's still true when the caller's commits.
+pub fn must_be_clear(edit tx: Tx, worker: Worker, goldsmith_id: Int) {
+  unaccounted = tx.one<Int>("""
+    select id from {access.issues_of(worker)}
+    where goldsmith_id = {goldsmith_id} and standing in ('outstanding', 'surplus') limit 1
+    """)
+  if unaccounted is some(id) {
+    fail error.conflict("Issue {id} isn't accounted for yet.", code: "metal_withheld")
+  }
+}
+
+// An issue's first balance confirms it.
+pub fn save_balance(edit tx: Tx, staff: Staff, id: Int, balance: Balance) -> IssueView {
+  row.required(tx.execute_one<Issue>("""
+    update {access.issues_of(staff.worker)}
+    set stage = 'confirmed', issued_fine = {balance.issued_fine},
+      returned_fine = {balance.returned_fine}, standing = {balance.standing()}
+    where id = {id} returning *
+    """))
+    .view()
+}
+
+data Filter is http.Query { goldsmith_id: Int?, job_id: Int?, stage: Stage?, standing: Standing? }
+
+fn list_issues(worker: Worker, filter: Filter, paging: Paging) -> Page<IssueView> {
   var rows = access.issues_of(worker)
   if filter.goldsmith_id is some(id) { rows = rows.where("goldsmith_id = {id}") }
   if filter.job_id is some(id) { rows = rows.where("job_id = {id}") }
   if filter.stage is some(wanted) { rows = rows.where("stage = {wanted}") }
-  db.page<Issue>(rows, "id desc", paging.page())
+  if filter.standing is some(wanted) { rows = rows.where("standing = {wanted}") }
+  page = db.page<Issue>(rows, "id desc", paging.page())
+  Page { items: page.items.map(issue => issue.view()), next: page.next }
 }
 
-fn show_issue(worker: Worker, id: Int) -> Issue {
-  error.found(db.find<Issue>(access.issues_of(worker), id))
+fn show_issue(worker: Worker, id: Int) -> IssueView {
+  error.found(db.find<Issue>(access.issues_of(worker), id)).view()
 }
 
 data NewIssue is Json { job_id: Int, alloy_id: Int, grams: Lot }
 
 // The issue keeps the job's allowance as it is now, which is what the goldsmith signs for.
-fn sign_out(goldsmith: Goldsmith, edit tx: Tx, new: NewIssue) -> Created<Issue> {
+fn sign_out(goldsmith: Goldsmith, edit tx: Tx, new: NewIssue) -> Created<IssueView> {
   job = jobs.named_by(edit tx, new.job_id)
   alloy = alloys.named_by(edit tx, new.alloy_id)
   me = goldsmith.worker
-  Created(
-    tx.execute_one<Issue>("""
-      insert into {access.issues_of(me)}
-        (goldsmith_id, job_id, signed_alloy_id, signed_grams, allowed_loss_percent)
-      values ({me.id}, {job.id}, {alloy.id}, {new.grams}, {job.allowed_loss_percent})
-      on conflict (goldsmith_id) where stage = 'pending' do nothing returning *
-      """)
-      else fail error.conflict("An earlier issue is still pending.", code: "issue_pending")
-  )
+  must_be_clear(edit tx, me, me.id)
+  issue = tx.execute_one<Issue>("""
+    insert into {access.issues_of(me)}
+      (goldsmith_id, job_id, signed_alloy_id, signed_grams, allowed_loss_percent)
+    values ({me.id}, {job.id}, {alloy.id}, {new.grams}, {job.allowed_loss_percent})
+    on conflict (goldsmith_id) where stage = 'pending' do nothing returning *
+    """)
+    else fail error.conflict("An earlier issue is still pending.", code: "issue_pending")
+  Created(issue.view())
 }
 
-fn cancel(worker: Worker, edit tx: Tx, id: Int) -> Issue {
-  rows = access.issues_of(worker)
-  error.found(tx.find<Issue>(rows, id)).stage.must_be_pending()
+fn cancel(worker: Worker, edit tx: Tx, id: Int) -> IssueView {
+  find(edit tx, worker, id).stage.must_be_pending()
   row.required(tx.execute_one<Issue>("""
-    update {rows} set stage = 'canceled', canceled_by = {worker.id} where id = {id} returning *
+    update {access.issues_of(worker)} set stage = 'canceled', canceled_by = {worker.id}
+    where id = {id} returning *
     """))
+    .view()
 }

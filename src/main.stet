@@ -15,12 +15,14 @@ import ./database
 import ./issues
 import ./jobs
 import ./people
+import ./weighings
 
 fn add_routes(edit router: http.Router<Text>) {
   people.add_routes(edit router)
   alloys.add_routes(edit router)
   jobs.add_routes(edit router)
   issues.add_routes(edit router)
+  weighings.add_routes(edit router)
   router.health("/healthz", () => true)
 }
 

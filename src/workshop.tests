@@ -65,6 +65,23 @@ pub fn ask_for(
   goldsmith.post("/issues", "\{\"job_id\":{job_id},\"alloy_id\":{alloy_id},\"grams\":{grams}}")
 }
 
+// `path` is an issue's or a return's.
+pub fn confirm(client: TestClient, path: Str, grams: Str, alloy_id: Int = gold_18k) -> Reply {
+  client.post("{path}/confirm", "\{\"alloy_id\":{alloy_id},\"grams\":{grams}}")
+}
+
+// Signs metal out and has it confirmed. Returns the issue's id.
+pub fn hand_out(
+  shop: Shop,
+  goldsmith: TestClient,
+  grams: Str,
+  alloy_id: Int = gold_18k,
+  job_id: Int = ring,
+) -> Int {
+  id = ask_for(goldsmith, grams, alloy_id, job_id).int_at("id")
+  confirm(shop.sam, "/issues/{id}", grams, alloy_id).int_at("issue.id")
+}
+
 // The code of a 409.
 pub fn conflict(reply: Reply) -> Text {
   expect reply.status() == 409

@@ -1,0 +1,71 @@
+// The storekeeper confirms weights. A weighing is the only thing that moves gold in an issue's
+// balance, and once it's on record it never changes.
+import error
+import json { Json }
+import sql { Row }
+import server/db { Page, Tx }
+import server/http { Created }
+import server/row
+import server/verbs { Verbs }
+import ./access { Staff, Storekeeper, Worker }
+import ./alloys
+import ./gold { FineWeight, Share, Weight }
+import ./inputs { Lot, Paging }
+import ./issues { Issue, IssueView }
+
+pub fn add_routes(edit router: http.Router<Text>) {
+  router.read("GET /weighings", list_weighings)
+  router.change("POST /issues/:id/confirm", confirm_issue)
+}
+
+data Weighing is Json, Row {
+  id: Int,
+  issue_id: Int,
+  alloy_id: Int,
+  share: Share,
+  grams: Weight,
+  fine_grams: FineWeight,
+  weighed_by: Int,
+  weighed_at: Moment,
+}
+
+data Filter is http.Query { issue_id: Int? }
+
+fn list_weighings(worker: Worker, filter: Filter, paging: Paging) -> Page<Weighing> {
+  var rows = access.weighings_seen_by(worker)
+  if filter.issue_id is some(id) { rows = rows.where("issue_id = {id}") }
+  db.page<Weighing>(rows, "id desc", paging.page())
+}
+
+// The alloy has no default, because the fine weight depends on it as much as on the scale. So
+// neither is ever taken on the goldsmith's word.
+data Reading is Json { alloy_id: Int, grams: Lot }
+
+// A new weighing, and its issue as that left it.
+data Recorded is Json { weighing: Weighing, issue: IssueView }
+
+// This is when the metal leaves the safe.
+fn confirm_issue(keeper: Storekeeper, edit tx: Tx, id: Int, reading: Reading) -> Created<Recorded> {
+  issue = issues.find(edit tx, keeper.staff.worker, id)
+  issue.stage.must_be_pending()
+  issues.must_be_clear(edit tx, keeper.staff.worker, issue.goldsmith_id)
+  Created(record(edit tx, keeper.staff, issue, reading.alloy_id, reading.grams))
+}
+
+fn record(edit tx: Tx, staff: Staff, issue: Issue, alloy_id: Int, grams: Weight) -> Recorded {
+  alloy = alloys.named_by(edit tx, alloy_id)
+  fine = gold.fine_weight(grams, alloy.share)
+  balance = issue.balance.with_weighing(:issued, fine, 0)
+    else fail error.conflict("An issue can't total over a tonne of fine gold.", code: "too_heavy")
+
+  weighing = row.required(tx.execute_one<Weighing>("""
+    insert into {access.weighings_to_add(staff)}
+      (issue_id, goldsmith_id, alloy_id, share, grams, fine_grams, weighed_by)
+    values
+      ({issue.id}, {issue.goldsmith_id}, {alloy.id}, {alloy.share}, {grams}, {fine},
+       {staff.worker.id})
+    returning *
+    """))
+
+  Recorded { weighing, issue: issues.save_balance(edit tx, staff, issue.id, balance) }
+}

@@ -1,0 +1,102 @@
+import keys
+import tasks
+import server/scenarios
+import ./workshop {
+  ask_for, conflict, confirm, database_refuses, gold_14k, hand_out, hire, manager, with_workshop,
+}
+
+with scenarios, Keys, keys.KeyChecks = workshop.test_keys()
+
+test "the storekeeper's reading counts, and not what the goldsmith signed for" {
+  with_workshop(shop => {
+    id = ask_for(shop.ann, "10").int_at("id")
+    expect not shop.ann.get("/issues/{id}").contains("standing")
+    expect confirm(shop.sam, "/issues/{id}", "10.123", gold_14k).status() == 201
+
+    issue = shop.ann.get("/issues/{id}")
+    expect issue.json_at("signed_grams") == "10.000"
+    expect issue.json_at("balance.issued_fine") == "5.9219550"
+    expect issue.json_at("balance.allowance_fine") == "0.1184391"
+    expect issue.text_at("balance.standing") == "outstanding"
+    expect shop.ann.get("/weighings?issue_id={id}").int_at("items.0.weighed_by") == 4
+    expect shop.bo.get("/weighings?issue_id={id}").int_at("items.size") == 0
+  })
+}
+
+test "only the storekeeper confirms an issue, and only while it's pending" {
+  with_workshop(shop => {
+    path = "/issues/{ask_for(shop.ann, "10").int_at("id")}"
+    for other in [shop.ann, shop.bo, manager()] { expect confirm(other, path, "1").status() == 403 }
+    expect shop.ann.post("{path}/cancel", "").status() == 200
+    expect conflict(confirm(shop.sam, path, "10")) == "canceled"
+
+    id = hand_out(shop, shop.ann, "10")
+    expect conflict(confirm(shop.sam, "/issues/{id}", "9")) == "already_confirmed"
+    expect conflict(shop.ann.post("/issues/{id}/cancel", "")) == "already_confirmed"
+  })
+}
+
+test "metal is withheld from a goldsmith who has some outstanding, and from nobody else" {
+  with_workshop(shop => {
+    id = hand_out(shop, shop.ann, "10")
+    refusal = ask_for(shop.ann, "1")
+    expect conflict(refusal) == "metal_withheld" and refusal.contains("Issue {id} ")
+    expect ask_for(shop.bo, "1").status() == 201
+    expect shop.sam.get("/issues?standing=outstanding").int_at("items.size") == 1
+  })
+}
+
+test "two storekeepers and a second request, all at once, make one issue" {
+  with_workshop(shop => {
+    keepers = [shop.sam, hire("sue", :storekeeper)]
+    path = "/issues/{ask_for(shop.ann, "10").int_at("id")}"
+    statuses = simulate(only: [], () => tasks.map_index(3, i => {
+      if i < 2 { confirm(keepers[i], path, "10").status() } else { ask_for(shop.ann, "5").status() }
+    }))
+
+    expect statuses.sorted() == [201, 409, 409]
+    expect shop.ann.get("/issues").int_at("items.size") == 1
+    expect shop.ann.get("/weighings").int_at("items.size") == 1
+  })
+}
+
+test "an alloy's share is fixed once some of it has been weighed" {
+  with_workshop(shop => {
+    _ = hand_out(shop, shop.ann, "10")
+    expect manager().put("/alloys/1", `{"name":"18k","share":0.76}`).status() == 409
+    expect manager().put("/alloys/1", `{"name":"18k yellow","share":0.75}`).status() == 200
+    expect manager().put("/alloys/2", `{"name":"14k","share":0.5833}`).status() == 200
+  })
+}
+
+test "the database keeps a confirmed weight, and a balance that agrees with it" {
+  with_workshop(shop => {
+    _ = hand_out(shop, shop.ann, "10")
+    expect database_refuses("weighing_is_final", "update weighing set weighed_at = now()")
+    expect database_refuses(
+      "weighing_stays",
+      """
+        with gone as (delete from weighing) delete from issue
+        """,
+    )
+    expect database_refuses("issue_adds_up", "update issue set issued_fine = 7")
+    expect database_refuses("standing_is_right", "update issue set standing = 'matched'")
+  })
+}
+
+test "the database withholds metal by itself" {
+  with_workshop(shop => {
+    _ = hand_out(shop, shop.ann, "10")
+    expect database_refuses(
+      "metal_is_withheld",
+      """
+        with second as (
+          insert into issue (goldsmith_id, job_id, signed_alloy_id, signed_grams,
+            allowed_loss_percent, stage, issued_fine, standing)
+          values (2, 1, 1, 4, 2, 'confirmed', 3, 'outstanding') returning id)
+        insert into weighing (issue_id, goldsmith_id, alloy_id, share, grams, fine_grams, weighed_by)
+        select id, 2, 1, 0.75, 4, 3, 4 from second
+        """,
+    )
+  })
+}
