@@ -129,6 +129,17 @@ pub fn issues_of(worker: Worker) -> sql.Writable<Issues, sql.Everyone> {
   Issues.rows()
 }
 
+pub type Returns {}
+Returns is tables.Shared { name = "metal_return" }
+
+pub fn returns_of(worker: Worker) -> sql.Writable<Returns, sql.Everyone> {
+  if worker.role == :goldsmith {
+    return Returns.rows().restrict_to("goldsmith_id = {worker.id}")
+  }
+
+  Returns.rows()
+}
+
 pub type Weighings {}
 Weighings is tables.Shared { name = "weighing" }
 

@@ -143,5 +143,28 @@ pub Migrations is db.Schema {
           select coalesce(sum(fine_grams), 0) from weighing where issue_id = issue.id)
         """,
     ),
+    db.step(
+      "create_metal_return",
+      """
+        create table metal_return (
+          id bigserial primary key,
+          issue_id bigint not null,
+          goldsmith_id bigint not null,
+          kind text not null check (kind in ('finished', 'filings', 'unused')),
+          declared_alloy_id bigint not null references alloy,
+          declared_grams numeric(10, 3) not null check (declared_grams > 0),
+          declared_by bigint not null references person,
+          declared_at timestamptz not null default now(),
+          stage text not null default 'pending'
+            check (stage in ('pending', 'confirmed', 'canceled')),
+          canceled_by bigint references person,
+          check ((stage = 'canceled') = (canceled_by is not null)),
+          foreign key (issue_id, goldsmith_id) references issue (id, goldsmith_id),
+          unique (issue_id, id));
+        create index return_by_goldsmith on metal_return (goldsmith_id, id);
+        create index pending_return on metal_return (id) where stage = 'pending'
+        """,
+    ),
+    db_rules.on_update("only_a_pending_return_changes", "metal_return", "old.stage = 'pending'"),
   ]
 }

@@ -84,6 +84,15 @@ pub fn find(edit tx: Tx, worker: Worker, id: Int) -> Issue {
   error.found(tx.find<Issue>(access.issues_of(worker), id))
 }
 
+pub fn find_confirmed(edit tx: Tx, worker: Worker, id: Int) -> Issue {
+  issue = find(edit tx, worker, id)
+  if issue.stage is not :confirmed {
+    fail error.conflict("That metal hasn't left the safe.", code: "not_confirmed")
+  }
+
+  issue
+}
+
 // Fails unless all the metal that this goldsmith has had is accounted for. Transactions are
 // serializable, so that's still true when the caller's commits.
 pub fn must_be_clear(edit tx: Tx, worker: Worker, goldsmith_id: Int) {

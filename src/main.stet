@@ -15,6 +15,7 @@ import ./database
 import ./issues
 import ./jobs
 import ./people
+import ./returns
 import ./weighings
 
 fn add_routes(edit router: http.Router<Text>) {
@@ -23,6 +24,7 @@ fn add_routes(edit router: http.Router<Text>) {
   jobs.add_routes(edit router)
   issues.add_routes(edit router)
   weighings.add_routes(edit router)
+  returns.add_routes(edit router)
   router.health("/healthz", () => true)
 }
 

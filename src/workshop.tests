@@ -82,6 +82,17 @@ pub fn hand_out(
   confirm(shop.sam, "/issues/{id}", grams, alloy_id).int_at("issue.id")
 }
 
+pub fn declare(
+  client: TestClient,
+  issue_id: Int,
+  grams: Str,
+  alloy_id: Int = gold_18k,
+  kind: Str = "finished",
+) -> Reply {
+  body = "\{\"kind\":\"{kind}\",\"alloy_id\":{alloy_id},\"grams\":{grams}}"
+  client.post("/issues/{issue_id}/returns", body)
+}
+
 // The code of a 409.
 pub fn conflict(reply: Reply) -> Text {
   expect reply.status() == 409
