@@ -92,57 +92,6 @@ pub Migrations is db.Schema {
           where standing in ('outstanding', 'surplus')
         """,
     ),
-
-    // The key to the alloy has its share too, which keeps that from changing once it has been used.
-    db.step(
-      "create_weighing",
-      """
-        alter table alloy add unique (id, share);
-        create table weighing (
-          id bigserial primary key,
-          issue_id bigint not null,
-          goldsmith_id bigint not null,
-          alloy_id bigint not null,
-          share numeric(5, 4) not null,
-          grams numeric(10, 3) not null check (grams >= 0),
-          fine_grams numeric(14, 7) not null,
-          weighed_by bigint not null references person,
-          weighed_at timestamptz not null default now(),
-          foreign key (issue_id, goldsmith_id) references issue (id, goldsmith_id),
-          foreign key (alloy_id, share) references alloy (id, share),
-          constraint nothing_is_rounded check (fine_grams = grams * share),
-          constraint never_their_own check (weighed_by <> goldsmith_id));
-        create index weighing_by_issue on weighing (issue_id, id);
-        create index weighing_by_goldsmith on weighing (goldsmith_id, id);
-        create unique index issue_confirmed_once on weighing (issue_id)
-        """,
-    ),
-    db_rules.on_update("weighing_is_final", "weighing", "false"),
-    db_rules.on_delete("weighing_stays", "weighing", "false"),
-    db_rules.on_insert(
-      "storekeeper_confirms",
-      "weighing",
-      "exists (select 1 from person where person.id = new.weighed_by and role = 'storekeeper')",
-    ),
-    db_rules.on_insert(
-      "metal_is_withheld",
-      "weighing",
-      """
-        not exists (
-          select 1 from issue
-          where issue.goldsmith_id = new.goldsmith_id and issue.id <> new.issue_id
-            and standing in ('outstanding', 'surplus'))
-        """,
-    ),
-    db_rules.always(
-      "issue_adds_up",
-      "issue",
-      """
-        (stage = 'confirmed') = exists (select 1 from weighing where issue_id = issue.id)
-        and issued_fine = (
-          select coalesce(sum(fine_grams), 0) from weighing where issue_id = issue.id)
-        """,
-    ),
     db.step(
       "create_metal_return",
       """
@@ -166,5 +115,69 @@ pub Migrations is db.Schema {
         """,
     ),
     db_rules.on_update("only_a_pending_return_changes", "metal_return", "old.stage = 'pending'"),
+
+    // The key to the alloy has its share too, which keeps that from changing once it has been used.
+    db.step(
+      "create_weighing",
+      """
+        alter table alloy add unique (id, share);
+        create table weighing (
+          id bigserial primary key,
+          issue_id bigint not null,
+          goldsmith_id bigint not null,
+          return_id bigint,
+          alloy_id bigint not null,
+          share numeric(5, 4) not null,
+          grams numeric(10, 3) not null check (grams >= 0),
+          fine_grams numeric(14, 7) not null,
+          weighed_by bigint not null references person,
+          weighed_at timestamptz not null default now(),
+          foreign key (issue_id, goldsmith_id) references issue (id, goldsmith_id),
+          foreign key (issue_id, return_id) references metal_return (issue_id, id),
+          foreign key (alloy_id, share) references alloy (id, share),
+          constraint nothing_is_rounded check (fine_grams = grams * share),
+          constraint never_their_own check (weighed_by <> goldsmith_id));
+        create index weighing_by_issue on weighing (issue_id, id);
+        create index weighing_by_goldsmith on weighing (goldsmith_id, id);
+        create unique index issue_confirmed_once on weighing (issue_id) where return_id is null;
+        create unique index return_confirmed_once on weighing (return_id)
+        """,
+    ),
+    db_rules.on_update("weighing_is_final", "weighing", "false"),
+    db_rules.on_delete("weighing_stays", "weighing", "false"),
+    db_rules.on_insert(
+      "storekeeper_confirms",
+      "weighing",
+      "exists (select 1 from person where person.id = new.weighed_by and role = 'storekeeper')",
+    ),
+    db_rules.on_insert(
+      "metal_is_withheld",
+      "weighing",
+      """
+        new.return_id is not null or not exists (
+          select 1 from issue
+          where issue.goldsmith_id = new.goldsmith_id and issue.id <> new.issue_id
+            and standing in ('outstanding', 'surplus'))
+        """,
+    ),
+    db_rules.always(
+      "issue_adds_up",
+      "issue",
+      """
+        (stage = 'confirmed') = exists (
+          select 1 from weighing where issue_id = issue.id and return_id is null)
+        and issued_fine = (
+          select coalesce(sum(fine_grams), 0) from weighing
+          where issue_id = issue.id and return_id is null)
+        and returned_fine = (
+          select coalesce(sum(fine_grams), 0) from weighing
+          where issue_id = issue.id and return_id is not null)
+        """,
+    ),
+    db_rules.always(
+      "confirmed_return_is_weighed",
+      "metal_return",
+      "(stage = 'confirmed') = exists (select 1 from weighing where return_id = metal_return.id)",
+    ),
   ]
 }

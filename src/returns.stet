@@ -6,7 +6,7 @@ import server/db { Page, Tx }
 import server/http { Created }
 import server/row
 import server/verbs { Verbs }
-import ./access { Worker }
+import ./access { Storekeeper, Worker }
 import ./alloys
 import ./gold { Weight }
 import ./inputs { Lot, Paging }
@@ -37,10 +37,18 @@ pub data Return is Json, Row {
 }
 
 // Fails with 409 if it's no longer pending.
-pub fn find_pending(edit tx: Tx, worker: Worker, id: Int) -> Return {
+fn find_pending(edit tx: Tx, worker: Worker, id: Int) -> Return {
   found = error.found(tx.find<Return>(access.returns_of(worker), id))
   found.stage.must_be_pending()
   found
+}
+
+// The database refuses the commit unless it also has the return's weighing.
+pub fn mark_confirmed(edit tx: Tx, keeper: Storekeeper, id: Int) -> Return {
+  pending = find_pending(edit tx, keeper.staff.worker, id)
+  confirmed = Return { ..pending, stage: :confirmed }
+  tx.save(access.returns_of(keeper.staff.worker), pending, confirmed)
+  confirmed
 }
 
 data Filter is http.Query { issue_id: Int?, stage: Stage? }

@@ -9,18 +9,22 @@ import server/row
 import server/verbs { Verbs }
 import ./access { Staff, Storekeeper, Worker }
 import ./alloys
+import ./balance { Side }
 import ./gold { FineWeight, Share, Weight }
 import ./inputs { Lot, Paging }
 import ./issues { Issue, IssueView }
+import ./returns
 
 pub fn add_routes(edit router: http.Router<Text>) {
   router.read("GET /weighings", list_weighings)
   router.change("POST /issues/:id/confirm", confirm_issue)
+  router.change("POST /returns/:id/confirm", confirm_return)
 }
 
 data Weighing is Json, Row {
   id: Int,
   issue_id: Int,
+  return_id: Int?,  // With none, this is the weight of the metal issued.
   alloy_id: Int,
   share: Share,
   grams: Weight,
@@ -49,21 +53,38 @@ fn confirm_issue(keeper: Storekeeper, edit tx: Tx, id: Int, reading: Reading) ->
   issue = issues.find(edit tx, keeper.staff.worker, id)
   issue.stage.must_be_pending()
   issues.must_be_clear(edit tx, keeper.staff.worker, issue.goldsmith_id)
-  Created(record(edit tx, keeper.staff, issue, reading.alloy_id, reading.grams))
+  entry = Entry { alloy_id: reading.alloy_id, grams: reading.grams }
+  Created(record(edit tx, keeper.staff, issue, entry))
 }
 
-fn record(edit tx: Tx, staff: Staff, issue: Issue, alloy_id: Int, grams: Weight) -> Recorded {
-  alloy = alloys.named_by(edit tx, alloy_id)
-  fine = gold.fine_weight(grams, alloy.share)
-  balance = issue.balance.with_weighing(:issued, fine, 0)
+fn confirm_return(
+  keeper: Storekeeper,
+  edit tx: Tx,
+  id: Int,
+  reading: Reading,
+) -> Created<Recorded> {
+  confirmed = returns.mark_confirmed(edit tx, keeper, id)
+  issue = issues.find(edit tx, keeper.staff.worker, confirmed.issue_id)
+  entry = Entry { return_id: id, alloy_id: reading.alloy_id, grams: reading.grams }
+  Created(record(edit tx, keeper.staff, issue, entry))
+}
+
+data Entry { return_id: Int? = none, alloy_id: Int, grams: Weight }
+
+// Adds a weighing, and counts it in its issue's balance.
+fn record(edit tx: Tx, staff: Staff, issue: Issue, entry: Entry) -> Recorded {
+  alloy = alloys.named_by(edit tx, entry.alloy_id)
+  fine = gold.fine_weight(entry.grams, alloy.share)
+  side: Side = if entry.return_id is none { :issued } else { :returned }
+  balance = issue.balance.with_weighing(side, fine, 0)
     else fail error.conflict("An issue can't total over a tonne of fine gold.", code: "too_heavy")
 
   weighing = row.required(tx.execute_one<Weighing>("""
     insert into {access.weighings_to_add(staff)}
-      (issue_id, goldsmith_id, alloy_id, share, grams, fine_grams, weighed_by)
+      (issue_id, goldsmith_id, return_id, alloy_id, share, grams, fine_grams, weighed_by)
     values
-      ({issue.id}, {issue.goldsmith_id}, {alloy.id}, {alloy.share}, {grams}, {fine},
-       {staff.worker.id})
+      ({issue.id}, {issue.goldsmith_id}, {entry.return_id}, {alloy.id}, {alloy.share},
+       {entry.grams}, {fine}, {staff.worker.id})
     returning *
     """))
 

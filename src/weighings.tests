@@ -2,7 +2,8 @@ import keys
 import tasks
 import server/scenarios
 import ./workshop {
-  ask_for, conflict, confirm, database_refuses, gold_14k, hand_out, hire, manager, with_workshop,
+  ask_for, chain, conflict, confirm, database_refuses, declare, gold_14k, hand_back, hand_out, hire,
+  manager, standing, with_workshop,
 }
 
 with scenarios, Keys, keys.KeyChecks = workshop.test_keys()
@@ -98,5 +99,102 @@ test "the database withholds metal by itself" {
         select id, 2, 1, 0.75, 4, 3, 4 from second
         """,
     )
+  })
+}
+
+test "metal is released at the very milligram that brings the loss within the allowance" {
+  with_workshop(shop => {
+    id = hand_out(shop, shop.ann, "100")
+    expect standing(hand_back(shop, shop.ann, id, "60")) == "outstanding"
+    expect standing(hand_back(shop, shop.ann, id, "35", kind: "unused")) == "outstanding"
+    expect standing(hand_back(shop, shop.ann, id, "2.999", kind: "filings")) == "outstanding"
+    expect conflict(ask_for(shop.ann, "1")) == "metal_withheld"
+    expect standing(hand_back(shop, shop.ann, id, "0.001", kind: "filings")) == "matched"
+    expect ask_for(shop.ann, "1").status() == 201
+  })
+}
+
+test "returns are compared by fine weight, and not by the scale" {
+  with_workshop(shop => {
+    id = hand_out(shop, shop.ann, "58.5", job_id: chain)
+    expect standing(hand_back(shop, shop.ann, id, "58.5", gold_14k)) == "outstanding"
+    last = hand_back(shop, shop.ann, id, "16.5", gold_14k)
+    expect standing(last) == "matched" and last.json_at("issue.balance.missing_fine") == "0.0000000"
+  })
+}
+
+test "metal that comes back in crumbs adds up to exactly what went out" {
+  with_workshop(shop => {
+    id = hand_out(shop, shop.ann, "0.007", gold_14k, chain)
+    standings = List.filled_by(8, _ => standing(hand_back(shop, shop.ann, id, "0.001", gold_14k)))
+    expect standings[5..] == ["outstanding", "matched", "surplus"]
+  })
+}
+
+test "a surplus withholds metal, even if it comes after the request" {
+  with_workshop(shop => {
+    first = hand_out(shop, shop.ann, "10")
+    _ = hand_back(shop, shop.ann, first, "10")
+    second = ask_for(shop.ann, "10").int_at("id")
+    expect standing(hand_back(shop, shop.ann, first, "1")) == "surplus"
+    expect conflict(confirm(shop.sam, "/issues/{second}", "10")) == "metal_withheld"
+  })
+}
+
+test "only the storekeeper confirms a return, and their reading counts" {
+  with_workshop(shop => {
+    path = "/returns/{declare(shop.ann, hand_out(shop, shop.ann, "10"), "10").int_at("id")}"
+    for other in [shop.ann, shop.bo, manager()] {
+      expect confirm(other, path, "10").status() == 403
+    }
+
+    expect confirm(shop.sam, path, "10", alloy_id: 99).status() == 400
+    expect confirm(shop.sam, path, "8").json_at("issue.balance.returned_fine") == "6.0000000"
+    expect conflict(shop.ann.post("{path}/cancel", "")) == "already_confirmed"
+    expect conflict(confirm(shop.sam, path, "10")) == "already_confirmed"
+  })
+}
+
+test "returns that are confirmed together each count once" {
+  with_workshop(shop => {
+    id = hand_out(shop, shop.ann, "10")
+    paths = List.filled_by(2, _ => "/returns/{declare(shop.ann, id, "4").int_at("id")}")
+    statuses = simulate(only: [], () => {
+      tasks.map_index(4, i => confirm(shop.sam, paths[i % 2], "4").status())
+    })
+
+    expect statuses.sorted() == [201, 201, 409, 409]
+    expect shop.ann.get("/issues/{id}").json_at("balance.returned_fine") == "6.0000000"
+  })
+}
+
+test "an issue's returns can't total more than a tonne of fine gold" {
+  with_workshop(shop => {
+    id = hand_out(shop, shop.ann, "1000000")
+    expect standing(hand_back(shop, shop.ann, id, "1000000")) == "matched"
+    expect conflict(hand_back(shop, shop.ann, id, "1000000")) == "too_heavy"
+    expect shop.sam.get("/returns?stage=pending").int_at("items.size") == 1
+  })
+}
+
+// All that confirming Ann's return of 4 g writes, but with this fine weight and by this person.
+fn confirmation(fine: FineWeight, person_id: Int) -> Sql {
+  """
+    with confirmed as (update metal_return set stage = 'confirmed'),
+      counted as (update issue set returned_fine = {fine})
+    insert into weighing
+      (issue_id, goldsmith_id, return_id, alloy_id, share, grams, fine_grams, weighed_by)
+    values (1, 2, 1, 1, 0.75, 4, {fine}, {person_id})
+    """
+}
+
+test "the database takes a return's weight only from a storekeeper, and only unrounded" {
+  with_workshop(shop => {
+    _ = declare(shop.ann, hand_out(shop, shop.ann, "10"), "4")
+    expect database_refuses("never_their_own", confirmation(3, 2))
+    expect database_refuses("storekeeper_confirms", confirmation(3, 3))
+    expect database_refuses("nothing_is_rounded", confirmation(3.0000001, 4))
+    expect database_refuses("issue_adds_up", "update issue set returned_fine = 3")
+    expect database_refuses("return_is_weighed", "update metal_return set stage = 'confirmed'")
   })
 }

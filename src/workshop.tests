@@ -93,6 +93,22 @@ pub fn declare(
   client.post("/issues/{issue_id}/returns", body)
 }
 
+// Declares a return and has it confirmed. The reply has its `weighing` and its `issue`.
+pub fn hand_back(
+  shop: Shop,
+  goldsmith: TestClient,
+  issue_id: Int,
+  grams: Str,
+  alloy_id: Int = gold_18k,
+  kind: Str = "finished",
+) -> Reply {
+  id = declare(goldsmith, issue_id, grams, alloy_id, kind).int_at("id")
+  confirm(shop.sam, "/returns/{id}", grams, alloy_id)
+}
+
+// The standing of the issue in a change's reply.
+pub fn standing(reply: Reply) -> Text { reply.text_at("issue.balance.standing") }
+
 // The code of a 409.
 pub fn conflict(reply: Reply) -> Text {
   expect reply.status() == 409
