@@ -64,6 +64,13 @@ pub Goldsmith is verbs.Caller<Text> {
 // A storekeeper or a manager.
 pub check Staff { pub worker: Worker }
 
+pub Staff is verbs.Caller<Text> {
+  checks = ["not goldsmith"]
+  fn admit(take by: SignedIn<Text>, _given: (), edit _tx: NoDatabase) -> Staff {
+    Staff { worker: let_in(by, [:storekeeper, :manager]) }
+  }
+}
+
 pub check Storekeeper { pub staff: Staff }
 
 pub Storekeeper is verbs.Caller<Text> {
@@ -169,4 +176,9 @@ pub Alloys is row_ids.Table {
 pub Jobs is row_ids.Table {
   Key = Int
   fn column() -> row_ids.Column { Jobs.whole().ids_in("id") }
+}
+
+pub Weighings is row_ids.Table {
+  Key = Int
+  fn column() -> row_ids.Column { Weighings.whole().ids_in("id") }
 }

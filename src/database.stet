@@ -132,6 +132,9 @@ pub Migrations is db.Schema {
           fine_grams numeric(14, 7) not null,
           weighed_by bigint not null references person,
           weighed_at timestamptz not null default now(),
+          corrects_id bigint unique references weighing check (corrects_id < id),
+          reason text,
+          check ((corrects_id is null) = (reason is null)),
           foreign key (issue_id, goldsmith_id) references issue (id, goldsmith_id),
           foreign key (issue_id, return_id) references metal_return (issue_id, id),
           foreign key (alloy_id, share) references alloy (id, share),
@@ -139,8 +142,9 @@ pub Migrations is db.Schema {
           constraint never_their_own check (weighed_by <> goldsmith_id));
         create index weighing_by_issue on weighing (issue_id, id);
         create index weighing_by_goldsmith on weighing (goldsmith_id, id);
-        create unique index issue_confirmed_once on weighing (issue_id) where return_id is null;
-        create unique index return_confirmed_once on weighing (return_id)
+        create unique index issue_confirmed_once on weighing (issue_id)
+          where return_id is null and corrects_id is null;
+        create unique index return_confirmed_once on weighing (return_id) where corrects_id is null
         """,
     ),
     db_rules.on_update("weighing_is_final", "weighing", "false"),
@@ -148,13 +152,28 @@ pub Migrations is db.Schema {
     db_rules.on_insert(
       "storekeeper_confirms",
       "weighing",
-      "exists (select 1 from person where person.id = new.weighed_by and role = 'storekeeper')",
+      """
+        exists (
+          select 1 from person
+          where person.id = new.weighed_by
+            and (role = 'storekeeper' or role = 'manager' and new.corrects_id is not null))
+        """,
+    ),
+    db_rules.on_insert(
+      "correction_is_of_the_same_metal",
+      "weighing",
+      """
+        new.corrects_id is null or exists (
+          select 1 from weighing wrong
+          where wrong.id = new.corrects_id and wrong.issue_id = new.issue_id
+            and wrong.return_id is not distinct from new.return_id)
+        """,
     ),
     db_rules.on_insert(
       "metal_is_withheld",
       "weighing",
       """
-        new.return_id is not null or not exists (
+        new.return_id is not null or new.corrects_id is not null or not exists (
           select 1 from issue
           where issue.goldsmith_id = new.goldsmith_id and issue.id <> new.issue_id
             and standing in ('outstanding', 'surplus'))
@@ -167,17 +186,22 @@ pub Migrations is db.Schema {
         (stage = 'confirmed') = exists (
           select 1 from weighing where issue_id = issue.id and return_id is null)
         and issued_fine = (
-          select coalesce(sum(fine_grams), 0) from weighing
-          where issue_id = issue.id and return_id is null)
+          select coalesce(sum(w.fine_grams - coalesce(wrong.fine_grams, 0)), 0)
+          from weighing w left join weighing wrong on wrong.id = w.corrects_id
+          where w.issue_id = issue.id and w.return_id is null)
         and returned_fine = (
-          select coalesce(sum(fine_grams), 0) from weighing
-          where issue_id = issue.id and return_id is not null)
+          select coalesce(sum(w.fine_grams - coalesce(wrong.fine_grams, 0)), 0)
+          from weighing w left join weighing wrong on wrong.id = w.corrects_id
+          where w.issue_id = issue.id and w.return_id is not null)
         """,
     ),
     db_rules.always(
       "confirmed_return_is_weighed",
       "metal_return",
-      "(stage = 'confirmed') = exists (select 1 from weighing where return_id = metal_return.id)",
+      """
+        (stage = 'confirmed') = exists (
+          select 1 from weighing where return_id = metal_return.id and corrects_id is null)
+        """,
     ),
   ]
 }

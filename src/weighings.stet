@@ -1,17 +1,19 @@
 // The storekeeper confirms weights. A weighing is the only thing that moves gold in an issue's
-// balance, and once it's on record it never changes.
+// balance, and once it's on record it never changes. A correction is another weighing, which counts
+// in its place.
 import error
 import json { Json }
 import sql { Row }
 import server/db { Page, Tx }
 import server/http { Created }
 import server/row
+import server/row_ids { Id }
 import server/verbs { Verbs }
-import ./access { Staff, Storekeeper, Worker }
+import ./access { Staff, Storekeeper, Weighings, Worker }
 import ./alloys
 import ./balance { Side }
 import ./gold { FineWeight, Share, Weight }
-import ./inputs { Lot, Paging }
+import ./inputs { Lot, Paging, Reason }
 import ./issues { Issue, IssueView }
 import ./returns
 
@@ -19,10 +21,11 @@ pub fn add_routes(edit router: http.Router<Text>) {
   router.read("GET /weighings", list_weighings)
   router.change("POST /issues/:id/confirm", confirm_issue)
   router.change("POST /returns/:id/confirm", confirm_return)
+  router.change("POST /weighings/:id/corrections", correct)
 }
 
 data Weighing is Json, Row {
-  id: Int,
+  id: Id<Weighings>,
   issue_id: Int,
   return_id: Int?,  // With none, this is the weight of the metal issued.
   alloy_id: Int,
@@ -31,6 +34,8 @@ data Weighing is Json, Row {
   fine_grams: FineWeight,
   weighed_by: Int,
   weighed_at: Moment,
+  corrects_id: Int?,
+  reason: Text?,  // Only a correction has one.
 }
 
 data Filter is http.Query { issue_id: Int? }
@@ -69,22 +74,45 @@ fn confirm_return(
   Created(record(edit tx, keeper.staff, issue, entry))
 }
 
-data Entry { return_id: Int? = none, alloy_id: Int, grams: Weight }
+// A weight of 0 voids a weighing that should never have been made.
+data Correction is Json { alloy_id: Int, grams: Weight, reason: Reason }
+
+// Only the latest weighing of some metal can be corrected, so two people who correct it at once
+// can't overrule each other unseen.
+fn correct(staff: Staff, edit tx: Tx, id: Int, new: Correction) -> Created<Recorded> {
+  rows = access.weighings_seen_by(staff.worker)
+  wrong = error.found(tx.find<Weighing>(rows, id))
+  if tx.one<Int>("select id from {rows} where corrects_id = {id}") is some(later) {
+    fail error.conflict("Weighing {later} has corrected it already.", code: "already_corrected")
+  }
+
+  issue = issues.find(edit tx, staff.worker, wrong.issue_id)
+  Created(record(edit tx, staff, issue, Entry {
+    return_id: wrong.return_id,
+    alloy_id: new.alloy_id,
+    grams: new.grams,
+    replaces: Replaced { id, fine_grams: wrong.fine_grams, reason: new.reason },
+  }))
+}
+
+data Entry { return_id: Int? = none, alloy_id: Int, grams: Weight, replaces: Replaced? = none }
+data Replaced { id: Int, fine_grams: FineWeight, reason: Text }
 
 // Adds a weighing, and counts it in its issue's balance.
 fn record(edit tx: Tx, staff: Staff, issue: Issue, entry: Entry) -> Recorded {
   alloy = alloys.named_by(edit tx, entry.alloy_id)
   fine = gold.fine_weight(entry.grams, alloy.share)
   side: Side = if entry.return_id is none { :issued } else { :returned }
-  balance = issue.balance.with_weighing(side, fine, 0)
+  balance = issue.balance.with_weighing(side, fine, entry.replaces?.fine_grams else 0)
     else fail error.conflict("An issue can't total over a tonne of fine gold.", code: "too_heavy")
 
   weighing = row.required(tx.execute_one<Weighing>("""
     insert into {access.weighings_to_add(staff)}
-      (issue_id, goldsmith_id, return_id, alloy_id, share, grams, fine_grams, weighed_by)
+      (issue_id, goldsmith_id, return_id, alloy_id, share, grams, fine_grams, weighed_by,
+       corrects_id, reason)
     values
       ({issue.id}, {issue.goldsmith_id}, {entry.return_id}, {alloy.id}, {alloy.share},
-       {entry.grams}, {fine}, {staff.worker.id})
+       {entry.grams}, {fine}, {staff.worker.id}, {entry.replaces?.id}, {entry.replaces?.reason})
     returning *
     """))
 

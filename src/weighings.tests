@@ -2,8 +2,8 @@ import keys
 import tasks
 import server/scenarios
 import ./workshop {
-  ask_for, chain, conflict, confirm, database_refuses, declare, gold_14k, hand_back, hand_out, hire,
-  manager, standing, with_workshop,
+  ask_for, chain, conflict, confirm, correct_to, database_refuses, declare, gold_14k, hand_back,
+  hand_out, hire, manager, standing, with_workshop,
 }
 
 with scenarios, Keys, keys.KeyChecks = workshop.test_keys()
@@ -196,5 +196,61 @@ test "the database takes a return's weight only from a storekeeper, and only unr
     expect database_refuses("nothing_is_rounded", confirmation(3.0000001, 4))
     expect database_refuses("issue_adds_up", "update issue set returned_fine = 3")
     expect database_refuses("return_is_weighed", "update metal_return set stage = 'confirmed'")
+  })
+}
+
+test "a correction counts in place of the confirmed weight, which stays on record" {
+  with_workshop(shop => {
+    id = hand_out(shop, shop.ann, "10")
+    wrong = hand_back(shop, shop.ann, id, "1")
+    correction = correct_to(shop.sam, wrong.int_at("weighing.id"), "10")
+    expect correction.json_at("issue.balance.returned_fine") == "7.5000000"
+    expect ask_for(shop.ann, "1").status() == 201
+
+    record = shop.ann.get("/weighings?issue_id={id}")
+    expect record.json_at("items.1") == wrong.json_at("weighing")
+    expect record.int_at("items.0.corrects_id") == wrong.int_at("weighing.id")
+    expect record.text_at("items.0.reason") == "misread"
+  })
+}
+
+test "a correction to an old issue withholds metal again" {
+  with_workshop(shop => {
+    first = hand_out(shop, shop.ann, "10")
+    weighing_id = hand_back(shop, shop.ann, first, "10").int_at("weighing.id")
+    second = hand_out(shop, shop.ann, "5")
+    expect standing(correct_to(manager(), weighing_id, "10", gold_14k)) == "outstanding"
+    expect standing(hand_back(shop, shop.ann, second, "5")) == "matched"
+    expect conflict(ask_for(shop.ann, "1")) == "metal_withheld"
+  })
+}
+
+test "the weight issued can be corrected, and so can a correction" {
+  with_workshop(shop => {
+    _ = hand_out(shop, shop.ann, "10")
+    expect correct_to(shop.sam, 1, "12").json_at("issue.balance.issued_fine") == "9.0000000"
+    expect conflict(correct_to(shop.sam, 1, "11")) == "already_corrected"
+    expect standing(correct_to(shop.sam, 2, "0")) == "matched"
+  })
+}
+
+test "a correction needs a reason, and never comes from a goldsmith" {
+  with_workshop(shop => {
+    _ = hand_out(shop, shop.ann, "10")
+    expect correct_to(shop.ann, 1, "1").status() == 403
+      and correct_to(shop.bo, 1, "1").status() == 403
+    blank = shop.sam.post("/weighings/1/corrections", `{"alloy_id":1,"grams":1,"reason":" "}`)
+    expect blank.text_at("field") == "reason"
+    expect correct_to(shop.sam, 99, "1").status() == 404
+  })
+}
+
+test "of two corrections that arrive together, one is refused" {
+  with_workshop(shop => {
+    id = hand_out(shop, shop.ann, "10")
+    statuses =
+      simulate(only: [], () => tasks.map_index(2, _ => correct_to(shop.sam, 1, "12").status()))
+    expect statuses.sorted() == [201, 409]
+    expect shop.ann.get("/issues/{id}").json_at("balance.issued_fine") == "9.0000000"
   })
 }

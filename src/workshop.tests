@@ -106,6 +106,16 @@ pub fn hand_back(
   confirm(shop.sam, "/returns/{id}", grams, alloy_id)
 }
 
+pub fn correct_to(
+  client: TestClient,
+  weighing_id: Int,
+  grams: Str,
+  alloy_id: Int = gold_18k,
+) -> Reply {
+  body = "\{\"alloy_id\":{alloy_id},\"grams\":{grams},\"reason\":\"misread\"}"
+  client.post("/weighings/{weighing_id}/corrections", body)
+}
+
 // The standing of the issue in a change's reply.
 pub fn standing(reply: Reply) -> Text { reply.text_at("issue.balance.standing") }
 
