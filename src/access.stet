@@ -80,12 +80,12 @@ pub Storekeeper is verbs.Caller<Text> {
   }
 }
 
-pub check Manager { pub id: Int }
+pub check Manager { pub staff: Staff }
 
 pub Manager is verbs.Caller<Text> {
   checks = ["not goldsmith", "not storekeeper"]
   fn admit(take by: SignedIn<Text>, _given: (), edit _tx: NoDatabase) -> Manager {
-    Manager { id: let_in(by, [:manager]).id }
+    Manager { staff: Staff { worker: let_in(by, [:manager]) } }
   }
 }
 
@@ -160,6 +160,21 @@ pub fn weighings_seen_by(worker: Worker) -> sql.Rows<Weighings> {
 
 pub fn weighings_to_add(_: Staff) -> sql.Writable<Weighings, sql.Everyone> { Weighings.rows() }
 
+pub type Settlements {}
+Settlements is tables.Shared { name = "settlement" }
+
+pub fn settlements_seen_by(worker: Worker) -> sql.Rows<Settlements> {
+  if worker.role == :goldsmith {
+    return Settlements.rows().where("goldsmith_id = {worker.id}").read_only()
+  }
+
+  Settlements.rows().read_only()
+}
+
+pub fn settlements_to_add(_: Manager) -> sql.Writable<Settlements, sql.Everyone> {
+  Settlements.rows()
+}
+
 // ## Ids
 // A change that replies with a row's text has to name the row by its `Id`.
 
@@ -181,4 +196,9 @@ pub Jobs is row_ids.Table {
 pub Weighings is row_ids.Table {
   Key = Int
   fn column() -> row_ids.Column { Weighings.whole().ids_in("id") }
+}
+
+pub Settlements is row_ids.Table {
+  Key = Int
+  fn column() -> row_ids.Column { Settlements.whole().ids_in("id") }
 }

@@ -12,12 +12,13 @@ pub data Balance {
   allowed_loss_percent: AllowedLoss,
   issued_fine: FineWeight = 0,
   returned_fine: FineWeight = 0,
+  settled_fine: Difference = 0,  // What was missing when the manager last settled it.
 }
 
 pub Balance is Row
 
 // Metal that's still at the bench is outstanding, and so is a shortfall.
-pub type Standing = outstanding | surplus | matched
+pub type Standing = outstanding | surplus | matched | settled
 pub Standing is Json
 pub Standing is Row
 
@@ -31,17 +32,27 @@ spec fn is_within_allowance(balance: Balance) -> Bool {
   gap * 10_000 <= balance.issued_fine.units * balance.allowed_loss_percent.units
 }
 
+// A settlement covers its own amount, and anything less on the same side. So gold that turns up
+// later is never held against whoever finds it.
+spec fn is_covered_by_settlement(balance: Balance) -> Bool {
+  gap = balance.issued_fine.units - balance.returned_fine.units
+  0 < gap <= balance.settled_fine.units or balance.settled_fine.units <= gap < 0
+}
+
 pub fn Balance.standing(self) -> Standing {
   claim (result is :matched) == is_within_allowance(self)
+  claim (result is :settled) == (not is_within_allowance(self) and is_covered_by_settlement(self))
   claim if result is :outstanding { @returned_fine < @issued_fine }
   claim if result is :surplus { @returned_fine > @issued_fine }
 
-  // Someone who hands back everything is never held up, and someone who keeps it all always is.
+  // Someone who hands back everything is never held up. Someone who keeps it all always is, until
+  // the manager has settled for the whole of it.
   claim if @returned_fine == @issued_fine { result is :matched }
-  claim if @returned_fine == 0 and @issued_fine > 0 { result is :outstanding }
+  claim if @returned_fine == 0 and @issued_fine > max(@settled_fine, 0) { result is :outstanding }
 
   missing = @missing()
   if missing.abs() <= @allowance() { return :matched }
+  if min(@settled_fine, 0) <= missing <= max(@settled_fine, 0) { return :settled }
   if missing > 0 { :outstanding } else { :surplus }
 }
 
@@ -66,4 +77,20 @@ pub fn Balance.with_weighing(self, side: Side, added: FineWeight, removed: FineW
     :issued => Balance { ..self, issued_fine: try FineWeight.of(@issued_fine + change) }
     :returned => Balance { ..self, returned_fine: try FineWeight.of(@returned_fine + change) }
   }
+}
+
+pub type SettlementRefusal = nothing_to_settle | wrong_amount
+
+pub fn Balance.with_settlement(self, amount: Difference) -> Balance {
+  spec is_open = not is_within_allowance(self) and not is_covered_by_settlement(self)
+  claim succeeds == (is_open and amount == @issued_fine - @returned_fine)
+
+  // It always ends the hold, and never changes what went out or came back.
+  claim if succeeds {
+    result.standing() is :settled and result == Balance { ..self, settled_fine: amount }
+  }
+
+  if @standing() is :matched | :settled { fail SettlementRefusal.nothing_to_settle }
+  if amount != @missing() { fail SettlementRefusal.wrong_amount }
+  Balance { ..self, settled_fine: amount }
 }

@@ -73,19 +73,21 @@ pub Migrations is db.Schema {
     ),
 
     // An issue keeps its totals and its standing, so that finding what a goldsmith still owes
-    // doesn't mean reading their whole history. The rules below hold those to the weighings.
+    // doesn't mean reading their whole history. The rules below hold those to the record.
     db.step(
       "add_balance_to_issue",
       """
         alter table issue
           add issued_fine numeric(14, 7) not null default 0,
           add returned_fine numeric(14, 7) not null default 0,
+          add settled_fine numeric(14, 7) not null default 0,
           add standing text,
           add unique (id, goldsmith_id),
           add constraint standing_is_right check (standing is not distinct from case
             when stage <> 'confirmed' then null
             when abs(issued_fine - returned_fine) * 100 <= issued_fine * allowed_loss_percent
               then 'matched'
+            when issued_fine - returned_fine between symmetric 0 and settled_fine then 'settled'
             when returned_fine < issued_fine then 'outstanding'
             else 'surplus' end);
         create index unaccounted_issue on issue (goldsmith_id)
@@ -201,6 +203,43 @@ pub Migrations is db.Schema {
       """
         (stage = 'confirmed') = exists (
           select 1 from weighing where return_id = metal_return.id and corrects_id is null)
+        """,
+    ),
+    db.step(
+      "create_settlement",
+      """
+        create table settlement (
+          id bigserial primary key,
+          issue_id bigint not null,
+          goldsmith_id bigint not null,
+          missing_fine numeric(14, 7) not null check (missing_fine <> 0),
+          reason text not null,
+          settled_by bigint not null references person,
+          settled_at timestamptz not null default now(),
+          foreign key (issue_id, goldsmith_id) references issue (id, goldsmith_id));
+        create index settlement_by_issue on settlement (issue_id, id);
+        create index settlement_by_goldsmith on settlement (goldsmith_id, id)
+        """,
+    ),
+    db_rules.on_update("settlement_is_final", "settlement", "false"),
+    db_rules.on_delete("settlement_stays", "settlement", "false"),
+    db_rules.on_insert(
+      "manager_settles",
+      "settlement",
+      "exists (select 1 from person where person.id = new.settled_by and role = 'manager')",
+    ),
+    db_rules.on_insert(
+      "settlement_is_exact",
+      "settlement",
+      "new.missing_fine = (select issued_fine - returned_fine from issue where id = new.issue_id)",
+    ),
+    db_rules.always(
+      "latest_settlement_counts",
+      "issue",
+      """
+        settled_fine = coalesce(
+          (select missing_fine from settlement where issue_id = issue.id order by id desc limit 1),
+          0)
         """,
     ),
   ]

@@ -110,7 +110,8 @@ pub fn save_balance(edit tx: Tx, staff: Staff, id: Int, balance: Balance) -> Iss
   row.required(tx.execute_one<Issue>("""
     update {access.issues_of(staff.worker)}
     set stage = 'confirmed', issued_fine = {balance.issued_fine},
-      returned_fine = {balance.returned_fine}, standing = {balance.standing()}
+      returned_fine = {balance.returned_fine}, settled_fine = {balance.settled_fine},
+      standing = {balance.standing()}
     where id = {id} returning *
     """))
     .view()

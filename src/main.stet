@@ -16,6 +16,7 @@ import ./issues
 import ./jobs
 import ./people
 import ./returns
+import ./settlements
 import ./weighings
 
 fn add_routes(edit router: http.Router<Text>) {
@@ -25,6 +26,7 @@ fn add_routes(edit router: http.Router<Text>) {
   issues.add_routes(edit router)
   weighings.add_routes(edit router)
   returns.add_routes(edit router)
+  settlements.add_routes(edit router)
   router.health("/healthz", () => true)
 }
 

@@ -51,6 +51,14 @@ pub fn mark_confirmed(edit tx: Tx, keeper: Storekeeper, id: Int) -> Return {
   confirmed
 }
 
+pub fn has_pending(edit tx: Tx, worker: Worker, issue_id: Int) -> Bool {
+  tx.one<Int>("""
+    select id from {access.returns_of(worker)}
+    where issue_id = {issue_id} and stage = 'pending' limit 1
+    """)
+    is not none
+}
+
 data Filter is http.Query { issue_id: Int?, stage: Stage? }
 
 fn list_returns(worker: Worker, filter: Filter, paging: Paging) -> Page<Return> {

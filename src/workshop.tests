@@ -116,6 +116,11 @@ pub fn correct_to(
   client.post("/weighings/{weighing_id}/corrections", body)
 }
 
+pub fn settle(client: TestClient, issue_id: Int, missing_fine: Str) -> Reply {
+  body = "\{\"missing_fine\":{missing_fine},\"reason\":\"lost in the polishing\"}"
+  client.post("/issues/{issue_id}/settlements", body)
+}
+
 // The standing of the issue in a change's reply.
 pub fn standing(reply: Reply) -> Text { reply.text_at("issue.balance.standing") }
 

@@ -1,0 +1,91 @@
+import keys
+import server/scenarios
+import ./workshop {
+  Shop, ask_for, conflict, correct_to, database_refuses, declare, hand_back, hand_out, manager,
+  settle, standing, with_workshop,
+}
+
+with scenarios, Keys, keys.KeyChecks = workshop.test_keys()
+
+// Ann has 1.5 g of fine gold missing. The return is weighing 2.
+fn short_issue(shop: Shop) -> Int {
+  hand_back(shop, shop.ann, hand_out(shop, shop.ann, "10"), "8").int_at("issue.id")
+}
+
+test "settling a shortfall releases metal, and leaves the shortfall on record" {
+  with_workshop(shop => {
+    id = short_issue(shop)
+    for other in [shop.ann, shop.sam] { expect settle(other, id, "1.5").status() == 403 }
+    expect conflict(settle(manager(), id, "1.4999999")) == "wrong_amount"
+    expect conflict(ask_for(shop.ann, "1")) == "metal_withheld"
+
+    settled = settle(manager(), id, "1.5")
+    expect standing(settled) == "settled"
+    expect settled.json_at("issue.balance.missing_fine") == "1.5000000"
+    expect conflict(settle(manager(), id, "1.5")) == "nothing_to_settle"
+    expect ask_for(shop.ann, "1").status() == 201
+    expect shop.ann.get("/settlements?issue_id={id}").int_at("items.0.settled_by") == 1
+    expect shop.bo.get("/settlements").int_at("items.size") == 0
+  })
+}
+
+test "a surplus is settled by its negative amount" {
+  with_workshop(shop => {
+    id = hand_back(shop, shop.ann, hand_out(shop, shop.ann, "10"), "12").int_at("issue.id")
+    expect conflict(settle(manager(), id, "1.5")) == "wrong_amount"
+    expect standing(settle(manager(), id, "-1.5")) == "settled"
+  })
+}
+
+test "gold that's waiting to be weighed isn't written off" {
+  with_workshop(shop => {
+    id = short_issue(shop)
+    return_id = declare(shop.ann, id, "2").int_at("id")
+    expect conflict(settle(manager(), id, "1.5")) == "return_pending"
+    expect shop.sam.post("/returns/{return_id}/cancel", "").status() == 200
+    expect settle(manager(), id, "1.5").status() == 201
+    expect conflict(settle(manager(), ask_for(shop.bo, "1").int_at("id"), "0")) == "not_confirmed"
+  })
+}
+
+test "a settlement still holds if gold turns up, but not if more is found missing" {
+  with_workshop(shop => {
+    id = short_issue(shop)
+    _ = settle(manager(), id, "1.5")
+    expect standing(hand_back(shop, shop.ann, id, "1", kind: "filings")) == "settled"
+    expect standing(correct_to(shop.sam, 2, "6.999")) == "outstanding"
+    expect conflict(ask_for(shop.ann, "1")) == "metal_withheld"
+    expect standing(settle(manager(), id, "1.50075")) == "settled"
+    expect manager().get("/settlements").int_at("items.size") == 2
+  })
+}
+
+fn settlement(missing: Difference, person_id: Int) -> Sql {
+  """
+    with settled as (update issue set settled_fine = {missing}, standing = 'settled')
+    insert into settlement (issue_id, goldsmith_id, missing_fine, reason, settled_by)
+    values (1, 2, {missing}, 'spilled', {person_id})
+    """
+}
+
+test "the database takes a settlement only from a manager, for what's missing, and keeps it" {
+  with_workshop(shop => {
+    id = short_issue(shop)
+    expect database_refuses("manager_settles", settlement(1.5, 4))
+    expect database_refuses("settlement_is_exact", settlement(2, 1))
+    expect database_refuses(
+      "latest_settlement_counts",
+      "update issue set settled_fine = 1.5, standing = 'settled'",
+    )
+
+    _ = settle(manager(), id, "1.5")
+    expect database_refuses("settlement_is_final", "update settlement set reason = 'other'")
+    expect database_refuses(
+      "settlement_stays",
+      """
+        with reopened as (update issue set settled_fine = 0, standing = 'outstanding')
+        delete from settlement
+        """,
+    )
+  })
+}
