@@ -242,5 +242,12 @@ pub Migrations is db.Schema {
           0)
         """,
     ),
+    db.step(
+      "index_issues_by_day",
+      """
+        create index issue_weighed_at on weighing (weighed_at)
+          where return_id is null and corrects_id is null
+        """,
+    ),
   ]
 }

@@ -14,6 +14,7 @@ import ./alloys
 import ./database
 import ./issues
 import ./jobs
+import ./losses
 import ./people
 import ./returns
 import ./settlements
@@ -27,6 +28,7 @@ fn add_routes(edit router: http.Router<Text>) {
   weighings.add_routes(edit router)
   returns.add_routes(edit router)
   settlements.add_routes(edit router)
+  losses.add_routes(edit router)
   router.health("/healthz", () => true)
 }
 

@@ -1,0 +1,99 @@
+import keys
+import server/scenarios { Reply, kill, start, wait }
+import ./workshop {
+  ask_for, chain, confirm, correct_to, gold_14k, hand_back, hand_out, manager, settle,
+  with_workshop,
+}
+
+with scenarios, Keys, keys.KeyChecks = workshop.test_keys()
+
+fn losses(query: Str = "from=2027-03-01&to=2027-03-31") -> Reply {
+  manager().get("/reports/losses?{query}")
+}
+
+test "goldsmiths are ranked by the fine gold they lost, with a line for each job and alloy" {
+  with_workshop(shop => {
+    // Ann loses more on the scale, but Bo loses more gold.
+    _ = hand_back(shop, shop.ann, hand_out(shop, shop.ann, "100", gold_14k), "98", gold_14k)
+    _ = hand_back(shop, shop.bo, hand_out(shop, shop.bo, "50"), "49.5")
+    short = hand_out(shop, shop.bo, "10", job_id: chain)
+    _ = hand_back(shop, shop.bo, short, "8.7")
+    _ = settle(manager(), short, "0.975")
+
+    all = losses()
+    expect all.text_at("goldsmiths.0.name") == "bo" and all.text_at("goldsmiths.1.name") == "ann"
+    expect all.json_at("goldsmiths.0.totals.lost_fine") == "1.3500000"
+    expect all.text_at("goldsmiths.0.by_job_and_alloy.0.job") == "chain"
+    expect all.json_at("goldsmiths.0.by_job_and_alloy.0.totals.lost_fine") == "0.9750000"
+    expect all.json_at("goldsmiths.0.by_job_and_alloy.1.totals.lost_fine") == "0.3750000"
+    expect all.text_at("goldsmiths.1.by_job_and_alloy.0.alloy") == "14k"
+    expect all.json_at("goldsmiths.1.totals.lost_fine") == "1.1700000"
+
+    expect losses("from=2027-03-01&to=2027-03-01&job_id=1").text_at("goldsmiths.0.name") == "ann"
+    expect losses("from=2027-03-01&to=2027-03-01&alloy_id=2").int_at("goldsmiths.size") == 1
+  })
+}
+
+test "a surplus doesn't hide a loss, and metal at the bench isn't one" {
+  with_workshop(shop => {
+    for returned in ["99", "101"] {
+      _ = hand_back(shop, shop.ann, hand_out(shop, shop.ann, "100"), returned)
+    }
+
+    _ = hand_out(shop, shop.ann, "4")
+    _ = ask_for(shop.bo, "500")
+    expect losses().int_at("goldsmiths.size") == 1
+    expect losses().json_at("goldsmiths.0.totals") == json.encode(Totals {
+      issues: 3,
+      issued_fine: 153,
+      returned_fine: 150,
+      lost_fine: 0.75,
+      outstanding_fine: 3,
+      surplus_fine: 0.75,
+    })
+  })
+}
+
+// The clock starts just after 09:00 UTC. Time passes quickest while the server is off.
+fn skip(time: Duration) {
+  kill()
+  wait(time)
+  start([])
+}
+
+test "an issue counts on the day it left the safe, under its corrected alloy" {
+  with_workshop(shop => {
+    signed = ask_for(shop.bo, "10").int_at("id")
+    skip(14h + 50m)
+    _ = hand_out(shop, shop.ann, "10")
+    skip(20m)
+    _ = confirm(shop.sam, "/issues/{signed}", "10")
+    _ = correct_to(shop.sam, 1, "10", gold_14k)
+
+    first = losses("from=2027-03-01&to=2027-03-01")
+    expect first.int_at("goldsmiths.size") == 1 and first.text_at("goldsmiths.0.name") == "ann"
+    expect first.text_at("goldsmiths.0.by_job_and_alloy.0.alloy") == "14k"
+    expect first.json_at("goldsmiths.0.totals.issued_fine") == "5.8500000"
+    second = losses("from=2027-03-02&to=2027-03-02")
+    expect second.int_at("goldsmiths.size") == 1 and second.text_at("goldsmiths.0.name") == "bo"
+  })
+}
+
+test "the report is for the manager, and needs a real period" {
+  with_workshop(shop => {
+    for other in [shop.ann, shop.sam] {
+      expect other.get("/reports/losses?from=2027-03-01&to=2027-03-01").status() == 403
+    }
+
+    for query in [
+      "from=2027-03-01",
+      "from=2027-03-02&to=2027-03-01",
+      "from=2027-02-30&to=2027-03-01",
+      "from=0000-01-01&to=2027-03-01",
+    ] {
+      expect losses(query).status() == 400
+    }
+
+    expect losses("from=0001-01-01&to=9999-12-31").json_at("goldsmiths") == "[]"
+  })
+}
