@@ -57,3 +57,16 @@ test "a new allowance applies only to later issues" {
     expect database_refuses("issue_terms_are_final", "update issue set allowed_loss_percent = 9")
   })
 }
+
+test "a list comes in pages, newest first, and the next page is still only the caller's" {
+  with_workshop(shop => {
+    for goldsmith in [shop.ann, shop.bo, shop.ann] {
+      _ = goldsmith.post("/issues/{ask_for(goldsmith, "1").int_at("id")}/cancel", "")
+    }
+
+    first = shop.ann.get("/issues?limit=1")
+    rest = shop.ann.get("/issues?after={first.text_at("next")}")
+    expect first.int_at("items.0.id") == 3
+    expect rest.int_at("items.size") == 1 and rest.int_at("items.0.id") == 1
+  })
+}

@@ -254,3 +254,17 @@ test "of two corrections that arrive together, one is refused" {
     expect shop.ann.get("/issues/{id}").json_at("balance.issued_fine") == "9.0000000"
   })
 }
+
+test "the database doesn't let a return stand as a correction of the weight issued" {
+  with_workshop(shop => {
+    _ = hand_back(shop, shop.ann, hand_out(shop, shop.ann, "10"), "1")
+    expect database_refuses(
+      "correction_is_of_the_same_metal",
+      """
+        insert into weighing (issue_id, goldsmith_id, return_id, alloy_id, share, grams, fine_grams,
+          weighed_by, corrects_id, reason)
+        values (1, 2, 1, 1, 0.75, 10, 7.5, 4, 1, 'misread')
+        """,
+    )
+  })
+}

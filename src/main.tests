@@ -1,0 +1,83 @@
+// Tests of the server as a whole, which find each route by themselves or make things fail.
+import keys
+import sim
+import tasks
+import server/access_test { Customer }
+import server/request_search
+import server/scenarios { Reply }
+import server/test_db
+import ./workshop {
+  Shop, ask_for, confirm, correct_to, declare, hand_back, hand_out, hire, manager, settle,
+  with_server, with_workshop,
+}
+
+with scenarios, Keys, keys.KeyChecks = workshop.test_keys()
+
+fn with_open_shop(scene: fn()) { with_workshop(_ => scene()) }
+
+// Takes a goldsmith through every kind of record, and leaves an issue and a return pending.
+fn set_up_goldsmith(name: Str) -> Customer {
+  (goldsmith, keeper) = (hire(name, :goldsmith), hire("keeper", :storekeeper))
+  shop = Shop { ann: goldsmith, bo: goldsmith, sam: keeper }
+  alloy = "\{\"name\":\"{name} gold\",\"share\":0.5}"
+  _ = manager().put("/alloys/{manager().post("/alloys", alloy).int_at("id")}", alloy)
+
+  id = hand_out(shop, goldsmith, "10")
+  _ = correct_to(keeper, hand_back(shop, goldsmith, id, "7").int_at("weighing.id"), "8")
+  _ = settle(manager(), id, "1.5")
+  _ = goldsmith.post("/returns/{declare(goldsmith, id, "1").int_at("id")}/cancel", "")
+  _ = declare(goldsmith, id, "1")
+  _ = goldsmith.post("/issues/{ask_for(goldsmith, "5").int_at("id")}/cancel", "")
+  _ = ask_for(goldsmith, "5")
+  _ = manager().get("/reports/losses?from=2027-03-01&to=2027-03-31")
+
+  Customer {
+    people: [goldsmith],
+    staff: [manager(), keeper],
+    staff_only: [
+      "POST DELETE /people/*",
+      "POST PUT /alloys/*",
+      "POST PUT /jobs/*",
+      "/issues/:id/confirm",
+      "/returns/:id/confirm",
+      "/weighings/:id/corrections",
+      "/issues/:id/settlements",
+      "/reports/*",
+    ],
+    never_changes: [
+      ([goldsmith], "select * from weighing"),
+      ([goldsmith], "select * from issue where stage = 'confirmed'"),
+      ([goldsmith, keeper], "select * from settlement"),
+      ([goldsmith, keeper], "select * from alloy"),
+      ([goldsmith, keeper], "select * from job"),
+      ([goldsmith, keeper], "select id, name, role, token_hash::text from person"),
+    ],
+  }
+}
+
+test "each route keeps goldsmiths apart, and each role to its own work" {
+  set_time_limit(5m)
+  access_test.run(with_open_shop, set_up_goldsmith, read_rows: test_db.rows, [
+    :shared("GET /alloys"),
+    :shared("GET /jobs"),
+  ])
+}
+
+test "no request breaks one of the database's rules, or gets a 500" (seed: sim.Seed) {
+  set_time_limit(5m)
+  request_search.run(with_open_shop, seed, set_up_goldsmith)
+}
+
+test "whatever fails, a return that's confirmed again counts once" {
+  set_time_limit(5m)
+  with_workshop(shop => {
+    id = hand_out(shop, shop.ann, "10")
+    path = "/returns/{declare(shop.ann, id, "10").int_at("id")}"
+    sam = shop.sam.with_header("idempotency-key", "k")
+    _ = simulate(() => confirm(sam, path, "10"))
+
+    expect confirm(sam, path, "10").status() == 201
+    expect shop.ann.get("/weighings").int_at("items.size") == 2
+    expect shop.ann.get("/issues/{id}").json_at("balance.returned_fine") == "7.5000000"
+  })
+}
