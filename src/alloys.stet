@@ -38,8 +38,16 @@ fn add_alloy(manager: Manager, edit tx: Tx, new: AlloyDetails) -> Created<Alloy>
     """)))
 }
 
-// Once some of the alloy has been weighed, a new share gets a 409 from the weighing's foreign key.
+// A new share for metal that has been weighed would make gold appear or vanish.
 fn replace_alloy(manager: Manager, edit tx: Tx, id: Int, new: AlloyDetails) -> Alloy {
+  weighed_otherwise = tx.one<Int>("""
+    select id from {access.weighings_seen_by(manager.staff.worker)}
+    where alloy_id = {id} and share <> {new.share} limit 1
+    """)
+  if weighed_otherwise is not none {
+    fail error.conflict("It has been weighed at its share. Add a new alloy.", code: "share_in_use")
+  }
+
   error.found(tx.execute_one<Alloy>("""
     update {access.alloys_to_manage(manager)} set name = {new.name}, share = {new.share}
     where id = {id} returning *

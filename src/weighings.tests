@@ -64,7 +64,8 @@ test "two storekeepers and a second request, all at once, make one issue" {
 test "an alloy's share is fixed once some of it has been weighed" {
   with_workshop(shop => {
     _ = hand_out(shop, shop.ann, "10")
-    expect manager().put("/alloys/1", `{"name":"18k","share":0.76}`).status() == 409
+    expect conflict(manager().put("/alloys/1", `{"name":"18k","share":0.76}`)) == "share_in_use"
+    expect database_refuses("weighing_alloy_id_share_fkey", "update alloy set share = 0.76")
     expect manager().put("/alloys/1", `{"name":"18k yellow","share":0.75}`).status() == 200
     expect manager().put("/alloys/2", `{"name":"14k","share":0.5833}`).status() == 200
   })
