@@ -1,0 +1,104 @@
+#!/usr/bin/env python3
+"""Races two copies of the built program on one database."""
+import json
+import os
+import subprocess
+import time
+import urllib.error
+import urllib.request
+from concurrent.futures import ThreadPoolExecutor
+from decimal import Decimal
+
+MANAGER = "the-manager-token-for-this-script"
+PORTS = [int(os.environ["PORT"]), int(os.environ["PORT"]) + 1]
+GOLDSMITHS, ROUNDS, AT_ONCE = 6, 10, 4
+
+
+def call(token, path, body=None, copy=0):
+    """Returns the status and the JSON. A call with a body is a POST."""
+    request = urllib.request.Request(
+        f"http://127.0.0.1:{PORTS[copy % 2]}{path}",
+        data=None if body is None else json.dumps(body).encode(),
+        headers={"authorization": f"Bearer {token}", "content-type": "application/json"},
+    )
+    try:
+        reply = urllib.request.urlopen(request, timeout=60)
+    except urllib.error.HTTPError as refusal:
+        reply = refusal
+    with reply:
+        return reply.status, json.loads(reply.read(), parse_float=Decimal)
+
+
+def created(token, path, body):
+    status, reply = call(token, path, body)
+    assert status == 201, (path, status, reply)
+    return reply
+
+
+def hire(name, role):
+    person = created(MANAGER, "/people", {"name": name, "role": role})
+    return created(MANAGER, f"/people/{person['id']}/token", {})["token"]
+
+
+def wait_until_ready(port):
+    for _ in range(300):
+        try:
+            return urllib.request.urlopen(f"http://127.0.0.1:{port}/healthz", timeout=5).close()
+        except OSError:
+            time.sleep(0.1)
+    raise SystemExit("the server didn't start")
+
+
+def race(token, path, body):
+    """Sends one request to both copies at once. Exactly one must be taken, and is returned."""
+    with ThreadPoolExecutor(AT_ONCE) as pool:
+        replies = list(pool.map(lambda copy: call(token, path, body, copy), range(AT_ONCE)))
+    assert sorted(status for status, _ in replies) == [201] + [409] * (AT_ONCE - 1), (path, replies)
+    return next(reply for status, reply in replies if status == 201)
+
+
+def work(goldsmith, keeper):
+    request = {"job_id": 1, "alloy_id": 1, "grams": 10}
+    for _ in range(ROUNDS):
+        issue = race(goldsmith, "/issues", request)["id"]
+        race(keeper, f"/issues/{issue}/confirm", {"alloy_id": 1, "grams": 10})
+        piece = {"alloy_id": 1, "grams": 9.9}
+        back = created(goldsmith, f"/issues/{issue}/returns", {"kind": "finished", **piece})["id"]
+        assert call(goldsmith, "/issues", request, copy=1)[1]["code"] == "metal_withheld"
+        race(keeper, f"/returns/{back}/confirm", piece)
+
+
+def check():
+    created(MANAGER, "/alloys", {"name": "22k", "share": 0.9167})
+    created(MANAGER, "/jobs", {"name": "ring", "allowed_loss_percent": 1})
+    keeper = hire("keeper", "storekeeper")
+    goldsmiths = [hire(f"goldsmith {n}", "goldsmith") for n in range(GOLDSMITHS)]
+    with ThreadPoolExecutor(GOLDSMITHS) as pool:
+        list(pool.map(lambda goldsmith: work(goldsmith, keeper), goldsmiths))
+
+    _, report = call(MANAGER, "/reports/losses?from=2000-01-01&to=9999-12-31")
+    lost = [goldsmith["totals"]["lost_fine"] for goldsmith in report["goldsmiths"]]
+    assert lost == [Decimal("0.09167") * ROUNDS] * GOLDSMITHS, lost
+
+    # The largest body that any route takes, and one over the server's limit.
+    largest = {"alloy_id": 1, "grams": 1_000_000, "reason": "\U0001F48D" * 2000}
+    path = f"/weighings/{call(keeper, '/weighings')[1]['items'][0]['id']}/corrections"
+    assert created(keeper, path, largest)["weighing"]["fine_grams"] == 916_700
+    assert call(keeper, path, {**largest, "reason": "x" * 70_000})[0] == 413
+
+
+servers = []
+try:
+    for port in PORTS:
+        settings = {**os.environ, "PORT": str(port), "MANAGER_TOKEN": MANAGER}
+        with open(f"server-{port}.log", "w") as log:
+            servers.append(
+                subprocess.Popen([os.environ["PROGRAM"]], env=settings, stdout=log, stderr=log)
+            )
+    for port in PORTS:
+        wait_until_ready(port)
+    check()
+finally:
+    for server in servers:
+        server.terminate()
+        server.wait()
