@@ -9,7 +9,10 @@ import server/verbs { Verbs }
 import ./access { Manager }
 import ./gold { FineGrams }
 
-pub fn add_routes(edit router: http.Router<Text>) { router.read("GET /reports/losses", report) }
+pub fn add_routes(edit router: http.Router<Text>) {
+  // A report on 100,000 jobs takes about a second, so the usual CPU limit could stop it.
+  router.with(http.Options { cpu: 5s }, group => group.read("GET /reports/losses", report))
+}
 
 // What was issued, less what was returned, is what was lost or is outstanding, less any surplus.
 // A surplus is kept apart, so that one on one issue can't hide a loss on another.
