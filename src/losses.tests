@@ -97,3 +97,22 @@ test "the report is for the manager, and needs a real period" {
     expect losses("from=0001-01-01&to=9999-12-31").json_at("goldsmiths") == "[]"
   })
 }
+
+fn line_of(goldsmith_id: Int, lost: FineGrams, outstanding: FineGrams) -> GoldsmithLine {
+  totals = Totals {
+    issues: 2,
+    issued_fine: 100,
+    returned_fine: 100 - lost - outstanding,
+    lost_fine: lost,
+    outstanding_fine: outstanding,
+    surplus_fine: 0,
+  }
+
+  line = Line { job_id: 1, job: "ring", alloy_id: 1, alloy: "18k", totals }
+  GoldsmithLine { goldsmith_id, goldsmith: "Alex", line }
+}
+
+test "namesakes stay apart, and a tie goes by what's outstanding and then by id" {
+  lines = [line_of(4, 1, 0), line_of(2, 1, 0), line_of(5, 1, 9), line_of(3, 0, 50)]
+  expect rank(lines).map(goldsmith => goldsmith.id) == [5, 2, 4, 3]
+}
