@@ -28,3 +28,21 @@ The spec is silent on these. Each line says what the program does today.
 6. Every gram issued shows in the loss report, as returned, lost or still outstanding. Settling a
    shortfall doesn't hide it.
 7. A goldsmith sees and changes only their own issues and returns.
+
+## Other rules that a user would notice
+- A goldsmith has at most one pending issue. Whether they're clear is checked when they sign, and
+  again when the storekeeper confirms.
+- An issue keeps the allowance that its job had when it was signed.
+- The storekeeper and the manager may declare a return for a goldsmith, as when clearing a bench.
+- A pending return neither releases nor withholds metal.
+- An issue that's accounted for still takes returns and corrections. If one puts it out of balance,
+  metal is withheld again, however old the issue is.
+- The manager may correct a weight, but not confirm one. Only the latest weighing of some metal can
+  be corrected, and a correction to 0 voids it.
+- An alloy's name is unique. Its share can be changed only until some of it has been weighed. After
+  that, add a new alloy, and correct any weighing that should have named it.
+- A settlement also covers a smaller difference on the same side, so gold that turns up later isn't
+  held against anyone. A larger difference needs a new settlement.
+- In the report, ties go to whoever has more outstanding, and then to whoever was added first. A
+  corrected issue counts under its corrected alloy.
+- A weight, and an issue's fine total on either side, is at most a tonne.

@@ -2,3 +2,90 @@
 
 An HTTP service on Postgres that tracks the gold issued to goldsmiths, and withholds more until
 their earlier metal is accounted for.
+
+A goldsmith signs metal out for a job, and later declares what they bring back. The storekeeper
+confirms each weight and alloy, and only those readings count, so metal should leave the safe only
+once its issue is confirmed. An issue is `matched` when the fine weight returned is within the job's
+allowance of the fine weight issued. While it's `outstanding` or in `surplus`, that goldsmith gets
+no more.
+
+A difference ends with another return, a correction or a settlement. To settle, the storekeeper
+first confirms or cancels the issue's pending returns. The manager then names the exact
+`missing_fine` and a reason, such as "written off" or "paid for". The issue becomes `settled`, and
+the loss stays in the report. NOTES.md has the finer rules, and the questions for the owner.
+
+## Running it
+It needs Postgres 14 or later and an empty database, where it makes its own tables. It listens on
+127.0.0.1:8080, unless you set HOST and PORT. Several copies can share the database.
+
+    stet build
+    export DATABASE_URL=postgres://localhost/gold
+    export MANAGER_TOKEN=$(openssl rand -hex 16)
+    tmp/main &
+
+On a new database, this goes from an empty workshop to its first report:
+
+    api() { curl -s -w '\n' -H "Authorization: Bearer $1" "127.0.0.1:8080$2" ${3:+--json "$3"}; }
+    api $MANAGER_TOKEN /alloys '{"name": "18k yellow", "share": 0.75}'
+    api $MANAGER_TOKEN /jobs '{"name": "Signet ring", "allowed_loss_percent": 2}'
+    api $MANAGER_TOKEN /people '{"name": "Ann", "role": "goldsmith"}'
+    api $MANAGER_TOKEN /people '{"name": "Sam", "role": "storekeeper"}'
+    ANN=$(api $MANAGER_TOKEN /people/2/token '{}' | cut -d'"' -f4)
+    SAM=$(api $MANAGER_TOKEN /people/3/token '{}' | cut -d'"' -f4)
+
+    api $ANN /issues '{"job_id": 1, "alloy_id": 1, "grams": 20}'
+    api $SAM /issues/1/confirm '{"alloy_id": 1, "grams": 20}'
+    api $ANN /issues/1/returns '{"kind": "finished", "alloy_id": 1, "grams": 19}'
+    api $SAM /returns/1/confirm '{"alloy_id": 1, "grams": 19}'
+    api $ANN /issues '{"job_id": 1, "alloy_id": 1, "grams": 5}'   # refused: metal_withheld
+    api $MANAGER_TOKEN /issues/1/settlements '{"missing_fine": 0.75, "reason": "written off"}'
+    api $MANAGER_TOKEN "/reports/losses?from=2027-01-01&to=2099-12-31"
+
+## Routes
+| Route | Who | Body, or a list's filters |
+|-|-|-|
+| `POST /people` | manager | `name`, `role`: goldsmith, storekeeper or manager |
+| `POST`, `DELETE /people/:id/token` | manager | Replaces or revokes the token, which is shown once |
+| `POST /alloys`, `PUT /alloys/:id` | manager | `name`, `share` |
+| `POST /jobs`, `PUT /jobs/:id` | manager | `name`, `allowed_loss_percent` |
+| `POST /issues` | goldsmith | `job_id`, `alloy_id`, `grams` |
+| `POST /issues/:id/returns` | anyone | `kind`: finished, filings or unused, `alloy_id`, `grams` |
+| `POST /issues/:id/confirm`, `/returns/:id/confirm` | storekeeper | `alloy_id`, `grams` |
+| `POST /issues/:id/cancel`, `/returns/:id/cancel` | anyone | Only while it's pending |
+| `POST /weighings/:id/corrections` | storekeeper, manager | `alloy_id`, `grams`, `reason` |
+| `POST /issues/:id/settlements` | manager | `missing_fine`, which is negative for a surplus, `reason` |
+| `GET /reports/losses` | manager | `from` and `to`, both included, and optionally `job_id`, `alloy_id` |
+| `GET /issues` | anyone | `goldsmith_id`, `job_id`, `standing`, `stage`: pending, confirmed or canceled |
+| `GET /returns` | anyone | `issue_id`, `stage` |
+| `GET /weighings`, `/settlements` | anyone | `issue_id` |
+| `GET /issues/:id`, `/me`, `/people`, `/alloys`, `/jobs` | anyone | |
+
+- "Anyone" has signed in, and a goldsmith reaches only their own records. `GET /healthz` is public.
+- Grams have up to 3 decimal places, a share 4 and a percentage 2. A number that would have to be
+  rounded is refused. Fine weights are grams with 7 places. Enter a piece's metal without its stones.
+- A list has `items`, up to 100 or `limit`, and a `next` to pass as `after` if there are more.
+- A refusal has an `error`, and for the workshop's rules a 409 and a `code`. To retry a write safely,
+  send it with an `Idempotency-Key` header.
+- The report ranks goldsmiths by `lost_fine`, which is what's missing from their matched and settled
+  issues, with a line for each job and alloy. Metal that's still at the bench, or short and not yet
+  settled, is `outstanding_fine`. A surplus is shown apart, and never offsets a loss.
+
+## What's proved, checked and tested
+**Proved,** for every weight, share and allowance:
+- A fine weight is exactly the weight times the share, so weighing metal in lots changes no total.
+- Given its totals, an issue is matched exactly when they differ by no more than the allowance, and
+  otherwise settled exactly when its settlement covers the difference. Someone who hands back
+  everything is matched, and someone who hands back nothing isn't.
+- Counting a weighing moves one total, by exactly its fine weight less the one that it replaces.
+- A balance takes a settlement only if it's open and the amount is exact, and its totals don't move.
+- The report's goldsmiths are in order of their loss. Finding and adding up the losses is only tested.
+
+**Checked by the database on every commit,** whichever route or program writes (src/database.stet):
+- No issue is confirmed while another of that goldsmith's is outstanding or in surplus.
+- Only a storekeeper confirms a weight, nobody weighs their own metal, and only a manager settles.
+- No weighing or settlement is updated or deleted, and no share that has been used is changed.
+- An issue's totals and standing agree with its weighings and its latest settlement.
+
+**Only tested:** sign-in, who may call and see what, retries and crashes, and the report's figures.
+Generated days in the workshop are compared with a plain model, and a script races two copies of the
+built program on one database.
