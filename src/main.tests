@@ -17,7 +17,14 @@ fn with_open_shop(scene: fn()) { with_workshop(_ => scene()) }
 
 // Takes a goldsmith through every kind of record, and leaves an issue and a return pending.
 fn set_up_goldsmith(name: Str) -> Customer {
+  // The access test copies the set-up's first request to each route, and before it tries a read,
+  // repeats the write that came just before that read here. If that's POST /people/:id/token, it
+  // signs the first person hired out. So that has to be someone whom the test doesn't need.
+  spare_id = hire("spare", :goldsmith).get("/me").int_at("id")
+  _ = manager().delete("/people/{spare_id}/token")
+
   (goldsmith, keeper) = (hire(name, :goldsmith), hire("keeper", :storekeeper))
+  expect keeper.get("/me").text_at("role") == "storekeeper"
   shop = Shop { ann: goldsmith, bo: goldsmith, sam: keeper }
   alloy = "\{\"name\":\"{name} gold\",\"share\":0.5}"
   _ = manager().put("/alloys/{manager().post("/alloys", alloy).int_at("id")}", alloy)
