@@ -1,6 +1,10 @@
 import keys
-import server/scenarios { anonymous, served_routes }
-import ./workshop { hire, manager, with_workshop }
+import server/scenarios { Reply, TestClient, anonymous, served_routes }
+import server/two_worlds
+import ./workshop {
+  Shop, ask_for, correct_to, declare, hand_back, hand_out, hire, manager, open_shop, settle,
+  with_server, with_workshop,
+}
 
 with scenarios, Keys, keys.KeyChecks = workshop.test_keys()
 
@@ -43,5 +47,110 @@ test "every route lets in exactly its own roles, and nobody who has left" {
       admitted = statuses.filter(((_, status)) => status != 403).map(((role, _)) => role)
       expect (route, admitted) == (route, roles_for(route))
     }
+  })
+}
+
+// Leaves the goldsmith one more issue, return and settlement, and two weighings. They're then
+// clear.
+fn lose_a_little(shop: Shop, goldsmith: TestClient) {
+  id = hand_out(shop, goldsmith, "10")
+  _ = hand_back(shop, goldsmith, id, "8")
+  expect settle(manager(), id, "1.5").status() == 201
+}
+
+fn ids_in(page: Reply) -> List<Int> {
+  List.filled_by(page.int_at("items.size"), at => page.int_at("items.{at}.id"))
+}
+
+// Reads a whole list, one item to a page. `filter` is empty or begins with &.
+fn ids_by_pages(client: TestClient, path: Str, filter: Str = "") -> List<Int> {
+  var ids = List<Int>(), after = ""
+  loop {
+    page = client.get("{path}?limit=1&after={after}{filter}")
+    ids.append(ids_in(page))
+    if not page.body.contains(`"next":"`) { return ids }
+    after = page.text_at("next")
+  }
+}
+
+test "every page of a list has only the goldsmith's own records, and none is skipped" {
+  with_workshop(shop => {
+    for goldsmith in [shop.bo, shop.ann, shop.bo, shop.ann, shop.bo] {
+      lose_a_little(shop, goldsmith)
+    }
+
+    lists: List<(Text, List<Int>, List<Int>)> = [
+      ("/issues", [4, 2], [5, 3, 1]),
+      ("/returns", [4, 2], [5, 3, 1]),
+      ("/settlements", [4, 2], [5, 3, 1]),
+      ("/weighings", [8, 7, 4, 3], [10, 9, 6, 5, 2, 1]),
+    ]
+
+    for (path, anns, bos) in lists {
+      expect ids_by_pages(shop.ann, path) == anns and ids_by_pages(shop.bo, path) == bos
+      expect ids_by_pages(shop.sam, path) == (anns + bos).sorted().reversed()
+
+      // A cursor that was given to someone else brings none of their rights with it.
+      for other in [shop.bo, shop.sam] {
+        after = other.get("{path}?limit=1").text_at("next")
+        expect ids_in(shop.ann.get("{path}?after={after}")) == anns
+      }
+    }
+
+    for path in ["/returns", "/settlements", "/weighings"] {
+      expect ids_by_pages(shop.ann, path, "&issue_id=3").is_empty()
+    }
+
+    expect ids_by_pages(shop.bo, "/weighings", "&issue_id=3") == [6, 5]
+    expect ids_by_pages(shop.bo, "/returns", "&issue_id=3") == [3]
+    expect ids_by_pages(shop.bo, "/settlements", "&issue_id=3") == [3]
+  })
+}
+
+test "a goldsmith who reuses another's idempotency key isn't sent their reply" {
+  with_workshop(shop => {
+    expect ask_for(shop.ann.with_header("idempotency-key", "k"), "10").int_at("goldsmith_id") == 2
+    expect ask_for(shop.bo.with_header("idempotency-key", "k"), "10").int_at("goldsmith_id") == 3
+  })
+}
+
+// Ids count everyone's records, so that Ann has some isn't a secret. What's in them is. So both
+// worlds have as many of each kind, but differ in weights, alloys, stages and standings.
+test "nothing that Bo is sent, even a refusal, depends on what's in Ann's records" {
+  set_time_limit(5m)
+  two_worlds.run(with_server, worlds => {
+    shop = open_shop()
+    lose_a_little(shop, shop.bo)
+    _ = worlds.secretly_either(
+      owner: shop.ann,
+      outsiders: [shop.bo, anonymous()],
+      () => {
+        id = hand_out(shop, shop.ann, "10")
+        _ = hand_back(shop, shop.ann, id, "8")
+        _ = settle(manager(), id, "1.5")
+        next = ask_for(shop.ann, "5")
+        _ = declare(shop.ann, id, "1")
+        _ = correct_to(shop.sam, 4, "9")
+        next
+      },
+      () => {
+        id = hand_out(shop, shop.ann, "20", workshop.gold_14k, workshop.chain)
+        _ = hand_back(shop, shop.ann, id, "30", workshop.gold_14k)
+        _ = settle(manager(), id, "-5.85")
+        next = shop.ann.post("/issues/{ask_for(shop.ann, "7").int_at("id")}/cancel", "")
+        _ = shop.ann.post("/returns/{declare(shop.ann, id, "2").int_at("id")}/cancel", "")
+        _ = correct_to(shop.sam, 4, "3")
+        next
+      },
+    )
+
+    for id in 1..=3 {
+      _ = declare(shop.bo, id, "1")
+      _ = shop.bo.post("/issues/{id}/cancel", "")
+      _ = shop.bo.post("/returns/{id}/cancel", "")
+    }
+
+    _ = ask_for(shop.bo, "1")
+    worlds.also_get(["/issues?standing=outstanding", "/issues?stage=pending", "/returns?limit=1"])
   })
 }
