@@ -1,8 +1,9 @@
 import keys
 import server/scenarios { Reply, kill, start, wait }
+import server/test_db
 import ./workshop {
   ask_for, chain, confirm, correct_to, gold_14k, hand_back, hand_out, manager, settle,
-  with_workshop,
+  with_workshop, write_directly,
 }
 
 with scenarios, Keys, keys.KeyChecks = workshop.test_keys()
@@ -76,6 +77,70 @@ test "an issue counts on the day it left the safe, under its corrected alloy" {
     expect first.json_at("goldsmiths.0.totals.issued_fine") == "5.8500000"
     second = losses("from=2027-03-02&to=2027-03-02")
     expect second.int_at("goldsmiths.size") == 1 and second.text_at("goldsmiths.0.name") == "bo"
+  })
+}
+
+// No request can be timed to the microsecond, so this writes what confirming an issue does. It's
+// for a new goldsmith, who's named after that moment.
+fn hand_out_at(moment: Str) {
+  write_directly("""
+    with smith as (insert into person (name, role) values ({moment}, 'goldsmith') returning id),
+      issued as (
+        insert into issue (goldsmith_id, job_id, signed_alloy_id, signed_grams,
+          allowed_loss_percent, stage, issued_fine, standing)
+        select id, 1, 1, 4, 2, 'confirmed', 3, 'outstanding' from smith returning id, goldsmith_id)
+    insert into weighing
+      (issue_id, goldsmith_id, alloy_id, share, grams, fine_grams, weighed_by, weighed_at)
+    select id, goldsmith_id, 1, 0.75, 4, 3, 4, {moment}::text::timestamptz from issued
+    """)
+}
+
+fn names_between(from: Str, to: Str) -> List<Text> {
+  reply = losses("from={from}&to={to}")
+  List.filled_by(reply.int_at("goldsmiths.size"), at => reply.text_at("goldsmiths.{at}.name"))
+}
+
+// Changes the zone that the database's new connections start in, and restarts the server.
+fn set_database_zone(zone: Str) {
+  write_directly("""
+    create function set_zone(zone text) returns void language plpgsql as $$ begin
+      execute format('alter database %I set timezone = %L', current_database(), zone);
+    end $$
+    """)
+  write_directly("select set_zone({zone})")
+  expect test_db.rows("""
+    select setconfig[1] from pg_db_role_setting join pg_database on oid = setdatabase
+    where datname = current_database()
+    """)
+    == [["TimeZone={zone}"]]
+  kill()
+  start([])
+}
+
+test "midnight in UTC belongs to the day that it begins, whatever the database's time zone" {
+  // These are 14 hours ahead, and 8 behind until the clocks change on March 14.
+  zone = each("UTC", "Pacific/Kiritimati", "America/Los_Angeles")
+  with_workshop(shop => {
+    set_database_zone(zone)
+    moments: List<Text> = [
+      "2027-03-13T23:59:59.999999Z",
+      "2027-03-14T00:00:00Z",
+      "2027-03-14T23:59:59.999999Z",
+      "2027-03-15T00:00:00Z",
+    ]
+
+    for moment in moments { hand_out_at(moment) }
+    expect names_between("2027-03-13", "2027-03-13") == moments[..1]
+    expect names_between("2027-03-14", "2027-03-14") == moments[1..3]
+    expect names_between("2027-03-15", "2027-03-15") == moments[3..]
+    expect names_between("2027-03-13", "2027-03-14") == moments[..3]
+    expect names_between("2027-03-14", "9999-12-31") == moments[1..]
+
+    // The server's own weighings are dated in UTC too.
+    id = hand_out(shop, shop.ann, "10")
+    weighed_at = shop.ann.get("/weighings?issue_id={id}").text_at("items.0.weighed_at")
+    expect weighed_at.starts_with("2027-03-01T09:0")
+    expect names_between("2027-03-01", "2027-03-01") == ["ann"]
   })
 }
 

@@ -139,3 +139,10 @@ pub fn database_refuses(rule: Str, statement: Sql) -> Bool {
 
   false
 }
+
+// Like `database_refuses`, for a statement that has to work.
+pub fn write_directly(statement: Sql) {
+  with db.Pool = db.new_pool(), db.Db = test_db.of_scene() {
+    _ = db.execute(db.unchecked(statement))
+  }
+}
