@@ -14,9 +14,8 @@ pub fn add_routes(edit router: http.Router<Text>) {
   router.with(http.Options { cpu: 5s }, group => group.read("GET /reports/losses", report))
 }
 
-// What was issued, less what was returned, is what was lost or is outstanding, less any surplus.
 // A surplus is kept apart, so that one on one issue can't hide a loss on another.
-data Totals is Json, Row {
+type Totals is Json, Row {
   issues: Int,
   issued_fine: FineGrams,
   returned_fine: FineGrams,
@@ -24,6 +23,9 @@ data Totals is Json, Row {
   outstanding_fine: FineGrams,  // Still at the bench, or short and not yet settled.
   surplus_fine: FineGrams,
 }
+  // Every gram issued shows. A line's totals are tested for this as they're read from the database.
+  claim @issued_fine - @returned_fine == @lost_fine + @outstanding_fine - @surplus_fine
+  claim @lost_fine >= 0 and @outstanding_fine >= 0 and @surplus_fine >= 0
 
 // One goldsmith's issues of one alloy for one job.
 data Line is Json, Row { job_id: Int, job: Text, alloy_id: Int, alloy: Text, totals: Totals }
@@ -36,6 +38,13 @@ data Report is Json { from: Date, to: Date, goldsmiths: List<Goldsmith> }
 data Question is http.Query { from: Date, to: Date, job_id: Int?, alloy_id: Int? }
 
 fn report(manager: Manager, question: Question) -> Report {
+  // The reply is made from all the lines that were found for this question.
+  claim if succeeds {
+    any find_lines(_, asked) returned lines {
+      asked == question and result.goldsmiths == rank(lines)
+    }
+  }
+
   if question.to < question.from { fail error.bad_request("The period ends before it begins.") }
   Report { from: question.from, to: question.to, goldsmiths: rank(find_lines(manager, question)) }
 }
@@ -75,28 +84,107 @@ fn find_lines(manager: Manager, question: Question) -> List<GoldsmithLine> {
     """)
 }
 
-// Each goldsmith's lines keep their order.
+spec fn is_total_of(totals: Totals, lines: [Line]) -> Bool {
+  totals.issues == lines.sum(line => line.totals.issues)
+    and totals.issued_fine == lines.sum(line => line.totals.issued_fine)
+    and totals.returned_fine == lines.sum(line => line.totals.returned_fine)
+    and totals.lost_fine == lines.sum(line => line.totals.lost_fine)
+    and totals.outstanding_fine == lines.sum(line => line.totals.outstanding_fine)
+    and totals.surplus_fine == lines.sum(line => line.totals.surplus_fine)
+}
+
+// They have their own name, exactly their own lines in the same order, and the sums of those.
+spec fn is_entry_for(listed: Goldsmith, lines: [GoldsmithLine]) -> Bool {
+  own = lines.filter(each => each.goldsmith_id == listed.id)
+  own.size > 0
+    and listed.name == own[0].goldsmith
+    and listed.by_job_and_alloy == own.map(each => each.line)
+    and is_total_of(listed.totals, listed.by_job_and_alloy)
+}
+
+spec fn ranks_before(first: Goldsmith, second: Goldsmith) -> Bool {
+  (a, b) = (first.totals, second.totals)
+  if a.lost_fine != b.lost_fine { return a.lost_fine > b.lost_fine }
+  if a.outstanding_fine != b.outstanding_fine { return a.outstanding_fine > b.outstanding_fine }
+  first.id < second.id
+}
+
 fn rank(lines: [GoldsmithLine]) -> List<Goldsmith> {
+  // Everyone who has a line is listed, and only once.
+  claim every each in lines {
+    any listed in result { listed.id == each.goldsmith_id }
+  }
+
+  claim every i in 0..result.size {
+    every j in 0..i { result[i].id != result[j].id }
+  }
+
+  claim every listed in result { is_entry_for(listed, lines) }
+
   claim every i in 1..result.size { result[i - 1].totals.lost_fine >= result[i].totals.lost_fine }
+  claim every i in 1..result.size { ranks_before(result[i - 1], result[i]) }
 
-  var goldsmiths = lines
-    .group_by(each => (each.goldsmith_id, each.goldsmith))
-    .map(((id, name), own) => {
-      by_job_and_alloy = own.map(each => each.line)
-      Goldsmith { id, name, totals: add_up(by_job_and_alloy), by_job_and_alloy }
-    })
+  // No loss drops out of the report, or is counted twice.
+  claim result.sum(listed => listed.totals.lost_fine.units)
+    == lines.sum(each => each.line.totals.lost_fine.units)
 
+  by_goldsmith = lines.group_by(each => each.goldsmith_id)
+  spec groups = by_goldsmith.entry_list()
+  var goldsmiths = List<Goldsmith>()
+  for id, own in by_goldsmith {
+    invariant goldsmiths.size + _rest.size() == groups.size
+    invariant every i, listed in goldsmiths {
+      listed.id == groups[i].key and is_entry_for(listed, lines)
+    }
+
+    invariant goldsmiths.sum(listed => listed.totals.lost_fine.units)
+      == groups[..goldsmiths.size].sum(
+        done => done.value.sum(each => each.line.totals.lost_fine.units)
+      )
+
+    by_job_and_alloy = own.map(each => each.line)
+    totals = add_up(by_job_and_alloy)
+    goldsmiths.push(Goldsmith { id, name: own[0].goldsmith, totals, by_job_and_alloy })
+  }
+
+  proof sum_by_groups(
+    lines,
+    each => each.goldsmith_id,
+    by_goldsmith,
+    each => each.line.totals.lost_fine.units,
+  )
   goldsmiths.sort_by(each => (-each.totals.lost_fine, -each.totals.outstanding_fine, each.id))
   goldsmiths
 }
 
 fn add_up(lines: [Line]) -> Totals {
+  claim is_total_of(result, lines)
+
+  var sum = Totals {
+    issues: 0,
+    issued_fine: 0,
+    returned_fine: 0,
+    lost_fine: 0,
+    outstanding_fine: 0,
+    surplus_fine: 0,
+  }
+
+  for at, line in lines {
+    invariant is_total_of(sum, lines[..at])
+
+    sum = sum.plus(line.totals)
+  }
+
+  sum
+}
+
+fn Totals.plus(self, other: Totals) -> Totals {
   Totals {
-    issues: lines.sum(line => line.totals.issues),
-    issued_fine: lines.sum(line => line.totals.issued_fine),
-    returned_fine: lines.sum(line => line.totals.returned_fine),
-    lost_fine: lines.sum(line => line.totals.lost_fine),
-    outstanding_fine: lines.sum(line => line.totals.outstanding_fine),
-    surplus_fine: lines.sum(line => line.totals.surplus_fine),
+    issues: @issues + other.issues,
+    issued_fine: @issued_fine + other.issued_fine,
+    returned_fine: @returned_fine + other.returned_fine,
+    lost_fine: @lost_fine + other.lost_fine,
+    outstanding_fine: @outstanding_fine + other.outstanding_fine,
+    surplus_fine: @surplus_fine + other.surplus_fine,
   }
 }

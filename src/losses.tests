@@ -55,6 +55,18 @@ test "a surplus doesn't hide a loss, and metal at the bench isn't one" {
   })
 }
 
+test "a report whose lines would hide some gold is never sent" {
+  with_workshop(shop => {
+    _ = hand_out(shop, shop.ann, "10")
+    expect losses().status() == 200
+
+    // With this standing, the 7.5 g at Ann's bench would be neither lost nor outstanding.
+    write_directly("alter table issue drop constraint standing_is_right")
+    write_directly("update issue set standing = 'surplus'")
+    expect losses().status() == 500
+  })
+}
+
 // The clock starts just after 09:00 UTC. Time passes quickest while the server is off.
 fn skip(time: Duration) {
   kill()
