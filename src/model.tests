@@ -1,18 +1,22 @@
 // Runs generated days in the workshop on both the server and a plain model, which is written from
 // the spec and NOTES.md, in whole numbers, and calls none of the server's code.
+import json { Json }
 import keys
-import server/scenarios { TestClient }
+import server/scenarios { TestClient, move_clock }
 import ./workshop {
   Shop, ask_for, confirm, correct_to, declare, hand_back, manager, settle, with_workshop,
 }
 
 with scenarios, Keys, keys.KeyChecks = workshop.test_keys()
 
-type Smith = ann | bo
+table Smith | id: Int {
+  ann       | 2
+  bo        | 3
+}
 
-table Alloy | id: Int | ten_thousandths: Int {
-  rich      | 1       | 7500
-  poor      | 2       | 5850
+table Alloy | id: Int | title: Str | ten_thousandths: Int {
+  rich      | 1       | "18k"      | 7500
+  poor      | 2       | "14k"      | 5850
 }
 
 table Job | id: Int | percent: Int {
@@ -41,6 +45,7 @@ type Action =
   | declare_only(Back)
   | correct(Back, Metal)
   | settle(Back)
+  | next_day
 
 type Actions = List<Action> where it.size <= 24
 
@@ -53,12 +58,27 @@ fn decimal(units: Int, places: Int) -> Text {
   "{sign}{units.abs() / one}.{(units.abs() % one).zero_pad(places)}"
 }
 
-data Issue { id: Int, smith: Smith, job: Job, settled: Int = 0, has_unweighed_return: Bool = false }
+// Days are those of March 2027.
+const last_day = 3
+
+data Issue {
+  id: Int,
+  smith: Smith,
+  job: Job,
+  day_weighed: Int = 0,
+  settled: Int = 0,
+  has_unweighed_return: Bool = false,
+}
 
 // Only the latest weighing of each lot of metal.
 data Weighing { id: Int, issue_id: Int, is_return: Bool, metal: Metal }
 
-data Model { requests: List<Issue> = [], issues: List<Issue> = [], weighings: List<Weighing> = [] }
+data Model {
+  today: Int = 1,
+  requests: List<Issue> = [],
+  issues: List<Issue> = [],
+  weighings: List<Weighing> = [],
+}
 
 fn Model.total(self, issue: Issue, is_return: Bool) -> Int {
   @weighings
@@ -76,12 +96,6 @@ fn Model.is_accounted_for(self, issue: Issue) -> Bool {
 
 fn Model.is_clear(self, smith: Smith) -> Bool {
   @issues.all(issue => issue.smith != smith or @is_accounted_for(issue))
-}
-
-fn Model.lost(self, smith: Smith) -> Int {
-  @issues
-    .filter(issue => issue.smith == smith and @is_accounted_for(issue))
-    .sum(issue => max(@missing(issue), 0))
 }
 
 fn client(shop: Shop, smith: Smith) -> TestClient {
@@ -106,7 +120,7 @@ fn Model.act(edit self, shop: Shop, action: Action) {
       reply = confirm(shop.sam, "/issues/{issue_id}", metal.grams(), metal.alloy.id)
       expect reply.status() == if @is_clear(smith) { 201 } else { 409 }
       if not @is_clear(smith) { return }
-      @issues.push(@requests.remove(at))
+      @issues.push(Issue { ..@requests.remove(at), day_weighed: @today })
       @weighings.push(Weighing {
         id: reply.int_at("weighing.id"),
         issue_id,
@@ -139,31 +153,120 @@ fn Model.act(edit self, shop: Shop, action: Action) {
       expect reply.status() == if is_allowed { 201 } else { 409 }
       if is_allowed { @issues[at].settled = missing }
     }
-  }
-}
-
-fn Model.expect_same_report(self) {
-  report = manager().get("/reports/losses?from=2027-03-01&to=2027-03-01")
-  smiths = Smith.all.filter(smith => @issues.any(issue => issue.smith == smith))
-  expect report.int_at("goldsmiths.size") == smiths.size
-  for rank, most in smiths.map(smith => @lost(smith)).sorted().reversed() {
-    smith = Smith.from_name(report.text_at("goldsmiths.{rank}.name")) else panic("a stranger")
-    own = @issues.filter(issue => issue.smith == smith)
-    issued = own.sum(issue => @total(issue, false))
-    returned = own.sum(issue => @total(issue, true))
-    surplus = own.sum(issue => max(-@missing(issue), 0))
-    expect @lost(smith) == most
-    for (field, units) in [
-      ("issued_fine", issued),
-      ("returned_fine", returned),
-      ("lost_fine", most),
-      ("surplus_fine", surplus),
-      ("outstanding_fine", issued + surplus - returned - most),
-    ] {
-      expect report.json_at("goldsmiths.{rank}.totals.{field}") == decimal(units, 7)
+    :next_day => if @today < last_day {
+      move_clock(24h)
+      @today += 1
     }
   }
 }
+
+// ## The report
+
+type Fine = Decimal(7)
+
+data Totals is Json {
+  issues: Int,
+  issued_fine: Fine,
+  returned_fine: Fine,
+  lost_fine: Fine,
+  outstanding_fine: Fine,
+  surplus_fine: Fine,
+}
+
+data Line is Json { job_id: Int, job: Text, alloy_id: Int, alloy: Text, totals: Totals }
+data Entry is Json { id: Int, name: Text, totals: Totals, by_job_and_alloy: List<Line> }
+
+data Question { from: Int = 1, to: Int = last_day, job: Job? = none, alloy: Alloy? = none }
+
+fn Model.alloy_of(self, issue: Issue) -> Alloy {
+  @weighings.first_where(each => each.issue_id == issue.id and not each.is_return)?.metal.alloy
+    else panic("an issue is weighed as it's confirmed")
+}
+
+fn Model.totals(self, issues: [Issue]) -> Totals {
+  short = issues.filter(issue => @missing(issue) > 0)
+  Totals {
+    issues: issues.size,
+    issued_fine: Fine.units(issues.sum(issue => @total(issue, false))),
+    returned_fine: Fine.units(issues.sum(issue => @total(issue, true))),
+    lost_fine: Fine.units(
+      short.filter(issue => @is_accounted_for(issue)).sum(issue => @missing(issue))
+    ),
+    outstanding_fine: Fine.units(
+      short.filter(issue => not @is_accounted_for(issue)).sum(issue => @missing(issue))
+    ),
+    surplus_fine: Fine.units(issues.sum(issue => max(-@missing(issue), 0))),
+  }
+}
+
+// The sorts are stable, so what's tied on both figures stays in the order of its ids.
+fn Totals.worst_first(self) -> (Fine, Fine) { (-@lost_fine, -@outstanding_fine) }
+
+fn Model.lines(self, issues: [Issue]) -> List<Line> {
+  var lines = List<Line>()
+  for job in Job.all {
+    for alloy in Alloy.all {
+      own = issues.filter(issue => issue.job == job and @alloy_of(issue) == alloy)
+      if own.is_empty() { continue }
+      totals = @totals(own)
+      lines.push(Line {
+        job_id: job.id,
+        job: job.name,
+        alloy_id: alloy.id,
+        alloy: alloy.title,
+        totals,
+      })
+    }
+  }
+
+  lines.sorted_by(line => line.totals.worst_first())
+}
+
+fn Model.report(self, question: Question) -> List<Entry> {
+  asked_for = @issues.filter(issue => {
+    question.from <= issue.day_weighed <= question.to
+      and (question.job is none or question.job == issue.job)
+      and (question.alloy is none or question.alloy == @alloy_of(issue))
+  })
+
+  var entries = List<Entry>()
+  for smith in Smith.all {
+    own = asked_for.filter(issue => issue.smith == smith)
+    if own.is_empty() { continue }
+    entries.push(Entry {
+      id: smith.id,
+      name: smith.name,
+      totals: @totals(own),
+      by_job_and_alloy: @lines(own),
+    })
+  }
+
+  entries.sorted_by(entry => entry.totals.worst_first())
+}
+
+fn Model.expect_same_report(self, question: Question) {
+  var path = "/reports/losses?from=2027-03-0{question.from}&to=2027-03-0{question.to}"
+  if question.job is some(job) { path.add("&job_id={job.id}") }
+  if question.alloy is some(alloy) { path.add("&alloy_id={alloy.id}") }
+  expect manager().get(path).json_at("goldsmiths") == json.encode(@report(question))
+}
+
+fn every_question() -> List<Question> {
+  jobs: List<Job?> = [none, :ring, :chain]
+  alloys: List<Alloy?> = [none, :rich, :poor]
+  var questions = List<Question>()
+  for from in 1..=last_day {
+    for to in from..=last_day {
+      for job in jobs {
+        questions.append(alloys.map(alloy => Question { from, to, job, alloy }))
+      }
+    }
+  }
+
+  questions
+}
+
+// ## The tests
 
 // Ann starts with metal at her bench, so that most actions have something to act on.
 const opening: List<Action> = [
@@ -172,15 +275,49 @@ const opening: List<Action> = [
   :sign_out(:bo, :chain),
 ]
 
-test "the server agrees with a plain model of the workshop" (actions: Actions) {
-  set_time_limit(5m)
+fn compare(actions: [Action]) {
   with_workshop(shop => {
     var model = Model {}
     for action in opening + actions {
       model.act(shop, action)
-      model.expect_same_report()
+      model.expect_same_report(Question {})
     }
 
     for smith in Smith.all { model.act(shop, :sign_out(smith, :ring)) }
+    for question in every_question() { model.expect_same_report(question) }
   })
+}
+
+test "the server agrees with a plain model of the workshop" (actions: Actions) {
+  set_time_limit(5m)
+  compare(actions)
+}
+
+fn rich(amount: Amount) -> Metal { Metal { alloy: :rich, amount } }
+fn poor(amount: Amount) -> Metal { Metal { alloy: :poor, amount } }
+
+// Generated actions seldom clear a goldsmith often enough to give them several lines.
+test "the report agrees with the model when a goldsmith has a line for each job and alloy" {
+  compare([
+    :give_back(0, rich(:just_enough)),
+    :sign_out(:ann, :chain),
+    :next_day,
+    :confirm_issue(:ann, poor(:whole)),
+    :give_back(0, poor(:whole)),
+    :sign_out(:ann, :chain),
+    :confirm_issue(:ann, rich(:whole)),
+    :give_back(0, rich(:whole)),  // Her two lines for the chain are now tied.
+    :sign_out(:ann, :ring),
+    :confirm_issue(:ann, rich(:scraps)),
+    :next_day,
+    :correct(0, poor(:scraps)),
+    :settle(0),
+    :sign_out(:ann, :ring),
+    :confirm_issue(:ann, rich(:just_enough)),
+    :give_back(0, rich(:just_short)),  // This is a second issue on her first line.
+    :give_back(2, poor(:speck)),
+    :confirm_issue(:bo, poor(:scraps)),
+    :give_back(0, rich(:scraps)),
+    :settle(0),
+  ])
 }
