@@ -2,9 +2,9 @@
 // the spec and NOTES.md, in whole numbers, and calls none of the server's code.
 import json { Json }
 import keys
-import server/scenarios { TestClient, move_clock }
+import server/scenarios { Reply, TestClient, move_clock }
 import ./workshop {
-  Shop, ask_for, confirm, correct_to, declare, hand_back, manager, settle, with_workshop,
+  Shop, ask_for, conflict, confirm, correct_to, declare, hand_back, manager, settle, with_workshop,
 }
 
 with scenarios, Keys, keys.KeyChecks = workshop.test_keys()
@@ -14,15 +14,23 @@ table Smith | id: Int {
   bo        | 3
 }
 
-table Alloy | id: Int | title: Str | ten_thousandths: Int {
-  rich      | 1       | "18k"      | 7500
-  poor      | 2       | "14k"      | 5850
+table Alloy | id: Int | title: Str {
+  rich      | 1       | "18k"
+  poor      | 2       | "14k"
 }
 
-table Job | id: Int | percent: Int {
-  ring    | 1       | 2
-  chain   | 2       | 0
+table Share | ten_thousandths: Int {
+  k14       | 5850
+  k18       | 7500
+  k22       | 9167
 }
+
+table Job | id: Int {
+  ring    | 1
+  chain   | 2
+}
+
+type Percent = Int where 0 <= it <= 3
 
 // These lie on both sides of 2% of the first.
 table Amount  | milligrams: Int {
@@ -35,22 +43,26 @@ table Amount  | milligrams: Int {
 
 data Metal { alloy: Alloy, amount: Amount }
 
-// Counts back from the latest issue or weighing, and wraps around.
-type Back = Int where 0 <= it <= 2
+// Counts back from the latest issue, return or weighing, and wraps around.
+type Back = Int where 0 <= it <= 3
 
 type Action =
   | sign_out(Smith, Job)
   | confirm_issue(Smith, Metal)
+  | cancel_issue(Smith)
   | give_back(Back, Metal)
   | declare_only(Back)
+  | confirm_return(Back, Metal)
+  | cancel_return(Back)
   | correct(Back, Metal)
+  | void(Back)
   | settle(Back)
+  | set_share(Alloy, Share)
+  | set_allowance(Job, Percent)
   | next_day
 
-type Actions = List<Action> where it.size <= 24
+type Actions = List<Action> where it.size <= 32
 
-// Fine weights are in ten-millionths of a gram.
-fn Metal.fine(self) -> Int { @amount.milligrams * @alloy.ten_thousandths }
 fn Metal.grams(self) -> Text { decimal(@amount.milligrams, 3) }
 
 fn decimal(units: Int, places: Int) -> Text {
@@ -61,38 +73,49 @@ fn decimal(units: Int, places: Int) -> Text {
 // Days are those of March 2027.
 const last_day = 3
 
-data Issue {
-  id: Int,
-  smith: Smith,
-  job: Job,
-  day_weighed: Int = 0,
-  settled: Int = 0,
-  has_unweighed_return: Bool = false,
+data Issue { id: Int, smith: Smith, job: Job, percent: Int, day_weighed: Int = 0, settled: Int = 0 }
+
+data Return { id: Int, issue_id: Int, is_confirmed: Bool = false, is_canceled: Bool = false }
+
+fn Return.is_pending(self) -> Bool { not @is_confirmed and not @is_canceled }
+
+fn Return.refusals(self) -> List<(Text, Bool)> {
+  [("already_confirmed", @is_confirmed), ("canceled", @is_canceled)]
 }
 
-// Only the latest weighing of each lot of metal.
-data Weighing { id: Int, issue_id: Int, is_return: Bool, metal: Metal }
+// Only the latest weighing of each lot of metal. Fine weights are in ten-millionths of a gram.
+data Weighing { id: Int, issue_id: Int, is_return: Bool, alloy: Alloy, fine: Int }
 
 data Model {
   today: Int = 1,
+  shares: Map<Alloy, Share> = Map.of_pairs([(Alloy.rich, Share.k18), (Alloy.poor, Share.k14)]),
+  percents: Map<Job, Int> = Map.of_pairs([(Job.ring, 2), (Job.chain, 0)]),
+  ever_weighed: Set<Alloy> = Set(),
   requests: List<Issue> = [],
   issues: List<Issue> = [],
+  returns: List<Return> = [],
   weighings: List<Weighing> = [],
 }
 
 fn Model.total(self, issue: Issue, is_return: Bool) -> Int {
   @weighings
     .filter(each => each.issue_id == issue.id and each.is_return == is_return)
-    .sum(each => each.metal.fine())
+    .sum(each => each.fine)
 }
 
 fn Model.missing(self, issue: Issue) -> Int { @total(issue, false) - @total(issue, true) }
 
-fn Model.is_accounted_for(self, issue: Issue) -> Bool {
+fn Model.standing(self, issue: Issue) -> Str {
   missing = @missing(issue)
-  missing.abs() * 100 <= @total(issue, false) * issue.job.percent
-    or (missing.sign() == issue.settled.sign() and missing.abs() <= issue.settled.abs())
+  if missing.abs() * 100 <= @total(issue, false) * issue.percent { return "matched" }
+  if missing.sign() == issue.settled.sign() and missing.abs() <= issue.settled.abs() {
+    return "settled"
+  }
+
+  if missing > 0 { "outstanding" } else { "surplus" }
 }
+
+fn Model.is_accounted_for(self, issue: Issue) -> Bool { @standing(issue) is "matched" | "settled" }
 
 fn Model.is_clear(self, smith: Smith) -> Bool {
   @issues.all(issue => issue.smith != smith or @is_accounted_for(issue))
@@ -106,57 +129,131 @@ fn position(size: Int, back: Back) -> Int? {
   if size == 0 { none } else { size - 1 - back % size }
 }
 
+// Expects the request to be refused with the first of these codes that applies, or else to get
+// `status`. Returns whether it was accepted.
+fn is_accepted(reply: Reply, status: Int, refusals: [(Text, Bool)]) -> Bool {
+  if refusals.first_where(((_, applies)) => applies) is some((code, _)) {
+    expect conflict(reply) == code
+    return false
+  }
+
+  expect reply.status() == status
+  true
+}
+
+// Takes only the new weighing's id from the reply.
+fn Model.weigh(
+  edit self,
+  reply: Reply,
+  issue_id: Int,
+  is_return: Bool,
+  alloy: Alloy,
+  milligrams: Int,
+) {
+  fine = milligrams * @shares[alloy].ten_thousandths
+  @weighings.push(Weighing { id: reply.int_at("weighing.id"), issue_id, is_return, alloy, fine })
+  @ever_weighed.add(alloy)
+}
+
+fn Model.correct(edit self, shop: Shop, back: Back, alloy: Alloy, milligrams: Int) {
+  wrong = @weighings.remove(position(@weighings.size, back) else return)
+  reply = correct_to(shop.sam, wrong.id, decimal(milligrams, 3), alloy.id)
+  @weigh(reply, wrong.issue_id, wrong.is_return, alloy, milligrams)
+}
+
 fn Model.act(edit self, shop: Shop, action: Action) {
   match action {
     :sign_out(smith, job) => {
-      is_allowed = @is_clear(smith) and not @requests.any(request => request.smith == smith)
       reply = ask_for(client(shop, smith), "1", job_id: job.id)
-      expect reply.status() == if is_allowed { 201 } else { 409 }
-      if is_allowed { @requests.push(Issue { id: reply.int_at("id"), smith, job }) }
+      is_waiting = @requests.any(request => request.smith == smith)
+      if is_accepted(reply, 201, [
+        ("metal_withheld", not @is_clear(smith)),
+        ("issue_pending", is_waiting),
+      ]) {
+        @requests.push(Issue { id: reply.int_at("id"), smith, job, percent: @percents[job] })
+      }
     }
     :confirm_issue(smith, metal) => {
       at = @requests.find_where(request => request.smith == smith) else return
-      issue_id = @requests[at].id
-      reply = confirm(shop.sam, "/issues/{issue_id}", metal.grams(), metal.alloy.id)
-      expect reply.status() == if @is_clear(smith) { 201 } else { 409 }
-      if not @is_clear(smith) { return }
-      @issues.push(Issue { ..@requests.remove(at), day_weighed: @today })
-      @weighings.push(Weighing {
-        id: reply.int_at("weighing.id"),
-        issue_id,
-        is_return: false,
-        metal,
-      })
+      id = @requests[at].id
+      reply = confirm(shop.sam, "/issues/{id}", metal.grams(), metal.alloy.id)
+      if is_accepted(reply, 201, [("metal_withheld", not @is_clear(smith))]) {
+        @issues.push(Issue { ..@requests.remove(at), day_weighed: @today })
+        @weigh(reply, id, false, metal.alloy, metal.amount.milligrams)
+      }
+    }
+    :cancel_issue(smith) => {
+      // With no request waiting, they try to be rid of metal that they've had.
+      at = @requests.find_where(request => request.smith == smith)
+      id = if at is some(found) {
+        @requests.remove(found).id
+      } else {
+        @issues.last_where(issue => issue.smith == smith)?.id else return
+      }
+
+      reply = client(shop, smith).post("/issues/{id}/cancel", "")
+      _ = is_accepted(reply, 200, [("already_confirmed", at is none)])
     }
     :give_back(back, metal) => {
-      issue = @issues[position(@issues.size, back) else return]
-      reply = hand_back(shop, client(shop, issue.smith), issue.id, metal.grams(), metal.alloy.id)
-      id = reply.int_at("weighing.id")
-      @weighings.push(Weighing { id, issue_id: issue.id, is_return: true, metal })
+      @act(shop, :declare_only(back))
+      @act(shop, :confirm_return(0, metal))
     }
     :declare_only(back) => {
-      edit issue = @issues[position(@issues.size, back) else return]
-      expect declare(client(shop, issue.smith), issue.id, "100").status() == 201
-      issue.has_unweighed_return = true
+      issue = @issues[position(@issues.size, back) else return]
+      id = declare(client(shop, issue.smith), issue.id, "100").int_at("id")
+      @returns.push(Return { id, issue_id: issue.id })
     }
-    :correct(back, metal) => {
-      edit weighing = @weighings[position(@weighings.size, back) else return]
-      reply = correct_to(shop.sam, weighing.id, metal.grams(), metal.alloy.id)
-      weighing.id = reply.int_at("weighing.id")
-      weighing.metal = metal
+    :confirm_return(back, metal) => {
+      at = position(@returns.size, back) else return
+      reply = confirm(shop.sam, "/returns/{@returns[at].id}", metal.grams(), metal.alloy.id)
+      if is_accepted(reply, 201, @returns[at].refusals()) {
+        @returns[at].is_confirmed = true
+        @weigh(reply, @returns[at].issue_id, true, metal.alloy, metal.amount.milligrams)
+      }
     }
+    :cancel_return(back) => {
+      edit declared = @returns[position(@returns.size, back) else return]
+      reply = shop.sam.post("/returns/{declared.id}/cancel", "")
+      if is_accepted(reply, 200, declared.refusals()) { declared.is_canceled = true }
+    }
+    :correct(back, metal) => @correct(shop, back, metal.alloy, metal.amount.milligrams)
+    :void(back) => @correct(shop, back, :rich, 0)
     :settle(back) => {
       at = position(@issues.size, back) else return
-      missing = @missing(@issues[at])
-      is_allowed = not @is_accounted_for(@issues[at]) and not @issues[at].has_unweighed_return
-      reply = settle(manager(), @issues[at].id, decimal(missing, 7))
-      expect reply.status() == if is_allowed { 201 } else { 409 }
-      if is_allowed { @issues[at].settled = missing }
+      (id, missing) = (@issues[at].id, @missing(@issues[at]))
+      refusals: List<(Text, Bool)> = [
+        ("return_pending", @returns.any(each => each.issue_id == id and each.is_pending())),
+        ("nothing_to_settle", @is_accounted_for(@issues[at])),
+      ]
+      if is_accepted(settle(manager(), id, decimal(missing, 7)), 201, refusals) {
+        @issues[at].settled = missing
+      }
+    }
+    :set_share(alloy, share) => {
+      body = "\{\"name\":\"{alloy.title}\",\"share\":{decimal(share.ten_thousandths, 4)}}"
+      is_in_use = @ever_weighed.has(alloy) and share != @shares[alloy]
+      reply = manager().put("/alloys/{alloy.id}", body)
+      if is_accepted(reply, 200, [("share_in_use", is_in_use)]) { @shares[alloy] = share }
+    }
+    :set_allowance(job, percent) => {
+      body = "\{\"name\":\"{job.name}\",\"allowed_loss_percent\":{percent}}"
+      expect manager().put("/jobs/{job.id}", body).status() == 200
+      @percents[job] = percent
     }
     :next_day => if @today < last_day {
       move_clock(24h)
       @today += 1
     }
+  }
+}
+
+fn Model.expect_same_issues(self) {
+  listed = manager().get("/issues?stage=confirmed")
+  expect listed.int_at("items.size") == @issues.size
+  for at, issue in @issues.sorted_by(issue => -issue.id) {
+    expect listed.json_at("items.{at}.allowed_loss_percent") == "{issue.percent}.00"
+    expect listed.json_at("items.{at}.balance.missing_fine") == decimal(@missing(issue), 7)
+    expect listed.text_at("items.{at}.balance.standing") == @standing(issue)
   }
 }
 
@@ -179,7 +276,7 @@ data Entry is Json { id: Int, name: Text, totals: Totals, by_job_and_alloy: List
 data Question { from: Int = 1, to: Int = last_day, job: Job? = none, alloy: Alloy? = none }
 
 fn Model.alloy_of(self, issue: Issue) -> Alloy {
-  @weighings.first_where(each => each.issue_id == issue.id and not each.is_return)?.metal.alloy
+  @weighings.first_where(each => each.issue_id == issue.id and not each.is_return)?.alloy
     else panic("an issue is weighed as it's confirmed")
 }
 
@@ -280,6 +377,7 @@ fn compare(actions: [Action]) {
     var model = Model {}
     for action in opening + actions {
       model.act(shop, action)
+      model.expect_same_issues()
       model.expect_same_report(Question {})
     }
 
@@ -319,5 +417,33 @@ test "the report agrees with the model when a goldsmith has a line for each job 
     :confirm_issue(:bo, poor(:scraps)),
     :give_back(0, rich(:scraps)),
     :settle(0),
+  ])
+}
+
+test "the server agrees with the model when terms change and records are canceled" {
+  compare([
+    :set_share(:poor, :k22),
+    :set_share(:rich, :k22),    // Ann has some of this.
+    :set_allowance(:ring, 3),   // Her issue keeps its 2%.
+    :set_allowance(:chain, 3),  // Bo has signed for 0%, though it isn't confirmed.
+    :give_back(0, rich(:just_short)),
+    :confirm_issue(:bo, poor(:whole)),
+    :give_back(0, poor(:just_enough)),
+    :cancel_issue(:bo),
+    :declare_only(1),
+    :settle(1),
+    :settle(0),  // Ann's pending return doesn't hold up Bo's settlement.
+    :cancel_return(0),
+    :confirm_return(0, rich(:scraps)),
+    :cancel_return(1),
+    :settle(1),
+    :sign_out(:bo, :chain),
+    :cancel_issue(:bo),
+    :sign_out(:bo, :chain),
+    :confirm_issue(:bo, rich(:whole)),
+    :give_back(0, rich(:just_short)),
+    :void(2),
+    :void(3),
+    :set_share(:poor, :k14),  // No weighing of it counts now, but they're still on record.
   ])
 }
