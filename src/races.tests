@@ -1,0 +1,272 @@
+// Races between unlike requests. Each has to end as it would if one had come before the other.
+import keys
+import sql
+import tasks
+import server/db
+import server/scenarios { Reply, wait }
+import server/test_db
+import ./workshop {
+  Shop, ask_for, conflict, confirm, correct_to, declare, hand_back, hand_out, manager, settle,
+  standing, with_workshop,
+}
+
+with scenarios, Keys, keys.KeyChecks = workshop.test_keys()
+
+fn is_anyone_held_up() -> Bool {
+  not test_db.rows("""
+    select pid from pg_stat_activity where datname = current_database() and wait_event_type = 'Lock'
+    """)
+    .is_empty()
+}
+
+// Forces the worst order, which a simulation may not find. `slow` makes its checks, and then waits
+// at its write for `lock`. That's only released once `fast` has been answered.
+fn overtake(lock: Sql, slow: concurrent fn() -> Reply, fast: fn() -> Reply) -> (Reply, Reply) {
+  (fast_reply, slow_reply, _) = tasks.all(
+    () => {
+      wait(1s)
+      expect is_anyone_held_up()
+      reply = fast()
+      expect is_anyone_held_up()
+      reply
+    },
+    () => {
+      wait(500ms)
+      slow()
+    },
+    () => hold_for_2s(lock),
+  )
+
+  (slow_reply, fast_reply)
+}
+
+fn hold_for_2s(lock: Sql) {
+  with db.Pool = db.new_pool(), db.Db = test_db.of_scene() {
+    db.transaction_no_retry(tx => {
+      _ = tx.execute_and_count(db.unchecked(lock))
+      _ = tasks.sleep(2s)
+    })
+  }
+}
+
+// Sends both at once, in each order of tasks that the simulation tries.
+fn together(first: fn() -> Reply, second: concurrent fn() -> Reply) -> (Reply, Reply) {
+  simulate(only: [], () => tasks.all(first, second))
+}
+
+// ## New metal, against a change to an old issue
+
+// Ann's first issue is matched, by weighing 2, and her second is pending.
+fn clear_and_waiting(shop: Shop) {
+  expect standing(hand_back(shop, shop.ann, hand_out(shop, shop.ann, "10"), "10")) == "matched"
+  expect ask_for(shop.ann, "5").int_at("id") == 2
+}
+
+test "no metal leaves once a weighing that reopens an old issue has been answered" {
+  is_correction = each(true, false)
+  with_workshop(shop => {
+    clear_and_waiting(shop)
+    (confirmed, reopened) = overtake(
+      "select id from issue where id = 2 for update",
+      () => confirm(shop.sam, "/issues/2", "5"),
+      () => if is_correction {
+        correct_to(manager(), 2, "1")
+      } else {
+        hand_back(shop, shop.ann, 1, "1")
+      },
+    )
+
+    expect standing(reopened) == if is_correction { "outstanding" } else { "surplus" }
+    expect conflict(confirmed) == "metal_withheld"
+    expect shop.ann.get("/issues/2").text_at("stage") == "pending"
+  })
+}
+
+test "a correction still reopens an old issue if new metal leaves just before it" {
+  with_workshop(shop => {
+    clear_and_waiting(shop)
+    (corrected, confirmed) = overtake(
+      "select id from issue where id = 1 for update",
+      () => correct_to(manager(), 2, "1"),
+      () => confirm(shop.sam, "/issues/2", "5"),
+    )
+
+    expect confirmed.status() == 201 and standing(corrected) == "outstanding"
+    expect standing(hand_back(shop, shop.ann, confirmed.int_at("issue.id"), "5")) == "matched"
+    expect conflict(ask_for(shop.ann, "1")) == "metal_withheld"
+  })
+}
+
+test "when a correction and a confirmation arrive together, the record agrees with both replies" {
+  with_workshop(shop => {
+    clear_and_waiting(shop)
+    (confirmed, corrected) =
+      together(() => confirm(shop.sam, "/issues/2", "5"), () => correct_to(manager(), 2, "1"))
+
+    expect standing(corrected) == "outstanding"
+    has_left = shop.ann.get("/issues/2").text_at("stage") == "confirmed"
+    expect if has_left {
+      confirmed.status() == 201
+    } else {
+      conflict(confirmed) == "metal_withheld"
+    }
+
+    expect conflict(ask_for(shop.ann, "1")) == "metal_withheld"
+  })
+}
+
+// ## A settlement, against a return or a correction
+
+// Ann's issue has 1.5 g of fine gold missing. Its return is weighing 2.
+fn leave_short(shop: Shop) {
+  _ = hand_back(shop, shop.ann, hand_out(shop, shop.ann, "10"), "8")
+}
+
+// What can happen to that issue, and how a settlement of 1.5 g ends if it comes after or before.
+table Rival      | refusal: Str        | missing: Str | standing_if_settled: Str {
+  declared       | "return_pending"    | "1.5000000"  | "settled"
+  handed_back    | "wrong_amount"      | "0.7500000"  | "settled"
+  corrected_up   | "nothing_to_settle" | "0.0000000"  | "matched"
+  corrected_down | "wrong_amount"      | "2.2500000"  | "outstanding"
+}
+
+fn Rival.send(self, shop: Shop) -> Reply {
+  match self {
+    :declared => declare(shop.ann, 1, "1")
+    :handed_back => hand_back(shop, shop.ann, 1, "1")
+    :corrected_up => correct_to(shop.sam, 2, "10")
+    :corrected_down => correct_to(shop.sam, 2, "7")
+  }
+}
+
+// Whichever came first, the rival counts in full, and only a settlement that was accepted does.
+fn expect_outcome(rival: Rival, rival_reply: Reply, is_settled: Bool) {
+  expect rival_reply.status() == 201
+  expect manager().get("/settlements").int_at("items.size") == if is_settled { 1 } else { 0 }
+  issue = manager().get("/issues/1")
+  expect issue.json_at("balance.missing_fine") == rival.missing
+  unsettled = if rival is :corrected_up { "matched" } else { "outstanding" }
+  expect issue.text_at("balance.standing")
+    == if is_settled { rival.standing_if_settled } else { unsettled }
+}
+
+test "a settlement is refused if a return or a correction overtakes it" {
+  rival = each(Rival.all)
+  with_workshop(shop => {
+    leave_short(shop)
+    (settled, rival_reply) = overtake(
+      "lock table settlement in share mode",
+      () => settle(manager(), 1, "1.5"),
+      () => rival.send(shop),
+    )
+
+    expect conflict(settled) == rival.refusal
+    expect_outcome(rival, rival_reply, false)
+  })
+}
+
+test "a return or a correction that a settlement overtakes still counts, and doesn't undo it" {
+  rival = each(Rival.all)
+  with_workshop(shop => {
+    leave_short(shop)
+    lock: Sql = match rival {
+      :declared | :handed_back => "lock table metal_return in share mode"
+      :corrected_up | :corrected_down => "lock table weighing in share mode"
+    }
+
+    (rival_reply, settled) =
+      overtake(lock, () => rival.send(shop), () => settle(manager(), 1, "1.5"))
+    expect standing(settled) == "settled"
+    expect_outcome(rival, rival_reply, true)
+  })
+}
+
+test "a settlement that arrives together with a return or a correction comes before it or after" {
+  rival = each(Rival.declared, :corrected_up, :corrected_down)
+  with_workshop(shop => {
+    leave_short(shop)
+    (settled, rival_reply) = together(() => settle(manager(), 1, "1.5"), () => rival.send(shop))
+    is_settled = settled.status() == 201
+    expect is_settled or conflict(settled) == rival.refusal
+    expect_outcome(rival, rival_reply, is_settled)
+  })
+}
+
+// ## A new share, against the alloy's first weighing
+
+fn raise_share() -> Reply { manager().put("/alloys/1", `{"name":"18k","share":0.8}`) }
+
+// The alloy, the weighing of 10 g and the issue all have the same share.
+fn expect_share(confirmed: Reply, share: Str, fine: Str) {
+  expect manager().get("/alloys").json_at("items.0.share") == share
+  expect manager().get("/weighings").json_at("items.0") == confirmed.json_at("weighing")
+  expect confirmed.json_at("weighing.share") == share
+  expect manager().get("/issues/1").json_at("balance.issued_fine") == fine
+}
+
+test "a first weighing that a new share overtakes is worked out at the new share" {
+  with_workshop(shop => {
+    _ = ask_for(shop.ann, "10")
+    (confirmed, changed) = overtake(
+      "lock table weighing in share mode",
+      () => confirm(shop.sam, "/issues/1", "10"),
+      () => raise_share(),
+    )
+
+    expect changed.status() == 200
+    expect_share(confirmed, "0.8000", "8.0000000")
+  })
+}
+
+test "a new share that the first weighing overtakes is refused" {
+  with_workshop(shop => {
+    _ = ask_for(shop.ann, "10")
+    (changed, confirmed) = overtake(
+      "lock table alloy in share mode",
+      () => raise_share(),
+      () => confirm(shop.sam, "/issues/1", "10"),
+    )
+
+    expect conflict(changed) == "share_in_use"
+    expect_share(confirmed, "0.7500", "7.5000000")
+  })
+}
+
+test "a new share that arrives together with the first weighing comes before it or is refused" {
+  with_workshop(shop => {
+    _ = ask_for(shop.ann, "10")
+    (changed, confirmed) = together(() => raise_share(), () => confirm(shop.sam, "/issues/1", "10"))
+    if changed.status() == 200 { return expect_share(confirmed, "0.8000", "8.0000000") }
+    expect conflict(changed) == "share_in_use"
+    expect_share(confirmed, "0.7500", "7.5000000")
+  })
+}
+
+// ## A confirmation, against a cancellation
+
+test "metal is either confirmed or canceled, and never both" {
+  is_return = each(false, true)
+  with_workshop(shop => {
+    if is_return {
+      _ = declare(shop.ann, hand_out(shop, shop.ann, "10"), "10")
+    } else {
+      _ = ask_for(shop.ann, "10")
+    }
+
+    list = if is_return { "/returns" } else { "/issues" }
+    before = shop.sam.get("/weighings").int_at("items.size")
+    (confirmed, canceled) = together(
+      () => confirm(shop.sam, "{list}/1", "10"),
+      () => shop.ann.post("{list}/1/cancel", ""),
+    )
+
+    weighed = shop.sam.get("/weighings").int_at("items.size") - before
+    if shop.sam.get(list).text_at("items.0.stage") == "confirmed" {
+      expect confirmed.status() == 201
+        and conflict(canceled) == "already_confirmed"
+        and weighed == 1
+    } else {
+      expect canceled.status() == 200 and conflict(confirmed) == "canceled" and weighed == 0
+    }
+  })
+}
