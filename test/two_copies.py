@@ -14,12 +14,13 @@ PORTS = [int(os.environ["PORT"]), int(os.environ["PORT"]) + 1]
 GOLDSMITHS, ROUNDS, AT_ONCE = 6, 10, 4
 
 
-def call(token, path, body=None, copy=0):
-    """Returns the status and the JSON. A call with a body is a POST."""
+def call(token, path, body=None, copy=0, method=None):
+    """Returns the status and the JSON. A call with a body is a POST, unless it names a method."""
     request = urllib.request.Request(
         f"http://127.0.0.1:{PORTS[copy % 2]}{path}",
         data=None if body is None else json.dumps(body).encode(),
         headers={"authorization": f"Bearer {token}", "content-type": "application/json"},
+        method=method,
     )
     try:
         reply = urllib.request.urlopen(request, timeout=60)
@@ -68,6 +69,58 @@ def work(goldsmith, keeper):
         race(keeper, f"/returns/{back}/confirm", piece)
 
 
+def together(first, second):
+    """Sends a different request to each copy at once."""
+    with ThreadPoolExecutor(2) as pool:
+        sent = [pool.submit(call, copy=n, **request) for n, request in enumerate([first, second])]
+    return [reply.result() for reply in sent]
+
+
+def outcome(reply):
+    return reply[1]["code"] if reply[0] == 409 else reply[0]
+
+
+def race_unlike_requests(name, keeper):
+    """Each race has two fair endings, and the record has to agree with the one that was told."""
+    goldsmith = hire(name, "goldsmith")
+    alloy = created(MANAGER, "/alloys", {"name": name, "share": 0.5})["id"]
+    metal = {"alloy_id": alloy, "grams": 10}
+
+    def correction(weighing, grams):
+        body = {**metal, "grams": grams, "reason": "misread"}
+        return dict(token=keeper, path=f"/weighings/{weighing['id']}/corrections", body=body)
+
+    # A new share, against the alloy's first weighing.
+    issue = created(goldsmith, "/issues", {"job_id": 1, **metal})["id"]
+    changed, confirmed = together(
+        dict(token=MANAGER, path=f"/alloys/{alloy}", body={"name": name, "share": 1}, method="PUT"),
+        dict(token=keeper, path=f"/issues/{issue}/confirm", body=metal),
+    )
+    share = {200: 1, "share_in_use": 0.5}[outcome(changed)]
+    assert confirmed[1]["weighing"]["fine_grams"] == 10 * share, (changed, confirmed)
+
+    # New metal, against a correction that reopens the first issue.
+    back = created(goldsmith, f"/issues/{issue}/returns", {"kind": "unused", **metal})["id"]
+    weighing = created(keeper, f"/returns/{back}/confirm", metal)["weighing"]
+    second = created(goldsmith, "/issues", {"job_id": 1, **metal})["id"]
+    confirmed, corrected = together(
+        dict(token=keeper, path=f"/issues/{second}/confirm", body=metal), correction(weighing, 8)
+    )
+    stage = {201: "confirmed", "metal_withheld": "pending"}[outcome(confirmed)]
+    assert call(keeper, f"/issues/{second}")[1]["stage"] == stage, confirmed
+    assert corrected[1]["issue"]["balance"]["standing"] == "outstanding", corrected
+
+    # A settlement, against a correction that makes the shortfall smaller.
+    settlement = {"missing_fine": 2 * share, "reason": "paid for"}
+    settled, corrected = together(
+        dict(token=MANAGER, path=f"/issues/{issue}/settlements", body=settlement),
+        correction(corrected[1]["weighing"], 9),
+    )
+    standing = {201: "settled", "wrong_amount": "outstanding"}[outcome(settled)]
+    balance = call(keeper, f"/issues/{issue}")[1]["balance"]
+    assert (balance["missing_fine"], balance["standing"]) == (share, standing), (settled, balance)
+
+
 def check():
     created(MANAGER, "/alloys", {"name": "22k", "share": 0.9167})
     created(MANAGER, "/jobs", {"name": "ring", "allowed_loss_percent": 1})
@@ -79,6 +132,9 @@ def check():
     _, report = call(MANAGER, "/reports/losses?from=2000-01-01&to=9999-12-31")
     lost = [goldsmith["totals"]["lost_fine"] for goldsmith in report["goldsmiths"]]
     assert lost == [Decimal("0.09167") * ROUNDS] * GOLDSMITHS, lost
+
+    for n in range(3 * ROUNDS):
+        race_unlike_requests(f"racer {n}", keeper)
 
     # The largest body that any route takes, and one over the server's limit.
     largest = {"alloy_id": 1, "grams": 1_000_000, "reason": "\U0001F48D" * 2000}
