@@ -1,6 +1,6 @@
 import keys
 import server/scenarios
-import ./workshop { ask_for, conflict, declare, hand_out, with_workshop }
+import ./workshop { ask_for, conflict, database_refuses, declare, hand_out, with_workshop }
 
 with scenarios, Keys, keys.KeyChecks = workshop.test_keys()
 
@@ -35,6 +35,21 @@ test "the storekeeper may declare or cancel a goldsmith's return, and another go
     expect shop.sam.post(path, "").int_at("canceled_by") == 4
     expect conflict(shop.ann.post(path, "")) == "canceled"
     expect shop.ann.get("/returns?issue_id={id}").text_at("items.0.stage") == "canceled"
+  })
+}
+
+test "the database never lets a canceled return be revived, or one be put on another's issue" {
+  with_workshop(shop => {
+    _ = declare(shop.ann, hand_out(shop, shop.ann, "10"), "1")
+    expect database_refuses(
+      "metal_return_issue_id_goldsmith_id_fkey",
+      "update metal_return set goldsmith_id = 3",
+    )
+    expect shop.ann.post("/returns/1/cancel", "").status() == 200
+    expect database_refuses(
+      "only_a_pending_return_changes",
+      "update metal_return set stage = 'pending', canceled_by = null",
+    )
   })
 }
 

@@ -3,7 +3,7 @@ import tasks
 import server/scenarios
 import ./workshop {
   ask_for, chain, conflict, confirm, correct_to, database_refuses, declare, gold_14k, hand_back,
-  hand_out, hire, manager, standing, with_workshop,
+  hand_out, hire, manager, standing, with_workshop, write_directly,
 }
 
 with scenarios, Keys, keys.KeyChecks = workshop.test_keys()
@@ -115,6 +115,16 @@ test "metal is released at the very milligram that brings the loss within the al
   })
 }
 
+// The database works out each standing again, so if it disagreed, one of these would get a 500.
+test "a surplus withholds metal from the very milligram that takes it over the allowance" {
+  with_workshop(shop => {
+    id = hand_out(shop, shop.ann, "100")
+    expect standing(hand_back(shop, shop.ann, id, "102")) == "matched"
+    expect standing(hand_back(shop, shop.ann, id, "0.001", kind: "filings")) == "surplus"
+    expect conflict(ask_for(shop.ann, "1")) == "metal_withheld"
+  })
+}
+
 test "returns are compared by fine weight, and not by the scale" {
   with_workshop(shop => {
     id = hand_out(shop, shop.ann, "58.5", job_id: chain)
@@ -194,6 +204,7 @@ test "the database takes a return's weight only from a storekeeper, and only unr
     _ = declare(shop.ann, hand_out(shop, shop.ann, "10"), "4")
     expect database_refuses("never_their_own", confirmation(3, 2))
     expect database_refuses("storekeeper_confirms", confirmation(3, 3))
+    expect database_refuses("storekeeper_confirms", confirmation(3, 1))
     expect database_refuses("nothing_is_rounded", confirmation(3.0000001, 4))
     expect database_refuses("issue_adds_up", "update issue set returned_fine = 3")
     expect database_refuses("return_is_weighed", "update metal_return set stage = 'confirmed'")
@@ -267,5 +278,33 @@ test "the database doesn't let a return stand as a correction of the weight issu
         values (1, 2, 1, 1, 0.75, 10, 7.5, 4, 1, 'misread')
         """,
     )
+  })
+}
+
+fn correction(corrects_id: Int, person_id: Int, reason: Text?) -> Sql {
+  """
+    insert into weighing (issue_id, goldsmith_id, alloy_id, share, grams, fine_grams, weighed_by,
+      corrects_id, reason)
+    values (1, 2, 1, 0.75, 10, 7.5, {person_id}, {corrects_id}, {reason})
+    """
+}
+
+test "the database takes a correction only from staff, with a reason, and only one of a weighing" {
+  with_workshop(shop => {
+    _ = hand_out(shop, shop.ann, "10")
+    expect database_refuses("never_their_own", correction(1, 2, "misread"))
+    expect database_refuses("storekeeper_confirms", correction(1, 3, "misread"))
+    expect database_refuses("weighing_check", correction(1, 4, none))
+    write_directly(correction(1, 4, "misread"))
+    expect database_refuses("weighing_corrects_id_key", correction(1, 4, "misread"))
+  })
+}
+
+test "a correction says who made it, and leaves who confirmed the weight on record" {
+  with_workshop(shop => {
+    _ = hand_out(shop, shop.ann, "10")
+    _ = correct_to(manager(), 1, "12")
+    record = shop.ann.get("/weighings")
+    expect record.int_at("items.0.weighed_by") == 1 and record.int_at("items.1.weighed_by") == 4
   })
 }
