@@ -400,11 +400,11 @@ test "the report agrees with the model when a goldsmith has a line for each job 
     :give_back(0, rich(:just_enough)),
     :sign_out(:ann, :chain),
     :next_day,
-    :confirm_issue(:ann, poor(:whole)),
-    :give_back(0, poor(:whole)),
-    :sign_out(:ann, :chain),
     :confirm_issue(:ann, rich(:whole)),
-    :give_back(0, rich(:whole)),  // Her two lines for the chain are now tied.
+    :give_back(0, rich(:whole)),
+    :sign_out(:ann, :chain),
+    :confirm_issue(:ann, poor(:whole)),  // Her two lines for the chain are tied on loss,
+    :give_back(0, poor(:whole)),         // and now on what's outstanding too.
     :sign_out(:ann, :ring),
     :confirm_issue(:ann, rich(:scraps)),
     :next_day,
