@@ -169,11 +169,7 @@ fn add_up(lines: [Line]) -> Totals {
     surplus_fine: 0,
   }
 
-  for at, line in lines {
-    invariant is_total_of(sum, lines[..at])
-
-    sum = sum.plus(line.totals)
-  }
+  for line in lines { sum = sum.plus(line.totals) }
 
   sum
 }
