@@ -13,6 +13,8 @@ The spec is silent on these. Each line says what the program does today.
   So a late return or a correction changes the report for that earlier period.
 - **Does anyone work both at the bench and at the safe?** A person has one role, for good. The
   program can't tell that two accounts are one human, so the manager mustn't give anyone both.
+- **May a goldsmith know how busy the others are?** Ids count everyone's records, so the gaps in
+  their own tell them roughly how many the others have, though nothing of what's in them.
 
 ## Rules that must always hold
 1. Nobody gets new metal until what they've handed back matches the fine weight issued, within the
@@ -44,5 +46,6 @@ The spec is silent on these. Each line says what the program does today.
 - A settlement also covers a smaller difference on the same side, so gold that turns up later isn't
   held against anyone. A larger difference needs a new settlement.
 - In the report, ties go to whoever has more outstanding, and then to whoever was added first. A
-  corrected issue counts under its corrected alloy.
+  goldsmith's lines go by loss and then by what's outstanding too, and then by which job and alloy
+  were added first. A corrected issue counts under its corrected alloy.
 - A weight, and an issue's fine total on either side, is at most a tonne.

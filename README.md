@@ -75,17 +75,38 @@ On a new database, this goes from an empty workshop to its first report:
 - A fine weight is exactly the weight times the share, so weighing metal in lots changes no total.
 - Given its totals, an issue is matched exactly when they differ by no more than the allowance, and
   otherwise settled exactly when its settlement covers the difference. Someone who hands back
-  everything is matched, and someone who hands back nothing isn't.
+  everything is matched, and someone who had some gold and hands back none isn't.
 - Counting a weighing moves one total, by exactly its fine weight less the one that it replaces.
 - A balance takes a settlement only if it's open and the amount is exact, and its totals don't move.
-- The report's goldsmiths are in order of their loss. Finding and adding up the losses is only tested.
+- Given the lines that its query finds, the report lists each of their goldsmiths once and nobody
+  else, in order of loss, then of what's outstanding, then of id. Each has exactly their own lines,
+  and totals that are the sums of those. So no loss that was found is dropped or counted twice.
+- In each goldsmith's totals, issued less returned is lost plus outstanding less surplus.
 
-**Checked by the database on every commit,** whichever route or program writes (src/database.stet):
+The proofs stop at the database and at JSON. They don't say what a statement finds or saves, or that
+a route which writes passes these functions the right values. The report's proofs also assume that
+its sums don't overflow, which would take 900,000 tonnes and fail the request.
+
+**Checked on every report:** in each line, issued less returned is lost plus outstanding less
+surplus, and none of those three is negative. Otherwise the report fails with a 500.
+
+**Checked by the database on every commit,** whichever route or program writes (src/database.stet).
+That doesn't bind someone who truncates a table or changes the schema.
 - No issue is confirmed while another of that goldsmith's is outstanding or in surplus.
-- Only a storekeeper confirms a weight, nobody weighs their own metal, and only a manager settles.
-- No weighing or settlement is updated or deleted, and no share that has been used is changed.
+- A weight is confirmed only in a storekeeper's name, and never in that of the metal's goldsmith.
+  A correction names a storekeeper or a manager, and a reason. A settlement names a manager.
+- No weighing or settlement is updated or deleted. No share that has been used is changed, and nor
+  is an issue's allowance.
 - An issue's totals and standing agree with its weighings and its latest settlement.
 
-**Only tested:** sign-in, who may call and see what, retries and crashes, and the report's figures.
-Generated days in the workshop are compared with a plain model, and a script races two copies of the
-built program on one database.
+**Only tested:**
+- Sign-in, who may call each route, and that a record names its real caller (src/access.tests and
+  src/main.tests). A goldsmith gets only their own records, on every page, and no reply to them
+  depends on what another's hold.
+- Which issues the report finds for a period and its filters, each line's figures, and the order of
+  the lines. Also that an issue takes its job's allowance, and that a pending return holds up a
+  settlement. Generated days in the workshop are compared with a plain model (src/model.tests), and a
+  period's ends are tried at midnight itself, on databases in three time zones.
+- That requests which arrive together end as if one came first (src/races.tests). A lock forces one
+  to overtake the other, and a script races two copies of the built program on one database.
+- Retries and crashes.
