@@ -105,8 +105,8 @@ That doesn't bind someone who truncates a table or changes the schema.
   depends on what another's hold.
 - Which issues the report finds for a period and its filters, each line's figures, and the order of
   the lines. Also that an issue takes its job's allowance, and that a pending return holds up a
-  settlement. Generated days in the workshop are compared with a plain model (src/model.tests), and a
-  period's ends are tried at midnight itself, on databases in three time zones.
+  settlement. Generated days in the workshop are compared with a plain model (src/model.tests), and
+  a period's ends are tried at midnight itself, on databases in three time zones.
 - That requests which arrive together end as if one came first (src/races.tests). A lock forces one
   to overtake the other, and a script races two copies of the built program on one database.
 - Retries and crashes.
