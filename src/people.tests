@@ -1,5 +1,6 @@
 import keys
-import server/scenarios { anonymous }
+import tasks
+import server/scenarios { anonymous, wait }
 import ./workshop { conflict, database_refuses, hire, manager, with_server, with_token }
 
 with scenarios, Keys, keys.KeyChecks = workshop.test_keys()
@@ -35,6 +36,22 @@ test "a token ends when it's replaced or revoked" {
     expect bo.get("/me").status() == 401
     expect conflict(manager().delete("/people/1/token")) == "token_is_a_setting"
     expect conflict(manager().post("/people/1/token", "")) == "token_is_a_setting"
+  })
+}
+
+test "a dismissed manager can't get a new token by a request that they had kept open" {
+  with_server(() => {
+    leaver = hire("max", :manager)
+    (renewed, revoked) = tasks.all(
+      () => leaver.with_slow_body(600ms).post("/people/2/token", "\{   }"),
+      () => {
+        wait(200ms)
+        manager().delete("/people/2/token")
+      },
+    )
+
+    expect revoked.status() == 204
+    expect renewed.status() == 401
   })
 }
 
