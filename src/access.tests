@@ -1,5 +1,6 @@
 import keys
-import server/scenarios { Reply, TestClient, anonymous, served_routes }
+import tasks
+import server/scenarios { Reply, TestClient, anonymous, served_routes, wait }
 import server/two_worlds
 import ./workshop {
   Shop, ask_for, correct_to, declare, hand_back, hand_out, hire, manager, open_shop, settle,
@@ -46,6 +47,33 @@ test "every route lets in exactly its own roles, and nobody who has left" {
       expect statuses.all(((_, status)) => status is 200 | 400 | 403 | 404)
       admitted = statuses.filter(((_, status)) => status != 403).map(((role, _)) => role)
       expect (route, admitted) == (route, roles_for(route))
+    }
+  })
+}
+
+// The request's headers arrive while its token is good, and the end of its body once it isn't. With
+// such a body, a caller who's let in would get a 2xx, a 400 or a 404.
+test "no route lets in a token that has ended since the request began" {
+  set_time_limit(2m)
+  ending = each("DELETE", "POST")
+  with_server(() => {
+    for (method, pattern) in served_routes() {
+      if pattern == "/healthz" { continue }
+      route = "{method} {pattern}"
+      for role in roles_for(route) {
+        leaver = hire("leaver", role)
+        id = leaver.get("/me").int_at("id")
+        (late, ended) = tasks.all(
+          () => leaver.with_slow_body(600ms).call(method, pattern.replace(":id", "{id}"), "\{   }"),
+          () => {
+            wait(200ms)
+            manager().call(ending, "/people/{id}/token", "")
+          },
+        )
+
+        expect ended.status() == if ending == "DELETE" { 204 } else { 201 }
+        expect (route, role, late.status()) == (route, role, 401)
+      }
     }
   })
 }

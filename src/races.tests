@@ -6,8 +6,8 @@ import server/db
 import server/scenarios { Reply, wait }
 import server/test_db
 import ./workshop {
-  Shop, ask_for, conflict, confirm, correct_to, declare, hand_back, hand_out, manager, settle,
-  standing, with_workshop,
+  Shop, ask_for, conflict, confirm, correct_to, declare, hand_back, hand_out, hire, manager, settle,
+  standing, with_server, with_token, with_workshop,
 }
 
 with scenarios, Keys, keys.KeyChecks = workshop.test_keys()
@@ -268,5 +268,30 @@ test "metal is either confirmed or canceled, and never both" {
     } else {
       expect canceled.status() == 200 and conflict(confirmed) == "canceled" and weighed == 0
     }
+  })
+}
+
+// ## A revocation, against its own token's request
+
+test "a manager who renews their token as it's revoked is left with none that works" {
+  with_server(() => {
+    leaver = hire("max", :manager)
+    (revoked, renewed) =
+      together(() => manager().delete("/people/2/token"), () => leaver.post("/people/2/token", ""))
+
+    expect revoked.status() == 204 and leaver.get("/me").status() == 401
+    if renewed.status() == 401 { return }
+    expect with_token("max", renewed.text_at("token")).get("/me").status() == 401
+  })
+}
+
+test "of two managers who dismiss each other at once, one stays" {
+  with_server(() => {
+    (max, may) = (hire("max", :manager), hire("may", :manager))
+    (by_max, by_may) =
+      together(() => max.delete("/people/3/token"), () => may.delete("/people/2/token"))
+
+    outcome = [by_max, max.get("/me"), by_may, may.get("/me")].map(reply => reply.status())
+    expect outcome == [204, 200, 401, 401] or outcome == [401, 401, 204, 200]
   })
 }
