@@ -30,6 +30,8 @@ The spec is silent on these. Each line says what the program does today.
 6. Every gram issued shows in the loss report, as returned, lost or still outstanding. Settling a
    shortfall doesn't hide it.
 7. A goldsmith sees and changes only their own issues and returns.
+8. A token that has been revoked or replaced lets nobody in, even for a request that was still
+   arriving. A write that's already running may finish, and counts as having come first.
 
 ## Other rules that a user would notice
 - A goldsmith has at most one pending issue. Whether they're clear is checked when they sign, and

@@ -5,10 +5,11 @@ import json { Json }
 import keys
 import sql { Row }
 import server/auth
+import server/db { Tx }
 import server/http { SignedIn }
 import server/row_ids { Id }
 import server/tables
-import server/verbs { NoDatabase }
+import server/verbs
 
 // ## Signing in
 
@@ -20,23 +21,34 @@ pub Role is Row
 // The first migration adds this person, whose token is the setting MANAGER_TOKEN.
 pub const first_manager_id = 1
 
+// Who signed in, and with which stored token. MANAGER_TOKEN isn't one.
+pub type Bearer { id: Int, role: Role, token_hash: [u8; 32]? }
+
 data TokenOwner is Row { id: Int, role: Role }
 
 // Every other token is stored, as its hash.
-pub fn sign_in(request: http.SignInRequest, manager_token: keys.Key) -> auth.SignIn<Text> {
+pub fn sign_in(request: http.SignInRequest, manager_token: keys.Key) -> auth.SignIn<Bearer> {
   proof = auth.verify_key("MANAGER_TOKEN", request.bearer(), manager_token) catch e {
     return auth.key_unavailable(e)
   }
 
   if proof is not none {
-    return auth.by_proof_lookup(proof, _ => :found("{first_manager_id}", Int(Role.manager)))
+    first_manager = Bearer { id: first_manager_id, role: :manager, token_hash: none }
+    return auth.by_proof_lookup_with_id(proof, _ => found(first_manager), account_of)
   }
 
-  auth.by_hash(request.bearer(), hash => {
-    owner = People.whole().find_by_token<TokenOwner>("token_hash", hash) else return :unknown
-    :found("{owner.id}", Int(owner.role))
-  })
+  auth.by_hash_with_id(request.bearer(), find_bearer, account_of)
 }
+
+fn find_bearer(hash: [u8; 32]) -> auth.LookupResult<Bearer> {
+  owner = People.whole().find_by_token<TokenOwner>("token_hash", hash) else return :unknown
+  found(Bearer { id: owner.id, role: owner.role, token_hash: hash })
+}
+
+fn found(bearer: Bearer) -> auth.LookupResult<Bearer> { :found(bearer, Int(bearer.role)) }
+
+// Idempotency keys go by this, so they outlast a change of token.
+fn account_of(bearer: Bearer) -> Text { "{bearer.id}" }
 
 // ## Callers
 // A handler's first parameter is one of these. A person's role never changes, so the one that
@@ -45,54 +57,60 @@ pub fn sign_in(request: http.SignInRequest, manager_token: keys.Key) -> auth.Sig
 // Anyone who works here.
 pub check Worker { pub id: Int, pub role: Role }
 
-pub Worker is verbs.Caller<Text> {
+pub Worker is verbs.Caller<Bearer> {
   checks = []
-  fn admit(take by: SignedIn<Text>, _given: (), edit _tx: NoDatabase) -> Worker {
-    let_in(by, Role.all)
+  fn admit(take by: SignedIn<Bearer>, _given: (), edit tx: Tx) -> Worker {
+    let_in(edit tx, by.id, Role.all)
   }
 }
 
 pub check Goldsmith { pub worker: Worker }
 
-pub Goldsmith is verbs.Caller<Text> {
+pub Goldsmith is verbs.Caller<Bearer> {
   checks = ["not storekeeper", "not manager"]
-  fn admit(take by: SignedIn<Text>, _given: (), edit _tx: NoDatabase) -> Goldsmith {
-    Goldsmith { worker: let_in(by, [:goldsmith]) }
+  fn admit(take by: SignedIn<Bearer>, _given: (), edit tx: Tx) -> Goldsmith {
+    Goldsmith { worker: let_in(edit tx, by.id, [:goldsmith]) }
   }
 }
 
 // A storekeeper or a manager.
 pub check Staff { pub worker: Worker }
 
-pub Staff is verbs.Caller<Text> {
+pub Staff is verbs.Caller<Bearer> {
   checks = ["not goldsmith"]
-  fn admit(take by: SignedIn<Text>, _given: (), edit _tx: NoDatabase) -> Staff {
-    Staff { worker: let_in(by, [:storekeeper, :manager]) }
+  fn admit(take by: SignedIn<Bearer>, _given: (), edit tx: Tx) -> Staff {
+    Staff { worker: let_in(edit tx, by.id, [:storekeeper, :manager]) }
   }
 }
 
 pub check Storekeeper { pub staff: Staff }
 
-pub Storekeeper is verbs.Caller<Text> {
+pub Storekeeper is verbs.Caller<Bearer> {
   checks = ["not goldsmith", "not manager"]
-  fn admit(take by: SignedIn<Text>, _given: (), edit _tx: NoDatabase) -> Storekeeper {
-    Storekeeper { staff: Staff { worker: let_in(by, [:storekeeper]) } }
+  fn admit(take by: SignedIn<Bearer>, _given: (), edit tx: Tx) -> Storekeeper {
+    Storekeeper { staff: Staff { worker: let_in(edit tx, by.id, [:storekeeper]) } }
   }
 }
 
 pub check Manager { pub staff: Staff }
 
-pub Manager is verbs.Caller<Text> {
+pub Manager is verbs.Caller<Bearer> {
   checks = ["not goldsmith", "not storekeeper"]
-  fn admit(take by: SignedIn<Text>, _given: (), edit _tx: NoDatabase) -> Manager {
-    Manager { staff: Staff { worker: let_in(by, [:manager]) } }
+  fn admit(take by: SignedIn<Bearer>, _given: (), edit tx: Tx) -> Manager {
+    Manager { staff: Staff { worker: let_in(edit tx, by.id, [:manager]) } }
   }
 }
 
-fn let_in(by: SignedIn<Text>, allowed: [Role]) -> Worker {
-  role = Role.all[by.role]
-  if not allowed.has(role) { fail error.forbidden("Your role may not do this.") }
-  Worker { id: by.id.to_int() else panic("sign_in names a person by their row's id"), role }
+// A token can end after sign-in, as while a request's body is arriving. So it's looked up again in
+// the change's own transaction, which then comes wholly before a revocation or is refused.
+fn let_in(edit tx: Tx, bearer: Bearer, allowed: [Role]) -> Worker {
+  if bearer.token_hash is some(hash) {
+    holder = tx.one<Int>("select id from {People.rows()} where token_hash = {hash}")
+    if holder != bearer.id { fail error.new(401, "This token has ended.") }
+  }
+
+  if not allowed.has(bearer.role) { fail error.forbidden("Your role may not do this.") }
+  Worker { id: bearer.id, role: bearer.role }
 }
 
 // ## Tables

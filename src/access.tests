@@ -4,7 +4,7 @@ import server/scenarios { Reply, TestClient, anonymous, served_routes, wait }
 import server/two_worlds
 import ./workshop {
   Shop, ask_for, correct_to, declare, hand_back, hand_out, hire, manager, open_shop, settle,
-  with_server, with_workshop,
+  with_server, with_token, with_workshop,
 }
 
 with scenarios, Keys, keys.KeyChecks = workshop.test_keys()
@@ -139,6 +139,15 @@ test "a goldsmith who reuses another's idempotency key isn't sent their reply" {
   with_workshop(shop => {
     expect ask_for(shop.ann.with_header("idempotency-key", "k"), "10").int_at("goldsmith_id") == 2
     expect ask_for(shop.bo.with_header("idempotency-key", "k"), "10").int_at("goldsmith_id") == 3
+  })
+}
+
+test "a retry with a new token gets the first reply, and one with the old token gets nothing" {
+  with_workshop(shop => {
+    first = ask_for(shop.ann.with_header("idempotency-key", "k"), "10")
+    ann = with_token("ann", manager().post("/people/2/token", "").text_at("token"))
+    expect ask_for(ann.with_header("idempotency-key", "k"), "10").body == first.body
+    expect ask_for(shop.ann.with_header("idempotency-key", "k"), "10").status() == 401
   })
 }
 

@@ -7,11 +7,11 @@ import server/http { Created }
 import server/row
 import server/row_ids { Id }
 import server/verbs { Verbs }
-import ./access { Alloys, Manager, Worker }
+import ./access { Alloys, Bearer, Manager, Worker }
 import ./gold { Share }
 import ./inputs { Name, Paging }
 
-pub fn add_routes(edit router: http.Router<Text>) {
+pub fn add_routes(edit router: http.Router<Bearer>) {
   router.read("GET /alloys", list_alloys)
   router.change("POST /alloys", add_alloy)
   router.change("PUT /alloys/:id", replace_alloy)

@@ -6,7 +6,7 @@ import server/db { Page, Tx }
 import server/http { Created }
 import server/row
 import server/verbs { Verbs }
-import ./access { Goldsmith, Staff, Worker }
+import ./access { Bearer, Goldsmith, Staff, Worker }
 import ./alloys
 import ./balance { Balance, Difference, Standing }
 import ./gold { AllowedLoss, FineWeight, Weight }
@@ -14,7 +14,7 @@ import ./inputs { Lot, Paging }
 import ./jobs
 import ./stage { Stage }
 
-pub fn add_routes(edit router: http.Router<Text>) {
+pub fn add_routes(edit router: http.Router<Bearer>) {
   router.read("GET /issues", list_issues)
   router.read("GET /issues/:id", show_issue)
   router.change("POST /issues", sign_out)

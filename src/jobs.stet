@@ -7,11 +7,11 @@ import server/http { Created }
 import server/row
 import server/row_ids { Id }
 import server/verbs { Verbs }
-import ./access { Jobs, Manager, Worker }
+import ./access { Bearer, Jobs, Manager, Worker }
 import ./gold { AllowedLoss }
 import ./inputs { Name, Paging }
 
-pub fn add_routes(edit router: http.Router<Text>) {
+pub fn add_routes(edit router: http.Router<Bearer>) {
   router.read("GET /jobs", list_jobs)
   router.change("POST /jobs", add_job)
   router.change("PUT /jobs/:id", replace_job)

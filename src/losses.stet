@@ -6,10 +6,10 @@ import time { Date }
 import server/db
 import server/http
 import server/verbs { Verbs }
-import ./access { Manager }
+import ./access { Bearer, Manager }
 import ./gold { FineGrams }
 
-pub fn add_routes(edit router: http.Router<Text>) {
+pub fn add_routes(edit router: http.Router<Bearer>) {
   // A report on 100,000 jobs takes about a second, so the usual CPU limit could stop it.
   router.with(http.Options { cpu: 5s }, group => group.read("GET /reports/losses", report))
 }

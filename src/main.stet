@@ -9,7 +9,7 @@ import system
 import server/config
 import server/db { Db }
 import server/http
-import ./access
+import ./access { Bearer }
 import ./alloys
 import ./database
 import ./issues
@@ -20,7 +20,7 @@ import ./returns
 import ./settlements
 import ./weighings
 
-fn add_routes(edit router: http.Router<Text>) {
+fn add_routes(edit router: http.Router<Bearer>) {
   people.add_routes(edit router)
   alloys.add_routes(edit router)
   jobs.add_routes(edit router)

@@ -8,10 +8,10 @@ import server/http { Created }
 import server/row
 import server/row_ids { Id }
 import server/verbs { Verbs }
-import ./access { Manager, People, Role, Worker }
+import ./access { Bearer, Manager, People, Role, Worker }
 import ./inputs { Name, Paging }
 
-pub fn add_routes(edit router: http.Router<Text>) {
+pub fn add_routes(edit router: http.Router<Bearer>) {
   router.read("GET /me", show_me)
   router.read("GET /people", list_people)
   router.change("POST /people", add_person)

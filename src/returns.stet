@@ -6,14 +6,14 @@ import server/db { Page, Tx }
 import server/http { Created }
 import server/row
 import server/verbs { Verbs }
-import ./access { Storekeeper, Worker }
+import ./access { Bearer, Storekeeper, Worker }
 import ./alloys
 import ./gold { Weight }
 import ./inputs { Lot, Paging }
 import ./issues
 import ./stage { Stage }
 
-pub fn add_routes(edit router: http.Router<Text>) {
+pub fn add_routes(edit router: http.Router<Bearer>) {
   router.read("GET /returns", list_returns)
   router.change("POST /issues/:id/returns", add_return)
   router.change("POST /returns/:id/cancel", cancel)

@@ -8,13 +8,13 @@ import server/http { Created }
 import server/row
 import server/row_ids { Id }
 import server/verbs { Verbs }
-import ./access { Manager, Settlements, Worker }
+import ./access { Bearer, Manager, Settlements, Worker }
 import ./balance { Difference }
 import ./inputs { Paging, Reason }
 import ./issues { IssueView }
 import ./returns
 
-pub fn add_routes(edit router: http.Router<Text>) {
+pub fn add_routes(edit router: http.Router<Bearer>) {
   router.read("GET /settlements", list_settlements)
   router.change("POST /issues/:id/settlements", add_settlement)
 }

@@ -9,7 +9,7 @@ import server/http { Created }
 import server/row
 import server/row_ids { Id }
 import server/verbs { Verbs }
-import ./access { Staff, Storekeeper, Weighings, Worker }
+import ./access { Bearer, Staff, Storekeeper, Weighings, Worker }
 import ./alloys
 import ./balance { Side }
 import ./gold { FineWeight, Share, Weight }
@@ -17,7 +17,7 @@ import ./inputs { Lot, Paging, Reason }
 import ./issues { Issue, IssueView }
 import ./returns
 
-pub fn add_routes(edit router: http.Router<Text>) {
+pub fn add_routes(edit router: http.Router<Bearer>) {
   router.read("GET /weighings", list_weighings)
   router.change("POST /issues/:id/confirm", confirm_issue)
   router.change("POST /returns/:id/confirm", confirm_return)
