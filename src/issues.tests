@@ -1,7 +1,9 @@
 import keys
 import tasks
 import server/scenarios
-import ./workshop { ask_for, conflict, database_refuses, manager, with_workshop }
+import ./workshop {
+  ask_for, conflict, database_refuses, hand_back, hand_out, manager, with_workshop,
+}
 
 with scenarios, Keys, keys.KeyChecks = workshop.test_keys()
 
@@ -55,6 +57,25 @@ test "a new allowance applies only to later issues" {
     expect shop.ann.get("/issues/{id}").json_at("allowed_loss_percent") == "2.00"
     expect ask_for(shop.bo, "10").json_at("allowed_loss_percent") == "5.00"
     expect database_refuses("issue_terms_are_final", "update issue set allowed_loss_percent = 9")
+  })
+}
+
+test "the database doesn't let an issue be put back with a larger allowance" {
+  with_workshop(shop => {
+    _ = hand_back(shop, shop.ann, hand_out(shop, shop.ann, "10"), "1")
+    is_refused = database_refuses(
+      "issue_stays",
+      """
+        with gone as (delete from issue returning *)
+        insert into issue (id, goldsmith_id, job_id, signed_alloy_id, signed_grams, stage,
+          issued_fine, returned_fine, allowed_loss_percent, standing)
+        select id, goldsmith_id, job_id, signed_alloy_id, signed_grams, stage,
+          issued_fine, returned_fine, 99, 'matched' from gone
+        """,
+    )
+
+    expect conflict(ask_for(shop.ann, "1")) == "metal_withheld"
+    expect is_refused
   })
 }
 
