@@ -1,0 +1,68 @@
+// What another program can't do to any of the tables. Each rule's own test is beside its routes'.
+import keys
+import server/scenarios
+import server/test_db
+import ./workshop {
+  Shop, ask_for, correct_to, database_refuses, declare, hand_back, hand_out, hire, manager, settle,
+  with_workshop, write_directly,
+}
+
+with scenarios, Keys, keys.KeyChecks = workshop.test_keys()
+
+// Leaves a record of each kind at each stage, including some that no foreign key refers to.
+fn fill_tables(shop: Shop) {
+  _ = hire("newcomer", :goldsmith)
+  id = hand_out(shop, shop.ann, "10")
+  _ = correct_to(shop.sam, hand_back(shop, shop.ann, id, "7").int_at("weighing.id"), "8")
+  expect settle(manager(), id, "1.5").status() == 201
+  _ = shop.ann.post("/returns/{declare(shop.ann, id, "1").int_at("id")}/cancel", "")
+  _ = declare(shop.ann, id, "1")
+  _ = shop.ann.post("/issues/{ask_for(shop.ann, "5").int_at("id")}/cancel", "")
+  _ = ask_for(shop.ann, "5")
+}
+
+// The workshop's own tables, including any that are added later.
+fn table_names() -> List<Text> {
+  test_db.rows("""
+    select tablename::text from pg_tables
+    where schemaname = 'public' and tablename !~ '^st_' and tablename <> 'acted_once' order by 1
+    """)
+    .map(row => row[0] else panic("every table has a name"))
+}
+
+// Each of these frees a row's id, so that a different row could take its place and no rule about
+// updates would see it. %1$I is the table, and %2$s is the id.
+table Removal | pattern: Str {
+  delete      | "delete from %1$I where id = %2$s"
+  put_back    | "with gone as (delete from %1$I where id = %2$s returning *) insert into %1$I table gone"
+  renumber    | "update %1$I set id = -id where id = %2$s"
+  truncate    | "truncate %1$I cascade"
+}
+
+// Tries each of the table's rows, of which fill_tables leaves at most five.
+fn allows(removal: Removal, name: Str) -> Bool {
+  [1, 2, 3, 4, 5].any(id => {
+    not database_refuses("", "select change_a_row(format({removal.pattern}, {name}::text, {id}))")
+  })
+}
+
+test "the database lets no row be removed or replaced, apart from an alloy or a job" {
+  removal = each(Removal.all)
+  with_workshop(shop => {
+    fill_tables(shop)
+    write_directly("""
+      create function change_a_row(statement text) returns void language plpgsql as $$
+      declare changed bigint;
+      begin
+        execute statement;
+        get diagnostics changed = row_count;
+        if changed = 0 and statement !~ '^truncate' then raise 'there is no such row'; end if;
+      end $$
+      """)
+
+    // Truncating those two would cascade to the rest.
+    expected: List<Text> = if removal is :truncate { [] } else { ["alloy", "job"] }
+    allowed = table_names().filter(name => allows(removal, name))
+    expect allowed == expected
+  })
+}
