@@ -91,12 +91,13 @@ its sums don't overflow, which would take 900,000 tonnes and fail the request.
 surplus, and none of those three is negative. Otherwise the report fails with a 500.
 
 **Checked by the database on every commit,** whichever route or program writes (src/database.stet).
-That doesn't bind someone who truncates a table or changes the schema.
+That doesn't bind someone who changes the schema or turns its triggers off.
 - No issue is confirmed while another of that goldsmith's is outstanding or in surplus.
 - A weight is confirmed only in a storekeeper's name, and never in that of the metal's goldsmith.
   A correction names a storekeeper or a manager, and a reason. A settlement names a manager.
-- No weighing or settlement is updated or deleted. No share that has been used is changed, and nor
-  is an issue's allowance.
+- No person, issue, return, weighing or settlement is renumbered or deleted, even by truncating its
+  table. No weighing or settlement is updated. No share that has been used is changed, and nor is an
+  issue's allowance or a person's role.
 - An issue's totals and standing agree with its weighings and its latest settlement.
 
 **Only tested:**

@@ -249,5 +249,14 @@ pub Migrations is db.Schema {
           where return_id is null and corrects_id is null
         """,
     ),
+
+    // A rule about updates doesn't see a row that leaves, or one that then takes its id. Nor does a
+    // foreign key, if both happen in one statement.
+    db_rules.on_delete("person_stays", "person", "false"),
+    db_rules.on_delete("issue_stays", "issue", "false"),
+    db_rules.on_delete("return_stays", "metal_return", "false"),
+    db_rules.on_update("person_keeps_id", "person", "new.id = old.id"),
+    db_rules.on_update("issue_keeps_id", "issue", "new.id = old.id"),
+    db_rules.on_update("return_keeps_id", "metal_return", "new.id = old.id"),
   ]
 }
