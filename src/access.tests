@@ -1,6 +1,7 @@
 import keys
 import tasks
 import server/scenarios { Reply, TestClient, anonymous, served_routes, wait }
+import server/test_db
 import server/two_worlds
 import ./workshop {
   Shop, ask_for, correct_to, declare, hand_back, hand_out, hire, manager, open_shop, settle,
@@ -48,6 +49,62 @@ test "every route lets in exactly its own roles, and nobody who has left" {
       admitted = statuses.filter(((_, status)) => status != 403).map(((role, _)) => role)
       expect (route, admitted) == (route, roles_for(route))
     }
+  })
+}
+
+// These only work once, so the access test in main.tests can't replay them as somebody else.
+table OneOff | path: Str                    | body: Str {
+  issue      | "/issues/:id/confirm"        | `{"alloy_id":1,"grams":5}`
+  returned   | "/returns/:id/confirm"       | `{"alloy_id":1,"grams":1}`
+  correction | "/weighings/:id/corrections" | `{"alloy_id":1,"grams":10,"reason":"misread"}`
+  settlement | "/issues/:id/settlements"    | `{"missing_fine":1.5,"reason":"paid for"}`
+}
+
+// Gives Ann a record that the route would change, and returns its id.
+fn OneOff.prepare(self, shop: Shop) -> Int {
+  if self is :issue { return ask_for(shop.ann, "5").int_at("id") }
+  id = hand_out(shop, shop.ann, "10")
+  weighing_id = hand_back(shop, shop.ann, id, "8").int_at("weighing.id")
+  match self {
+    :returned => declare(shop.ann, id, "1").int_at("id")
+    :correction => weighing_id
+    else => id
+  }
+}
+
+fn rows_of(tables: List<Text>) -> List<List<List<Text?>>> {
+  tables.map(name => test_db.rows("""
+    select query_to_xml(format('select * from %I order by id', {name}::text), true, false, '')::text
+    """))
+}
+
+test "a good request to confirm, correct or settle does and shows nothing from the wrong role" {
+  route = each(OneOff.all)
+  managers_tables: List<Text> = ["alloy", "job", "person", "settlement"]
+  all_tables = managers_tables + ["issue", "metal_return", "weighing"]
+  with_workshop(shop => {
+    path = route.path.replace(":id", "{route.prepare(shop)}")
+    allowed = roles_for("POST {route.path}")
+    (before, managers_before) = (rows_of(all_tables), rows_of(managers_tables))
+    workers: List<(Role, TestClient)> = [
+      (:goldsmith, shop.ann),
+      (:goldsmith, shop.bo),
+      (:storekeeper, shop.sam),
+      (:manager, manager()),
+    ]
+    for (role, client) in workers {
+      if allowed.has(role) { continue }
+      refusal = client.post(path, route.body)
+      expect refusal.status() == 403
+      expect refusal.body == client.post(route.path.replace(":id", "99"), route.body).body
+      expect rows_of(all_tables) == before
+    }
+
+    // The request was good, and the storekeeper's leaves what's the manager's alone.
+    is_keepers = allowed.has(:storekeeper)
+    expect (if is_keepers { shop.sam } else { manager() }).post(path, route.body).status() == 201
+    expect rows_of(all_tables) != before
+    expect (rows_of(managers_tables) == managers_before) == is_keepers
   })
 }
 

@@ -271,6 +271,22 @@ test "metal is either confirmed or canceled, and never both" {
   })
 }
 
+// The confirmation has found the issue pending, and waits to add its weighing.
+test "no metal leaves on an issue whose cancellation has been answered" {
+  with_workshop(shop => {
+    _ = ask_for(shop.ann, "10")
+    (confirmed, canceled) = overtake(
+      "lock table weighing in share mode",
+      () => confirm(shop.sam, "/issues/1", "10"),
+      () => shop.ann.post("/issues/1/cancel", ""),
+    )
+
+    expect canceled.status() == 200 and conflict(confirmed) == "canceled"
+    expect shop.sam.get("/issues/1").text_at("stage") == "canceled"
+    expect shop.sam.get("/weighings").int_at("items.size") == 0
+  })
+}
+
 // ## A revocation, against its own token's request
 
 test "a manager who renews their token as it's revoked is left with none that works" {
