@@ -13,6 +13,22 @@ The spec is silent on these. Each line says what the program does today.
   So a late return or a correction changes the report for that earlier period.
 - **Does anyone work both at the bench and at the safe?** A person has one role, for good. The
   program can't tell that two accounts are one human, so the manager mustn't give anyone both.
+- **Should the record say who handed out a token?** It doesn't. A manager can make a new token for
+  the storekeeper, which ends the old one, and confirm weights in their name. The people and tokens
+  that a manager made also outlast that manager. Or each token could record its maker, and each
+  weighing its token.
+- **Does a settlement end once its gold turns up?** No. Say that 7.5 g is written off, and is then
+  found and handed back. If a correction later leaves that issue short by up to 7.5 g, it's
+  `settled` again, without the manager. Or a settlement could shrink as gold comes back.
+- **Should a shortfall count in the ranking before it's settled?** It only breaks ties, since it
+  can't be told from work in progress. So someone who's 500 g short and not yet settled ranks below
+  someone who lost 0.1 g within the allowance. Or the ranking could add the two.
+- **May a goldsmith have any number of pending returns?** Yes. Each has to be confirmed or canceled,
+  one at a time, before the issue can be settled, so a goldsmith can put off a settlement until
+  their token is revoked. Or there could be a cap, or settling could cancel them.
+- **May a goldsmith choose their own job, and so their allowance?** Yes. Any job is open to anyone,
+  for good, and the storekeeper's only check is to cancel the issue. The allowance also covers stock
+  that comes back unused. Or the manager could assign and close jobs.
 - **May a goldsmith know how busy the others are?** Ids count everyone's records, so the gaps in
   their own tell them roughly how many the others have, though nothing of what's in them.
 
@@ -43,11 +59,13 @@ The spec is silent on these. Each line says what the program does today.
   metal is withheld again, however old the issue is.
 - The manager may correct a weight, but not confirm one. Only the latest weighing of some metal can
   be corrected, and a correction to 0 voids it.
-- An alloy's name is unique. Its share can be changed only until some of it has been weighed. After
-  that, add a new alloy, and correct any weighing that should have named it.
+- An alloy's name is unique, by its exact spelling, so "18k" and "18K" are two alloys. Its share can
+  be changed only until some of it has been weighed. After that, add a new alloy, and correct any
+  weighing that should have named it.
 - A settlement also covers a smaller difference on the same side, so gold that turns up later isn't
   held against anyone. A larger difference needs a new settlement.
 - In the report, ties go to whoever has more outstanding, and then to whoever was added first. A
   goldsmith's lines go by loss and then by what's outstanding too, and then by which job and alloy
-  were added first. A corrected issue counts under its corrected alloy.
+  were added first. A corrected issue counts under its corrected alloy, and a voided one still
+  counts among a line's `issues`.
 - A weight, and an issue's fine total on either side, is at most a tonne.

@@ -60,12 +60,14 @@ On a new database, this goes from an empty workshop to its first report:
 | `GET /weighings`, `/settlements` | anyone | `issue_id` |
 | `GET /issues/:id`, `/me`, `/people`, `/alloys`, `/jobs` | anyone | |
 
-- "Anyone" has signed in, and a goldsmith reaches only their own records. `GET /healthz` is public.
+- "Anyone" has signed in, and a goldsmith reaches only their own records. `GET /healthz` is public,
+  and says only that the server is up. While the database is down, the other routes answer 503.
 - Grams have up to 3 decimal places, a share 4 and a percentage 2. A number that would have to be
   rounded is refused. Fine weights are grams with 7 places. Enter a piece's metal without its stones.
 - A list has `items`, up to 100 or `limit`, and a `next` to pass as `after` if there are more.
 - A refusal has an `error`, and for the workshop's rules a 409 and a `code`. To retry a write safely,
-  send it with an `Idempotency-Key` header.
+  send it with an `Idempotency-Key` header, which is remembered for a day. A retried
+  `POST /people/:id/token` makes another token, whatever its key.
 - The report ranks goldsmiths by `lost_fine`, which is what's missing from their matched and settled
   issues, with a line for each job and alloy. Metal that's still at the bench, or short and not yet
   settled, is `outstanding_fine`. A surplus is shown apart, and never offsets a loss.
@@ -94,7 +96,8 @@ surplus, and none of those three is negative. Otherwise the report fails with a 
 That doesn't bind someone who changes the schema or turns its triggers off.
 - No issue is confirmed while another of that goldsmith's is outstanding or in surplus.
 - A weight is confirmed only in a storekeeper's name, and never in that of the metal's goldsmith.
-  A correction names a storekeeper or a manager, and a reason. A settlement names a manager.
+  A correction names a storekeeper or a manager, and a settlement names a manager. Each has a
+  reason, though only the server refuses a blank one.
 - No person, issue, return, weighing or settlement is renumbered or deleted, even by truncating its
   table. No weighing or settlement is updated. No share that has been used is changed, and nor is an
   issue's allowance or a person's role.
@@ -103,7 +106,8 @@ That doesn't bind someone who changes the schema or turns its triggers off.
 **Only tested:**
 - Sign-in, who may call each route, and that a record names its real caller (src/access.tests and
   src/main.tests). A goldsmith gets only their own records, on every page, and no reply to them
-  depends on what another's hold.
+  depends on what another's hold. No route lets in a token that ended while its request was
+  arriving.
 - Which issues the report finds for a period and its filters, each line's figures, and the order of
   the lines. Also that an issue takes its job's allowance, and that a pending return holds up a
   settlement. Generated days in the workshop are compared with a plain model (src/model.tests), and
