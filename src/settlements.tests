@@ -2,7 +2,7 @@ import keys
 import server/scenarios
 import ./workshop {
   Shop, ask_for, conflict, correct_to, database_refuses, declare, hand_back, hand_out, manager,
-  settle, standing, with_workshop,
+  outcome, settle, standing, with_workshop,
 }
 
 with scenarios, Keys, keys.KeyChecks = workshop.test_keys()
@@ -57,6 +57,60 @@ test "a settlement still holds if gold turns up, but not if more is found missin
     expect conflict(ask_for(shop.ann, "1")) == "metal_withheld"
     expect standing(settle(manager(), id, "1.50075")) == "settled"
     expect manager().get("/settlements").int_at("items.size") == 2
+  })
+}
+
+// Ann is issued 40 g, which is weighing 1, and returns 30 g. The 7.5 g of fine gold is settled.
+fn settled_issue(shop: Shop) -> Int {
+  id = hand_back(shop, shop.ann, hand_out(shop, shop.ann, "40"), "30").int_at("issue.id")
+  expect standing(settle(manager(), id, "7.5")) == "settled"
+  id
+}
+
+test "a settlement whose gold has turned up doesn't excuse a later shortfall" {
+  with_workshop(shop => {
+    id = settled_issue(shop)
+    expect standing(hand_back(shop, shop.ann, id, "10")) == "matched"
+    expect outcome(correct_to(shop.sam, 1, "48")) == "outstanding 6.0000000"
+    expect conflict(ask_for(shop.ann, "1")) == "metal_withheld"
+    report = manager().get("/reports/losses?from=2027-03-01&to=2027-03-01")
+    expect report.json_at("goldsmiths.0.totals.outstanding_fine") == "6.0000000"
+    expect report.json_at("goldsmiths.0.totals.lost_fine") == "0.0000000"
+
+    expect standing(settle(manager(), id, "6")) == "settled"
+    record = manager().get("/settlements?issue_id={id}")
+    expect record.int_at("items.size") == 2
+    expect record.json_at("items.0.missing_fine") == "6.0000000"
+    expect record.json_at("items.1.missing_fine") == "7.5000000"
+  })
+}
+
+test "a difference that widens is settled again once it's back to what's still covered" {
+  with_workshop(shop => {
+    found = hand_back(shop, shop.ann, settled_issue(shop), "4")
+    expect outcome(found) == "settled 4.5000000"
+    wider = correct_to(shop.sam, found.int_at("weighing.id"), "3.999")
+    expect outcome(wider) == "outstanding 4.5007500"
+    expect outcome(correct_to(shop.sam, wider.int_at("weighing.id"), "4")) == "settled 4.5000000"
+    expect manager().get("/settlements").int_at("items.size") == 1
+  })
+}
+
+test "a settlement covers nothing once the difference has changed side" {
+  with_workshop(shop => {
+    misread = hand_back(shop, shop.ann, settled_issue(shop), "20")
+    expect outcome(misread) == "surplus -7.5000000"
+    corrected = correct_to(shop.sam, misread.int_at("weighing.id"), "2")
+    expect outcome(corrected) == "outstanding 6.0000000"
+  })
+}
+
+test "a settled surplus shrinks too" {
+  with_workshop(shop => {
+    id = hand_back(shop, shop.ann, hand_out(shop, shop.ann, "40"), "44").int_at("issue.id")
+    expect standing(settle(manager(), id, "-3")) == "settled"
+    expect outcome(correct_to(shop.sam, 2, "42")) == "settled -1.5000000"
+    expect outcome(correct_to(shop.sam, 3, "43")) == "surplus -2.2500000"
   })
 }
 

@@ -124,6 +124,11 @@ pub fn settle(client: TestClient, issue_id: Int, missing_fine: Str) -> Reply {
 // The standing of the issue in a change's reply.
 pub fn standing(reply: Reply) -> Text { reply.text_at("issue.balance.standing") }
 
+// That issue's standing and its missing_fine, as in "settled 1.5000000".
+pub fn outcome(reply: Reply) -> Text {
+  "{standing(reply)} {reply.json_at("issue.balance.missing_fine")}"
+}
+
 // The code of a 409.
 pub fn conflict(reply: Reply) -> Text {
   expect reply.status() == 409

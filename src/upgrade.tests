@@ -1,0 +1,127 @@
+// Opens a database from before settlements shrank. Its rows are written as that program wrote them,
+// under the rules that it had.
+import keys
+import sql
+import server/db { Schema }
+import server/scenarios
+import server/test_db
+import ./database
+import ./gold { Weight }
+import ./main
+import ./workshop { correct_to, manager, outcome }
+
+with scenarios, Keys, keys.KeyChecks = workshop.test_keys()
+
+const old_step_count = 32
+
+// Person 2 is the storekeeper.
+const old_shop: Sql = """
+  with keeper as (insert into person (name, role) values ('sam', 'storekeeper')),
+    gold as (insert into alloy (name, share) values ('18k', 0.75))
+  insert into job (name, allowed_loss_percent) values ('ring', 2)
+  """
+
+fn issue_40_grams() -> Sql {
+  """
+    with smith as (insert into person (name, role) values ('smith', 'goldsmith') returning id),
+      issued as (
+        insert into issue (goldsmith_id, job_id, signed_alloy_id, signed_grams,
+          allowed_loss_percent, stage, issued_fine, standing)
+        select id, 1, 1, 40, 2, 'confirmed', 30, 'outstanding' from smith returning *)
+    insert into weighing (issue_id, goldsmith_id, alloy_id, share, grams, fine_grams, weighed_by)
+    select id, goldsmith_id, 1, 0.75, 40, 30, 2 from issued
+    """
+}
+
+fn take_back(id: Int, grams: Weight, standing: Str) -> Sql {
+  """
+    with counted as (
+        update issue set returned_fine = returned_fine + {grams} * 0.75, standing = {standing}
+        where id = {id} returning *),
+      back as (
+        insert into metal_return
+          (issue_id, goldsmith_id, kind, declared_alloy_id, declared_grams, declared_by, stage)
+        select id, goldsmith_id, 'finished', 1, {grams}, 2, 'confirmed' from counted returning *)
+    insert into weighing
+      (issue_id, goldsmith_id, return_id, alloy_id, share, grams, fine_grams, weighed_by)
+    select issue_id, goldsmith_id, id, 1, 0.75, declared_grams, declared_grams * 0.75, 2 from back
+    """
+}
+
+fn settle(id: Int) -> Sql {
+  """
+    with settled as (
+      update issue set settled_fine = issued_fine - returned_fine, standing = 'settled'
+      where id = {id} returning *)
+    insert into settlement (issue_id, goldsmith_id, missing_fine, reason, settled_by)
+    select id, goldsmith_id, settled_fine, 'written off', 1 from settled
+    """
+}
+
+fn correct_issued(id: Int, grams: Weight, standing: Str) -> Sql {
+  """
+    with counted as (
+      update issue set issued_fine = {grams} * 0.75, standing = {standing} where id = {id})
+    insert into weighing (issue_id, goldsmith_id, alloy_id, share, grams, fine_grams, weighed_by,
+      corrects_id, reason)
+    select issue_id, goldsmith_id, 1, 0.75, {grams}, {grams} * 0.75, 2, id, 'misread'
+    from weighing where issue_id = {id} and return_id is null
+    """
+}
+
+// 7.5 g of fine gold is missing, and settled.
+fn settled_shortfall(id: Int) -> List<Sql> {
+  [issue_40_grams(), take_back(id, 30, "outstanding"), settle(id)]
+}
+
+// 3 g too much has come back, and is settled.
+fn settled_surplus(id: Int) -> List<Sql> {
+  [issue_40_grams(), take_back(id, 44, "surplus"), settle(id)]
+}
+
+fn with_old_database(rows: List<Sql>, scene: fn()) {
+  steps = database.Migrations.steps[..old_step_count]
+  test_db.run(main.main, steps, inserts: [old_shop] + rows, scene)
+}
+
+fn standing_of(id: Int) -> Text { manager().get("/issues/{id}").text_at("balance.standing") }
+
+fn after_correcting_issued(id: Int, grams: Str) -> Text {
+  latest = test_db.rows("select max(id) from weighing where issue_id = {id} and return_id is null")
+  weighing_id = latest[0][0]?.to_int() else panic("the issue has been weighed")
+  outcome(correct_to(manager(), weighing_id, grams))
+}
+
+test "an old settlement keeps its issue's standing, and shrinks from the difference that it has" {
+  rows = settled_shortfall(1)
+    + [take_back(1, 10, "matched")]
+    + settled_shortfall(2)
+    + [take_back(2, 10, "matched"), correct_issued(2, 48, "settled")]
+  with_old_database(rows, () => {
+    expect standing_of(1) == "matched" and standing_of(2) == "settled"
+    for id in [1, 2] {
+      expect after_correcting_issued(id, "49") == "outstanding 6.7500000"
+    }
+
+    expect after_correcting_issued(1, "48") == "outstanding 6.0000000"
+    expect after_correcting_issued(2, "48") == "settled 6.0000000"
+    expect manager().get("/settlements?issue_id=2").json_at("items.0.missing_fine") == "7.5000000"
+  })
+}
+
+test "an old settlement doesn't grow to a wider difference, or outlast a change of side" {
+  rows = settled_shortfall(1)
+    + [correct_issued(1, 42, "outstanding")]
+    + settled_shortfall(2)
+    + [take_back(2, 20, "surplus")]
+    + settled_surplus(3)
+    + [correct_issued(3, 42, "settled")]
+  with_old_database(rows, () => {
+    expect [1, 2, 3].map(id => standing_of(id)) == ["outstanding", "surplus", "settled"]
+    expect after_correcting_issued(1, "41") == "outstanding 8.2500000"
+    expect after_correcting_issued(1, "40") == "settled 7.5000000"
+    expect after_correcting_issued(2, "58") == "outstanding 6.0000000"
+    expect after_correcting_issued(3, "41") == "surplus -2.2500000"
+    expect after_correcting_issued(3, "42") == "settled -1.5000000"
+  })
+}
