@@ -32,11 +32,13 @@ spec fn is_within_allowance(balance: Balance) -> Bool {
   gap * 10_000 <= balance.issued_fine.units * balance.allowed_loss_percent.units
 }
 
-// A settlement covers its own amount, and anything less on the same side. So gold that turns up
-// later is never held against whoever finds it.
+// An amount covers itself, and anything less on the same side.
+spec fn covers(amount: Difference, gap: Int) -> Bool {
+  0 < gap <= amount.units or amount.units <= gap < 0
+}
+
 spec fn is_covered_by_settlement(balance: Balance) -> Bool {
-  gap = balance.issued_fine.units - balance.returned_fine.units
-  0 < gap <= balance.settled_fine.units or balance.settled_fine.units <= gap < 0
+  covers(balance.settled_fine, balance.issued_fine.units - balance.returned_fine.units)
 }
 
 pub fn Balance.standing(self) -> Standing {
@@ -64,11 +66,21 @@ pub fn Balance.with_weighing(self, side: Side, added: FineWeight, removed: FineW
   spec total = if side is :issued { @issued_fine } else { @returned_fine }
   claim (result is not none) == (0 <= total + added - removed <= 1_000_000)
 
-  // That side moves by exactly the change in weight, and nothing else moves.
+  // That side moves by exactly the change in weight, and the other side and the allowed loss stay.
   claim if result is some(after) {
-    match side {
-      :issued => after == Balance { ..self, issued_fine: total + added - removed }
-      :returned => after == Balance { ..self, returned_fine: total + added - removed }
+    after.allowed_loss_percent == @allowed_loss_percent and match side {
+      :issued =>
+        after.issued_fine == total + added - removed and after.returned_fine == @returned_fine
+      :returned =>
+        after.returned_fine == total + added - removed and after.issued_fine == @issued_fine
+    }
+  }
+
+  // The settlement goes on covering just what it covered before and is still unaccounted for.
+  claim if result is some(after) {
+    every gap: Int {
+      covers(after.settled_fine, gap)
+        == (covers(@settled_fine, gap) and covers(after.missing(), gap))
     }
   }
 

@@ -73,7 +73,14 @@ fn decimal(units: Int, places: Int) -> Text {
 // Days are those of March 2027.
 const last_day = 3
 
-data Issue { id: Int, smith: Smith, job: Job, percent: Int, day_weighed: Int = 0, settled: Int = 0 }
+data Issue {
+  id: Int,
+  smith: Smith,
+  job: Job,
+  percent: Int,
+  day_weighed: Int = 0,
+  since_settled: List<Int> = [],  // Each difference that it has had, from its latest settlement on.
+}
 
 data Return { id: Int, issue_id: Int, is_confirmed: Bool = false, is_canceled: Bool = false }
 
@@ -108,9 +115,9 @@ fn Model.missing(self, issue: Issue) -> Int { @total(issue, false) - @total(issu
 fn Model.standing(self, issue: Issue) -> Str {
   missing = @missing(issue)
   if missing.abs() * 100 <= @total(issue, false) * issue.percent { return "matched" }
-  if missing.sign() == issue.settled.sign() and missing.abs() <= issue.settled.abs() {
-    return "settled"
-  }
+  is_smallest_yet =
+    issue.since_settled.all(past => past.sign() == missing.sign() and missing.abs() <= past.abs())
+  if not issue.since_settled.is_empty() and is_smallest_yet { return "settled" }
 
   if missing > 0 { "outstanding" } else { "surplus" }
 }
@@ -153,6 +160,9 @@ fn Model.weigh(
   fine = milligrams * @shares[alloy].ten_thousandths
   @weighings.push(Weighing { id: reply.int_at("weighing.id"), issue_id, is_return, alloy, fine })
   @ever_weighed.add(alloy)
+  at = @issues.find_where(issue => issue.id == issue_id) else panic("its issue is confirmed")
+  missing = @missing(@issues[at])
+  if not @issues[at].since_settled.is_empty() { @issues[at].since_settled.push(missing) }
 }
 
 fn Model.correct(edit self, shop: Shop, back: Back, alloy: Alloy, milligrams: Int) {
@@ -226,7 +236,7 @@ fn Model.act(edit self, shop: Shop, action: Action) {
         ("nothing_to_settle", @is_accounted_for(@issues[at])),
       ]
       if is_accepted(settle(manager(), id, decimal(missing, 7)), 201, refusals) {
-        @issues[at].settled = missing
+        @issues[at].since_settled = [missing]
       }
     }
     :set_share(alloy, share) => {
@@ -393,6 +403,27 @@ test "the server agrees with a plain model of the workshop" (actions: Actions) {
 
 fn rich(amount: Amount) -> Metal { Metal { alloy: :rich, amount } }
 fn poor(amount: Amount) -> Metal { Metal { alloy: :poor, amount } }
+
+// What can move an issue's difference, or settle it.
+type Turn = give_back(Metal) | correct(Back, Metal) | void(Back) | settle
+type Turns = List<Turn> where it.size <= 12
+
+// Generated days seldom settle an issue and then move its difference both ways.
+test "the server agrees with the model about all that follows a settlement" (
+  first: Metal,
+  turns: Turns,
+) {
+  set_time_limit(5m)
+  start: List<Action> = [:give_back(0, first), :give_back(0, poor(:scraps)), :settle(0)]
+  compare(
+    start + turns.map(turn => match turn {
+      :give_back(metal) => Action.give_back(0, metal)
+      :correct(back, metal) => Action.correct(back, metal)
+      :void(back) => Action.void(back)
+      :settle => Action.settle(0)
+    })
+  )
+}
 
 // Generated actions seldom clear a goldsmith often enough to give them several lines.
 test "the report agrees with the model when a goldsmith has a line for each job and alloy" {
