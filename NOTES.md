@@ -17,9 +17,6 @@ The spec is silent on these. Each line says what the program does today.
   the storekeeper, which ends the old one, and confirm weights in their name. The people and tokens
   that a manager made also outlast that manager. Or each token could record its maker, and each
   weighing its token.
-- **Does a settlement end once its gold turns up?** No. Say that 7.5 g is written off, and is then
-  found and handed back. If a correction later leaves that issue short by up to 7.5 g, it's
-  `settled` again, without the manager. Or a settlement could shrink as gold comes back.
 - **Should a shortfall count in the ranking before it's settled?** It only breaks ties, since it
   can't be told from work in progress. So someone who's 500 g short and not yet settled ranks below
   someone who lost 0.1 g within the allowance. Or the ranking could add the two.
@@ -48,6 +45,7 @@ The spec is silent on these. Each line says what the program does today.
 7. A goldsmith sees and changes only their own issues and returns.
 8. A token that has been revoked or replaced lets nobody in, even for a request that was still
    arriving. A write that's already running may finish, and counts as having come first.
+9. A settlement never again excuses gold that has been accounted for since it was made.
 
 ## Other rules that a user would notice
 - A goldsmith has at most one pending issue. Whether they're clear is checked when they sign, and
@@ -62,8 +60,12 @@ The spec is silent on these. Each line says what the program does today.
 - An alloy's name is unique, by its exact spelling, so "18k" and "18K" are two alloys. Its share can
   be changed only until some of it has been weighed. After that, add a new alloy, and correct any
   weighing that should have named it.
-- A settlement also covers a smaller difference on the same side, so gold that turns up later isn't
-  held against anyone. A larger difference needs a new settlement.
+- A settlement covers only the smallest difference that its issue has had since it was made, whether
+  that's a shortfall or a surplus. Once the difference reaches zero or changes side, it covers
+  nothing, for good. A larger difference is `settled` again if it comes back to what's still covered,
+  and otherwise needs a new settlement. The settlement's own record never changes.
+- In a database from a build whose settlements didn't shrink, each shrinks from the difference that
+  its issue has at the upgrade, so no standing changes then.
 - In the report, ties go to whoever has more outstanding, and then to whoever was added first. A
   goldsmith's lines go by loss and then by what's outstanding too, and then by which job and alloy
   were added first. A corrected issue counts under its corrected alloy, and a voided one still

@@ -12,11 +12,13 @@ no more.
 A difference ends with another return, a correction or a settlement. To settle, the storekeeper
 first confirms or cancels the issue's pending returns. The manager then names the exact
 `missing_fine` and a reason, such as "written off" or "paid for". The issue becomes `settled`, and
-the loss stays in the report. NOTES.md has the finer rules, and the questions for the owner.
+the loss stays in the report. A settlement shrinks as returns and corrections narrow the difference,
+and never grows again. NOTES.md has the finer rules, and the questions for the owner.
 
 ## Running it
 It needs Postgres 14 or later and an empty database, where it makes its own tables. It listens on
 127.0.0.1:8080, unless you set HOST and PORT. Several copies can share the database.
+To upgrade, stop every copy of the older build first. It won't start on that database again.
 
     stet build
     export DATABASE_URL=postgres://localhost/gold
@@ -79,6 +81,8 @@ On a new database, this goes from an empty workshop to its first report:
   otherwise settled exactly when its settlement covers the difference. Someone who hands back
   everything is matched, and someone who had some gold and hands back none isn't.
 - Counting a weighing moves one total, by exactly its fine weight less the one that it replaces.
+- After a weighing, a settlement covers exactly what it covered before and is still unaccounted for.
+  No balance has a settlement that covers more than its difference, or the other side.
 - A balance takes a settlement only if it's open and the amount is exact, and its totals don't move.
 - Given the lines that its query finds, the report lists each of their goldsmiths once and nobody
   else, in order of loss, then of what's outstanding, then of id. Each has exactly their own lines,
@@ -101,7 +105,9 @@ That doesn't bind someone who changes the schema or turns its triggers off.
 - No person, issue, return, weighing or settlement is renumbered or deleted, even by truncating its
   table. No weighing or settlement is updated. No share that has been used is changed, and nor is an
   issue's allowance or a person's role.
-- An issue's totals and standing agree with its weighings and its latest settlement.
+- An issue's totals agree with its weighings, and its standing with those and with what's covered.
+  That starts at a new settlement's amount, and each time the totals are saved it shrinks by just
+  what they account for. Only another settlement raises it.
 
 **Only tested:**
 - Sign-in, who may call each route, and that a record names its real caller (src/access.tests and
@@ -114,4 +120,5 @@ That doesn't bind someone who changes the schema or turns its triggers off.
   a period's ends are tried at midnight itself, on databases in three time zones.
 - That requests which arrive together end as if one came first (src/races.tests). A lock forces one
   to overtake the other, and a script races two copies of the built program on one database.
+- That an older database opens with every standing as it was (src/upgrade.tests).
 - Retries and crashes.

@@ -8,12 +8,16 @@ import ./gold { AllowedLoss, FineGrams, FineWeight }
 // Positive for a shortfall, and negative for a surplus.
 pub type Difference = FineGrams where -1_000_000 <= it <= 1_000_000
 
-pub data Balance {
-  allowed_loss_percent: AllowedLoss,
-  issued_fine: FineWeight = 0,
-  returned_fine: FineWeight = 0,
-  settled_fine: Difference = 0,  // What was missing when the manager last settled it.
+pub type Balance {
+  pub readonly allowed_loss_percent: AllowedLoss,
+  pub readonly issued_fine: FineWeight = 0,
+  pub readonly returned_fine: FineWeight = 0,
+  pub readonly settled_fine: Difference = 0,  // What the manager's latest settlement still covers.
 }
+  // A settlement never covers gold that's accounted for, so none is left over to excuse a later
+  // loss.
+  claim 0 <= @settled_fine <= @issued_fine - @returned_fine
+    or @issued_fine - @returned_fine <= @settled_fine <= 0
 
 pub Balance is Row
 
@@ -41,6 +45,11 @@ spec fn is_covered_by_settlement(balance: Balance) -> Bool {
   covers(balance.settled_fine, balance.issued_fine.units - balance.returned_fine.units)
 }
 
+// How much of this difference the settlement covers, which is none of one on the other side.
+fn Balance.covered_part(self, missing: Difference) -> Difference {
+  max(min(@settled_fine, 0), min(missing, max(@settled_fine, 0)))
+}
+
 pub fn Balance.standing(self) -> Standing {
   claim (result is :matched) == is_within_allowance(self)
   claim (result is :settled) == (not is_within_allowance(self) and is_covered_by_settlement(self))
@@ -54,7 +63,7 @@ pub fn Balance.standing(self) -> Standing {
 
   missing = @missing()
   if missing.abs() <= @allowance() { return :matched }
-  if min(@settled_fine, 0) <= missing <= max(@settled_fine, 0) { return :settled }
+  if @covered_part(missing) == missing { return :settled }
   if missing > 0 { :outstanding } else { :surplus }
 }
 
@@ -84,11 +93,15 @@ pub fn Balance.with_weighing(self, side: Side, added: FineWeight, removed: FineW
     }
   }
 
+  var issued_fine = @issued_fine, returned_fine = @returned_fine
   change = added - removed
   match side {
-    :issued => Balance { ..self, issued_fine: try FineWeight.of(@issued_fine + change) }
-    :returned => Balance { ..self, returned_fine: try FineWeight.of(@returned_fine + change) }
+    :issued => issued_fine = try FineWeight.of(issued_fine + change)
+    :returned => returned_fine = try FineWeight.of(returned_fine + change)
   }
+
+  settled_fine = @covered_part(issued_fine - returned_fine)
+  Balance { ..self, issued_fine, returned_fine, settled_fine }
 }
 
 pub type SettlementRefusal = nothing_to_settle | wrong_amount

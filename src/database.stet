@@ -258,5 +258,35 @@ pub Migrations is db.Schema {
     db_rules.on_update("person_keeps_id", "person", "new.id = old.id"),
     db_rules.on_update("issue_keeps_id", "issue", "new.id = old.id"),
     db_rules.on_update("return_keeps_id", "metal_return", "new.id = old.id"),
+
+    // An issue's settled_fine is what its settlement still covers. It shrinks with the difference,
+    // and only a new settlement raises it. now() is the same for a whole transaction, so it picks
+    // out a settlement that's being made in this one. An older build wouldn't shrink it.
+    db_rules.on_insert("issue_starts_unsettled", "issue", "new.settled_fine = 0").block_rollback(),
+    db_rules.on_insert(
+      "new_settlement_counts",
+      "settlement",
+      "new.missing_fine = (select settled_fine from issue where id = new.issue_id)",
+    ),
+    db_rules.on_update(
+      "settlement_only_shrinks",
+      "issue",
+      """
+        new.settled_fine = greatest(
+          least(old.settled_fine, 0),
+          least(new.issued_fine - new.returned_fine, greatest(old.settled_fine, 0)))
+        or exists (select 1 from settlement where issue_id = new.id and settled_at = now())
+        """,
+    ),
+    db_rules.drop("latest_settlement_counts"),
+    db.step(
+      "shrink_settlements",
+      """
+        update issue
+        set settled_fine = greatest(
+          least(settled_fine, 0), least(issued_fine - returned_fine, greatest(settled_fine, 0)))
+        where settled_fine not between symmetric 0 and issued_fine - returned_fine
+        """,
+    ),
   ]
 }

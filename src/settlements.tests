@@ -1,8 +1,9 @@
 import keys
 import server/scenarios
+import ./gold { Weight }
 import ./workshop {
   Shop, ask_for, conflict, correct_to, database_refuses, declare, hand_back, hand_out, manager,
-  outcome, settle, standing, with_workshop,
+  outcome, settle, standing, with_workshop, write_directly,
 }
 
 with scenarios, Keys, keys.KeyChecks = workshop.test_keys()
@@ -128,7 +129,7 @@ test "the database takes a settlement only from a manager, for what's missing, a
     expect database_refuses("manager_settles", settlement(1.5, 4))
     expect database_refuses("settlement_is_exact", settlement(2, 1))
     expect database_refuses(
-      "latest_settlement_counts",
+      "settlement_only_shrinks",
       "update issue set settled_fine = 1.5, standing = 'settled'",
     )
 
@@ -139,6 +140,56 @@ test "the database takes a settlement only from a manager, for what's missing, a
       """
         with reopened as (update issue set settled_fine = 0, standing = 'outstanding')
         delete from settlement
+        """,
+    )
+  })
+}
+
+// All that correcting the weight issued writes, but with this much left covered.
+fn correction(grams: Weight, covered: Difference, standing: Str) -> Sql {
+  """
+    with counted as (
+      update issue set issued_fine = {grams} * 0.75, settled_fine = {covered}, standing = {standing})
+    insert into weighing (issue_id, goldsmith_id, alloy_id, share, grams, fine_grams, weighed_by,
+      corrects_id, reason)
+    values (1, 2, 1, 0.75, {grams}, {grams} * 0.75, 4, 1, 'misread')
+    """
+}
+
+test "the database has a settlement shrink by just what's accounted for, and never grow" {
+  with_workshop(shop => {
+    _ = hand_back(shop, shop.ann, settled_issue(shop), "4")  // 4.5 g is still covered.
+    for wrong in [
+      correction(38, 4.5, "settled"),
+      correction(38, 0, "outstanding"),
+      correction(30, 4.5, "surplus"),
+      correction(30, -3, "settled"),
+      correction(44, 7.5, "settled"),
+    ] {
+      expect database_refuses("settlement_only_shrinks", wrong)
+    }
+
+    write_directly(correction(38, 3, "settled"))
+  })
+}
+
+test "the database has an issue covered only by a settlement, and by all of a new one" {
+  with_workshop(shop => {
+    _ = short_issue(shop)
+    expect database_refuses(
+      "new_settlement_counts",
+      """
+        with settled as (update issue set settled_fine = 2, standing = 'settled')
+        insert into settlement (issue_id, goldsmith_id, missing_fine, reason, settled_by)
+        values (1, 2, 1.5, 'spilled', 1)
+        """,
+    )
+    expect database_refuses(
+      "issue_starts_unsettled",
+      """
+        insert into issue
+          (goldsmith_id, job_id, signed_alloy_id, signed_grams, allowed_loss_percent, settled_fine)
+        values (3, 1, 1, 4, 2, 3)
         """,
     )
   })
