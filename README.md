@@ -13,7 +13,7 @@ A difference ends with another return, a correction or a settlement. To settle, 
 first confirms or cancels the issue's pending returns. The manager then names the exact
 `missing_fine` and a reason, such as "written off" or "paid for". The issue becomes `settled`, and
 the loss stays in the report. A settlement shrinks as returns and corrections narrow the difference,
-and never grows again. NOTES.md has the finer rules, and the questions for the owner.
+and never grows again. NOTES.md has the finer rules.
 
 ## Running it
 It needs Postgres 14 or later and an empty database, where it makes its own tables. It listens on
