@@ -48,6 +48,7 @@ On a new database, this goes from an empty workshop to its first report:
 |-|-|-|
 | `POST /people` | manager | `name`, `role`: goldsmith, storekeeper or manager |
 | `POST`, `DELETE /people/:id/token` | manager | Replaces or revokes the token, which is shown once |
+| `GET /token-changes` | manager | `person_id` |
 | `POST /alloys`, `PUT /alloys/:id` | manager | `name`, `share` |
 | `POST /jobs`, `PUT /jobs/:id` | manager | `name`, `allowed_loss_percent` |
 | `POST /issues` | goldsmith | `job_id`, `alloy_id`, `grams` |
@@ -70,6 +71,8 @@ On a new database, this goes from an empty workshop to its first report:
 - A refusal has an `error`, and for the workshop's rules a 409 and a `code`. To retry a write safely,
   send it with an `Idempotency-Key` header, which is remembered for a day. A retried
   `POST /people/:id/token` makes another token, whatever its key.
+- Each token that's made or revoked leaves an entry in `/token-changes`, newest first. It has `id`,
+  `person_id`, `change`, which is `made` or `revoked`, `changed_by` and `changed_at`.
 - The report ranks goldsmiths by `lost_fine`, which is what's missing from their matched and settled
   issues, with a line for each job and alloy. Metal that's still at the bench, or short and not yet
   settled, is `outstanding_fine`. A surplus is shown apart, and never offsets a loss.
@@ -102,9 +105,10 @@ That doesn't bind someone who changes the schema or turns its triggers off.
 - A weight is confirmed only in a storekeeper's name, and never in that of the metal's goldsmith.
   A correction names a storekeeper or a manager, and a settlement names a manager. Each has a
   reason, though only the server refuses a blank one.
-- No person, issue, return, weighing or settlement is renumbered or deleted, even by truncating its
-  table. No weighing or settlement is updated. No share that has been used is changed, and nor is an
-  issue's allowance or a person's role.
+- No token is made or revoked without an entry that says so, and names the person and a manager.
+- No person, issue, return, weighing, settlement or token's entry is renumbered or deleted, even by
+  truncating its table. No weighing, settlement or entry is updated. No share that has been used is
+  changed, and nor is an issue's allowance or a person's role.
 - An issue's totals agree with its weighings, and its standing with those and with what's covered.
   That starts at a new settlement's amount, and each time the totals are saved it shrinks by just
   what they account for. Only another settlement raises it.
@@ -114,6 +118,8 @@ That doesn't bind someone who changes the schema or turns its triggers off.
   src/main.tests). A goldsmith gets only their own records, on every page, and no reply to them
   depends on what another's hold. No route lets in a token that ended while its request was
   arriving.
+- That each change of token leaves just one entry, in the order in which they took effect, and that
+  a refused request leaves none.
 - Which issues the report finds for a period and its filters, each line's figures, and the order of
   the lines. Also that an issue takes its job's allowance, and that a pending return holds up a
   settlement. Generated days in the workshop are compared with a plain model (src/model.tests), and

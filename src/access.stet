@@ -130,6 +130,11 @@ pub fn people_seen_by(worker: Worker) -> sql.Rows<People> {
 
 pub fn people_to_manage(_: Manager) -> sql.Writable<People, sql.Everyone> { People.rows() }
 
+pub type TokenChanges {}
+TokenChanges is tables.Shared { name = "token_change" }
+
+pub fn token_changes(_: Manager) -> sql.Writable<TokenChanges, sql.Everyone> { TokenChanges.rows() }
+
 pub type Alloys {}
 Alloys is tables.Shared { name = "alloy" }
 

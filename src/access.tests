@@ -17,7 +17,7 @@ fn roles_for(route: Str) -> List<Role> {
   match route {
     "POST /people" | "POST /people/:id/token" | "DELETE /people/:id/token" => [:manager]
     "POST /alloys" | "PUT /alloys/:id" | "POST /jobs" | "PUT /jobs/:id" => [:manager]
-    "POST /issues/:id/settlements" | "GET /reports/losses" => [:manager]
+    "POST /issues/:id/settlements" | "GET /reports/losses" | "GET /token-changes" => [:manager]
     "POST /issues" => [:goldsmith]
     "POST /issues/:id/confirm" | "POST /returns/:id/confirm" => [:storekeeper]
     "POST /weighings/:id/corrections" => [:storekeeper, :manager]
@@ -80,7 +80,7 @@ fn rows_of(tables: List<Text>) -> List<List<List<Text?>>> {
 
 test "a good request to confirm, correct or settle does and shows nothing from the wrong role" {
   route = each(OneOff.all)
-  managers_tables: List<Text> = ["alloy", "job", "person", "settlement"]
+  managers_tables: List<Text> = ["alloy", "job", "person", "settlement", "token_change"]
   all_tables = managers_tables + ["issue", "metal_return", "weighing"]
   with_workshop(shop => {
     path = route.path.replace(":id", "{route.prepare(shop)}")

@@ -288,5 +288,38 @@ pub Migrations is db.Schema {
         where settled_fine not between symmetric 0 and issued_fine - returned_fine
         """,
     ),
+
+    // changed_by has a rule in place of a foreign key, whose lock would deadlock two managers who
+    // change each other's tokens at once. An older build would leave no entries.
+    db.step(
+      "create_token_change",
+      """
+        create table token_change (
+          id bigserial primary key,
+          person_id bigint not null references person,
+          change text not null check (change in ('made', 'revoked')),
+          changed_by bigint not null,
+          changed_at timestamptz not null default now());
+        create index token_change_by_person on token_change (person_id, id)
+        """,
+    ).block_rollback(),
+    db_rules.on_update("token_change_is_final", "token_change", "false"),
+    db_rules.on_delete("token_change_stays", "token_change", "false"),
+    db_rules.on_insert(
+      "manager_changes_tokens",
+      "token_change",
+      "exists (select 1 from person where person.id = new.changed_by and role = 'manager')",
+    ),
+    db_rules.on_insert("person_starts_without_token", "person", "new.token_hash is null"),
+    db_rules.on_update(
+      "token_change_leaves_entry",
+      "person",
+      """
+        new.token_hash is not distinct from old.token_hash or exists (
+          select 1 from token_change
+          where person_id = new.id and changed_at = now()
+            and (change = 'revoked') = (new.token_hash is null))
+        """,
+    ),
   ]
 }

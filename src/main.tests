@@ -37,6 +37,7 @@ fn set_up_goldsmith(name: Str) -> Customer {
   _ = goldsmith.post("/issues/{ask_for(goldsmith, "5").int_at("id")}/cancel", "")
   _ = ask_for(goldsmith, "5")
   _ = manager().get("/reports/losses?from=2027-03-01&to=2027-03-31")
+  _ = manager().get("/token-changes")
 
   Customer {
     people: [goldsmith],
@@ -50,6 +51,7 @@ fn set_up_goldsmith(name: Str) -> Customer {
       "/weighings/:id/corrections",
       "/issues/:id/settlements",
       "/reports/*",
+      "/token-changes",
     ],
     never_changes: [
       ([goldsmith], "select * from weighing"),
@@ -58,6 +60,7 @@ fn set_up_goldsmith(name: Str) -> Customer {
       ([goldsmith, keeper], "select * from alloy"),
       ([goldsmith, keeper], "select * from job"),
       ([goldsmith, keeper], "select id, name, role, token_hash::text from person"),
+      ([goldsmith, keeper], "select * from token_change"),
     ],
   }
 }
@@ -86,5 +89,18 @@ test "whatever fails, a return that's confirmed again counts once" {
     expect confirm(sam, path, "10").status() == 201
     expect shop.ann.get("/weighings").int_at("items.size") == 2
     expect shop.ann.get("/issues/{id}").json_at("balance.returned_fine") == "7.5000000"
+  })
+}
+
+test "whatever fails, a token is changed exactly if there's an entry for it" {
+  set_time_limit(5m)
+  method = each("POST", "DELETE")
+  with_server(() => {
+    ann = hire("ann", :goldsmith)
+    reply = simulate(() => manager().call(method, "/people/2/token", ""))
+
+    has_ended = ann.get("/me").status() == 401
+    if reply.end is :status(201 | 204) { expect has_ended }
+    expect manager().get("/token-changes").int_at("items.size") == if has_ended { 2 } else { 1 }
   })
 }

@@ -7,7 +7,7 @@ import server/scenarios { Reply, wait }
 import server/test_db
 import ./workshop {
   Shop, ask_for, conflict, confirm, correct_to, declare, hand_back, hand_out, hire, manager, settle,
-  standing, with_server, with_token, with_workshop,
+  standing, token_changes, with_server, with_token, with_workshop,
 }
 
 with scenarios, Keys, keys.KeyChecks = workshop.test_keys()
@@ -309,5 +309,26 @@ test "of two managers who dismiss each other at once, one stays" {
 
     outcome = [by_max, max.get("/me"), by_may, may.get("/me")].map(reply => reply.status())
     expect outcome == [204, 200, 401, 401] or outcome == [401, 401, 204, 200]
+    dismissal = if by_max.status() == 204 { "3 revoked by 2" } else { "2 revoked by 3" }
+    expect token_changes() == [dismissal, "3 made by 1", "2 made by 1"]
+  })
+}
+
+// ## A new token, against another manager's revocation
+
+test "a token that's made and revoked at once has both entries, and the newest is the one in force" {
+  with_server(() => {
+    (_, mo) = (hire("sam", :storekeeper), hire("mo", :manager))
+    (made, revoked) =
+      together(() => manager().post("/people/2/token", ""), () => mo.delete("/people/2/token"))
+
+    expect revoked.status() == 204
+    works = with_token("sam", made.text_at("token")).get("/me").status() == 200
+    expect token_changes("person_id=2")
+      == if works {
+        ["2 made by 1", "2 revoked by 3", "2 made by 1"]
+      } else {
+        ["2 revoked by 3", "2 made by 1", "2 made by 1"]
+      }
   })
 }

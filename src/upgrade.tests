@@ -1,5 +1,5 @@
-// Opens a database from before settlements shrank. Its rows are written as that program wrote them,
-// under the rules that it had.
+// Opens a database from before settlements shrank and tokens left entries. Its rows are written as
+// that program wrote them, under the rules that it had.
 import keys
 import sql
 import server/db { Schema }
@@ -8,7 +8,7 @@ import server/test_db
 import ./database
 import ./gold { Weight }
 import ./main
-import ./workshop { correct_to, manager, outcome }
+import ./workshop { correct_to, manager, outcome, token_changes, with_token }
 
 with scenarios, Keys, keys.KeyChecks = workshop.test_keys()
 
@@ -123,5 +123,14 @@ test "an old settlement doesn't grow to a wider difference, or outlast a change 
     expect after_correcting_issued(2, "58") == "outstanding 6.0000000"
     expect after_correcting_issued(3, "41") == "surplus -2.2500000"
     expect after_correcting_issued(3, "42") == "settled -1.5000000"
+  })
+}
+
+test "an old token still works, and has no entry until it's changed" {
+  with_old_database(["update person set token_hash = sha256('an old token') where id = 2"], () => {
+    expect with_token("sam", "an old token").get("/me").status() == 200
+    expect token_changes().is_empty()
+    expect manager().delete("/people/2/token").status() == 204
+    expect token_changes() == ["2 revoked by 1"]
   })
 }

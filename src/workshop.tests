@@ -31,6 +31,15 @@ pub fn hire(name: Str, role: Role) -> TestClient {
   with_token(name, manager().post("/people/{id}/token", "").text_at("token"))
 }
 
+// The entries that this query finds, newest first, each as in "3 revoked by 1".
+pub fn token_changes(query: Str = "") -> List<Text> {
+  page = manager().get("/token-changes?{query}")
+  List.filled_by(page.int_at("items.size"), at => {
+    (person_id, by) = (page.int_at("items.{at}.person_id"), page.int_at("items.{at}.changed_by"))
+    "{person_id} {page.text_at("items.{at}.change")} by {by}"
+  })
+}
+
 // Ann (2) and Bo (3) are goldsmiths, and Sam (4) is the storekeeper.
 pub data Shop { ann: TestClient, bo: TestClient, sam: TestClient }
 

@@ -121,6 +121,20 @@ def race_unlike_requests(name, keeper):
     assert (balance["missing_fine"], balance["standing"]) == (share, standing), (settled, balance)
 
 
+def race_new_tokens(name):
+    """Managers each make one person a token at once. Only the newest entry's token works."""
+    managers = [hire(f"{name} manager {n}", "manager") for n in range(AT_ONCE)]
+    ids = [call(manager, "/me")[1]["id"] for manager in managers]
+    person = created(MANAGER, "/people", {"name": name, "role": "storekeeper"})["id"]
+    with ThreadPoolExecutor(AT_ONCE) as pool:
+        path = f"/people/{person}/token"
+        replies = list(pool.map(lambda n: call(managers[n], path, {}, n), range(AT_ONCE)))
+    holders = [id for id, (_, made) in zip(ids, replies) if call(made["token"], "/me")[0] == 200]
+    entries = call(MANAGER, f"/token-changes?person_id={person}")[1]["items"]
+    makers = [entry["changed_by"] for entry in entries]
+    assert sorted(makers) == ids and holders == makers[:1], (holders, entries)
+
+
 def check():
     created(MANAGER, "/alloys", {"name": "22k", "share": 0.9167})
     created(MANAGER, "/jobs", {"name": "ring", "allowed_loss_percent": 1})
@@ -135,6 +149,9 @@ def check():
 
     for n in range(3 * ROUNDS):
         race_unlike_requests(f"racer {n}", keeper)
+
+    for n in range(ROUNDS):
+        race_new_tokens(f"keeper {n}")
 
     # The largest body that any route takes, and one over the server's limit.
     largest = {"alloy_id": 1, "grams": 1_000_000, "reason": "\U0001F48D" * 2000}
