@@ -57,7 +57,7 @@ On a new database, this goes from an empty workshop to its first report:
 | `POST /issues/:id/cancel`, `/returns/:id/cancel` | anyone | Only while it's pending |
 | `POST /weighings/:id/corrections` | storekeeper, manager | `alloy_id`, `grams`, `reason` |
 | `POST /issues/:id/settlements` | manager | `missing_fine`, which is negative for a surplus, `reason` |
-| `GET /reports/losses` | manager | `from` and `to`, both included, and optionally `job_id`, `alloy_id` |
+| `GET /reports/losses` | manager | `from` and `to`, both included, and optionally `job_id`, `alloy_id`, `rank`: lost or missing |
 | `GET /issues` | anyone | `goldsmith_id`, `job_id`, `standing`, `stage`: pending, confirmed or canceled |
 | `GET /returns` | anyone | `issue_id`, `stage` |
 | `GET /weighings`, `/settlements` | anyone | `issue_id` |
@@ -76,6 +76,9 @@ On a new database, this goes from an empty workshop to its first report:
 - The report ranks goldsmiths by `lost_fine`, which is what's missing from their matched and settled
   issues, with a line for each job and alloy. Metal that's still at the bench, or short and not yet
   settled, is `outstanding_fine`. A surplus is shown apart, and never offsets a loss.
+- With `rank=missing`, goldsmiths and their lines go by `lost_fine` plus `outstanding_fine`, so a
+  shortfall counts before it's settled. That also counts work in progress, since the program can't
+  tell a shortfall from metal at the bench.
 
 ## What's proved, checked and tested
 **Proved,** for every weight, share and allowance:
@@ -88,7 +91,8 @@ On a new database, this goes from an empty workshop to its first report:
   No balance has a settlement that covers more than its difference, or the other side.
 - A balance takes a settlement only if it's open and the amount is exact, and its totals don't move.
 - Given the lines that its query finds, the report lists each of their goldsmiths once and nobody
-  else, in order of loss, then of what's outstanding, then of id. Each has exactly their own lines,
+  else, in order of loss, then of what's outstanding, then of id. With `rank=missing`, loss plus
+  what's outstanding comes before those three. In either order, each has exactly their own lines,
   and totals that are the sums of those. So no loss that was found is dropped or counted twice.
 - In each goldsmith's totals, issued less returned is lost plus outstanding less surplus.
 

@@ -34,20 +34,32 @@ data GoldsmithLine is Row { goldsmith_id: Int, goldsmith: Text, line: Line }
 data Goldsmith is Json { id: Int, name: Text, totals: Totals, by_job_and_alloy: List<Line> }
 data Report is Json { from: Date, to: Date, goldsmiths: List<Goldsmith> }
 
+// What's missing is what's lost and what's outstanding, so it includes work in progress.
+type Ranking = lost | missing
+
 // Both days are included.
-data Question is http.Query { from: Date, to: Date, job_id: Int?, alloy_id: Int? }
+data Question is http.Query {
+  from: Date,
+  to: Date,
+  job_id: Int?,
+  alloy_id: Int?,
+  rank: Ranking = :lost,
+}
 
 fn report(manager: Manager, question: Question) -> Report {
   // The reply is made from all the lines that were found for this question.
   claim if succeeds {
     any find_lines(_, asked) returned lines {
-      asked == question and result.goldsmiths == rank(lines)
+      asked == question and result.goldsmiths == rank(lines, question.rank)
     }
   }
 
   if question.to < question.from { fail error.bad_request("The period ends before it begins.") }
-  Report { from: question.from, to: question.to, goldsmiths: rank(find_lines(manager, question)) }
+  goldsmiths = rank(find_lines(manager, question), question.rank)
+  Report { from: question.from, to: question.to, goldsmiths }
 }
+
+type LineOrder {}
 
 // An issue belongs to the day of its first weighing, and to the alloy of its latest, which differ
 // if it has been corrected.
@@ -58,6 +70,10 @@ fn find_lines(manager: Manager, question: Question) -> List<GoldsmithLine> {
   var alloys = access.alloys()
   if question.alloy_id is some(id) { alloys = alloys.where("id = {id}") }
   weighings = access.weighings_seen_by(worker)
+  ranked_by: sql.Fragment<LineOrder> = match question.rank {
+    :lost => "lost_fine"
+    :missing => "sum(greatest(issued_fine - returned_fine, 0))"  // lost_fine + outstanding_fine
+  }
 
   db.all<GoldsmithLine>("""
     select person.id as goldsmith_id, person.name as goldsmith, job.id as job_id, job.name as job,
@@ -80,7 +96,7 @@ fn find_lines(manager: Manager, question: Question) -> List<GoldsmithLine> {
     where earliest.weighed_at >= {question.from}::date::timestamp at time zone 'UTC'
       and earliest.weighed_at < ({question.to}::date + 1)::timestamp at time zone 'UTC'
     group by person.id, person.name, job.id, job.name, alloy.id, alloy.name
-    order by lost_fine desc, outstanding_fine desc, job.id, alloy.id
+    order by {ranked_by} desc, lost_fine desc, outstanding_fine desc, job.id, alloy.id
     """)
 }
 
@@ -102,14 +118,22 @@ spec fn is_entry_for(listed: Goldsmith, lines: [GoldsmithLine]) -> Bool {
     and is_total_of(listed.totals, listed.by_job_and_alloy)
 }
 
-spec fn ranks_before(first: Goldsmith, second: Goldsmith) -> Bool {
+spec fn missing_units(totals: Totals) -> Int {
+  totals.lost_fine.units + totals.outstanding_fine.units
+}
+
+spec fn ranks_before(first: Goldsmith, second: Goldsmith, ranking: Ranking) -> Bool {
   (a, b) = (first.totals, second.totals)
+  if ranking is :missing and missing_units(a) != missing_units(b) {
+    return missing_units(a) > missing_units(b)
+  }
+
   if a.lost_fine != b.lost_fine { return a.lost_fine > b.lost_fine }
   if a.outstanding_fine != b.outstanding_fine { return a.outstanding_fine > b.outstanding_fine }
   first.id < second.id
 }
 
-fn rank(lines: [GoldsmithLine]) -> List<Goldsmith> {
+fn rank(lines: [GoldsmithLine], ranking: Ranking) -> List<Goldsmith> {
   // Everyone who has a line is listed, and only once.
   claim every each in lines {
     any listed in result { listed.id == each.goldsmith_id }
@@ -121,8 +145,15 @@ fn rank(lines: [GoldsmithLine]) -> List<Goldsmith> {
 
   claim every listed in result { is_entry_for(listed, lines) }
 
-  claim every i in 1..result.size { result[i - 1].totals.lost_fine >= result[i].totals.lost_fine }
-  claim every i in 1..result.size { ranks_before(result[i - 1], result[i]) }
+  // Nobody is listed below someone who did better, by the measure that the manager chose.
+  claim every i in 1..result.size {
+    match ranking {
+      :lost => result[i - 1].totals.lost_fine >= result[i].totals.lost_fine
+      :missing => missing_units(result[i - 1].totals) >= missing_units(result[i].totals)
+    }
+  }
+
+  claim every i in 1..result.size { ranks_before(result[i - 1], result[i], ranking) }
 
   // No loss drops out of the report, or is counted twice.
   claim result.sum(listed => listed.totals.lost_fine.units)
@@ -153,8 +184,19 @@ fn rank(lines: [GoldsmithLine]) -> List<Goldsmith> {
     by_goldsmith,
     each => each.line.totals.lost_fine.units,
   )
-  goldsmiths.sort_by(each => (-each.totals.lost_fine, -each.totals.outstanding_fine, each.id))
+  goldsmiths.sort_by(each => {
+    totals = each.totals
+    (-totals.ranked_by(ranking), -totals.lost_fine, -totals.outstanding_fine, each.id)
+  })
+
   goldsmiths
+}
+
+fn Totals.ranked_by(self, ranking: Ranking) -> FineGrams {
+  match ranking {
+    :lost => @lost_fine
+    :missing => @lost_fine + @outstanding_fine
+  }
 }
 
 fn add_up(lines: [Line]) -> Totals {

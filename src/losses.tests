@@ -2,7 +2,7 @@ import keys
 import server/scenarios { Reply, kill, start, wait }
 import server/test_db
 import ./workshop {
-  ask_for, chain, confirm, correct_to, gold_14k, hand_back, hand_out, manager, settle,
+  ask_for, chain, confirm, correct_to, gold_14k, hand_back, hand_out, hire, manager, settle,
   with_workshop, write_directly,
 }
 
@@ -32,6 +32,55 @@ test "goldsmiths are ranked by the fine gold they lost, with a line for each job
 
     expect losses("from=2027-03-01&to=2027-03-01&job_id=1").text_at("goldsmiths.0.name") == "ann"
     expect losses("from=2027-03-01&to=2027-03-01&alloy_id=2").int_at("goldsmiths.size") == 1
+  })
+}
+
+// Each item of the list at `path` in March's report, as JSON.
+fn ranked(rank: Str, path: Str = "goldsmiths") -> List<Text> {
+  reply = losses("from=2027-03-01&to=2027-03-31&rank={rank}")
+  List.filled_by(reply.int_at("{path}.size"), at => reply.json_at("{path}.{at}"))
+}
+
+test "the manager can rank by what's missing, which counts a shortfall before it's settled" {
+  with_workshop(shop => {
+    (cy, di) = (hire("cy", :goldsmith), hire("di", :goldsmith))
+    _ = hand_back(shop, shop.bo, hand_out(shop, shop.bo, "40"), "10")
+    _ = hand_back(shop, cy, hand_out(shop, cy, "20"), "19.8")
+    short = hand_back(shop, di, hand_out(shop, di, "40"), "10").int_at("issue.id")
+    expect settle(manager(), short, "22.5").status() == 201
+
+    usual = losses()
+    expect List.filled_by(3, at => usual.text_at("goldsmiths.{at}.name")) == ["di", "cy", "bo"]
+    expect losses("from=2027-03-01&to=2027-03-31&rank=lost").body == usual.body
+    by_loss = ranked("lost")
+    expect ranked("missing") == [by_loss[0], by_loss[2], by_loss[1]]
+    for rank in ["most", "Missing", ""] {
+      expect losses("from=2027-03-01&to=2027-03-31&rank={rank}").status() == 400
+    }
+  })
+}
+
+test "a goldsmith's lines go by what's missing too, which a surplus doesn't offset" {
+  with_workshop(shop => {
+    // 0.75 g is lost on a ring, and another comes back with as much too much.
+    for returned in ["99", "101"] {
+      _ = hand_back(shop, shop.ann, hand_out(shop, shop.ann, "100"), returned)
+    }
+
+    // 0.585 g is lost on a 14k ring, and a chain's metal is still at the bench.
+    _ = hand_back(shop, shop.ann, hand_out(shop, shop.ann, "100", gold_14k), "99", gold_14k)
+    at_bench = each("1", "1.001")
+    _ = hand_out(shop, shop.ann, at_bench, job_id: chain)
+
+    path = "goldsmiths.0.by_job_and_alloy"
+    [rich_ring, poor_ring, open_chain] = ranked("lost", path) else panic("Ann has three lines")
+    expect rich_ring.contains(`"lost_fine":0.7500000`) and open_chain.contains(`"job":"chain"`)
+    expect ranked("missing", path)
+      == if at_bench == "1" {
+        [rich_ring, open_chain, poor_ring]
+      } else {
+        [open_chain, rich_ring, poor_ring]
+      }
   })
 }
 
@@ -191,5 +240,16 @@ fn line_of(goldsmith_id: Int, lost: FineGrams, outstanding: FineGrams) -> Goldsm
 
 test "namesakes stay apart, and a tie goes by what's outstanding and then by id" {
   lines = [line_of(4, 1, 0), line_of(2, 1, 0), line_of(5, 1, 9), line_of(3, 0, 50)]
-  expect rank(lines).map(goldsmith => goldsmith.id) == [5, 2, 4, 3]
+  expect rank(lines, :lost).map(goldsmith => goldsmith.id) == [5, 2, 4, 3]
+}
+
+test "a tie on what's missing goes by loss and then by id" {
+  lines = [
+    line_of(2, 1, 9),
+    line_of(5, 4, 6),
+    line_of(4, 4, 6),
+    line_of(3, 9, 0),
+    line_of(6, 0, 11),
+  ]
+  expect rank(lines, :missing).map(goldsmith => goldsmith.id) == [6, 4, 5, 2, 3]
 }

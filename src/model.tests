@@ -283,7 +283,15 @@ data Totals is Json {
 data Line is Json { job_id: Int, job: Text, alloy_id: Int, alloy: Text, totals: Totals }
 data Entry is Json { id: Int, name: Text, totals: Totals, by_job_and_alloy: List<Line> }
 
-data Question { from: Int = 1, to: Int = last_day, job: Job? = none, alloy: Alloy? = none }
+type Rank = lost | missing
+
+data Question {
+  from: Int = 1,
+  to: Int = last_day,
+  job: Job? = none,
+  alloy: Alloy? = none,
+  rank: Rank? = none,
+}
 
 fn Model.alloy_of(self, issue: Issue) -> Alloy {
   @weighings.first_where(each => each.issue_id == issue.id and not each.is_return)?.alloy
@@ -306,10 +314,13 @@ fn Model.totals(self, issues: [Issue]) -> Totals {
   }
 }
 
-// The sorts are stable, so what's tied on both figures stays in the order of its ids.
-fn Totals.worst_first(self) -> (Fine, Fine) { (-@lost_fine, -@outstanding_fine) }
+// The sorts are stable, so what's tied on every figure stays in the order of its ids.
+fn Totals.worst_first(self, rank: Rank?) -> List<Fine> {
+  usual: List<Fine> = [-@lost_fine, -@outstanding_fine]
+  if rank == :missing { [-@lost_fine - @outstanding_fine] + usual } else { usual }
+}
 
-fn Model.lines(self, issues: [Issue]) -> List<Line> {
+fn Model.lines(self, issues: [Issue], rank: Rank?) -> List<Line> {
   var lines = List<Line>()
   for job in Job.all {
     for alloy in Alloy.all {
@@ -326,7 +337,7 @@ fn Model.lines(self, issues: [Issue]) -> List<Line> {
     }
   }
 
-  lines.sorted_by(line => line.totals.worst_first())
+  lines.sorted_by(line => line.totals.worst_first(rank))
 }
 
 fn Model.report(self, question: Question) -> List<Entry> {
@@ -344,17 +355,18 @@ fn Model.report(self, question: Question) -> List<Entry> {
       id: smith.id,
       name: smith.name,
       totals: @totals(own),
-      by_job_and_alloy: @lines(own),
+      by_job_and_alloy: @lines(own, question.rank),
     })
   }
 
-  entries.sorted_by(entry => entry.totals.worst_first())
+  entries.sorted_by(entry => entry.totals.worst_first(question.rank))
 }
 
 fn Model.expect_same_report(self, question: Question) {
   var path = "/reports/losses?from=2027-03-0{question.from}&to=2027-03-0{question.to}"
   if question.job is some(job) { path.add("&job_id={job.id}") }
   if question.alloy is some(alloy) { path.add("&alloy_id={alloy.id}") }
+  if question.rank is some(rank) { path.add("&rank={rank.name}") }
   expect manager().get(path).json_at("goldsmiths") == json.encode(@report(question))
 }
 
@@ -365,7 +377,9 @@ fn every_question() -> List<Question> {
   for from in 1..=last_day {
     for to in from..=last_day {
       for job in jobs {
-        questions.append(alloys.map(alloy => Question { from, to, job, alloy }))
+        for rank in Rank.all {
+          questions.append(alloys.map(alloy => Question { from, to, job, alloy, rank }))
+        }
       }
     }
   }
@@ -389,6 +403,7 @@ fn compare(actions: [Action]) {
       model.act(shop, action)
       model.expect_same_issues()
       model.expect_same_report(Question {})
+      model.expect_same_report(Question { rank: :missing })
     }
 
     for smith in Smith.all { model.act(shop, :sign_out(smith, :ring)) }
