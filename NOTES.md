@@ -57,8 +57,8 @@ None.
   weighing that should have named it.
 - A settlement covers only the smallest difference that its issue has had since it was made, whether
   that's a shortfall or a surplus. Once the difference reaches zero or changes side, it covers
-  nothing, for good. A larger difference is `settled` again if it comes back to what's still covered,
-  and otherwise needs a new settlement. The settlement's own record never changes.
+  nothing, for good. A larger difference is `settled` again if it comes back to what's still
+  covered, and otherwise needs a new settlement. The settlement's own record never changes.
 - In a database from a build whose settlements didn't shrink, each shrinks from the difference that
   its issue has at the upgrade, so no standing changes then.
 - A loss belongs to the day on which the metal left the safe, in UTC. So a late return or a
