@@ -22,6 +22,10 @@ None.
 9. A settlement never again excuses gold that has been accounted for since it was made.
 10. No request makes or revokes a token without leaving an entry, and no entry is ever changed or
     removed.
+11. An issue's parts by alloy add up exactly to the issue, in its balance and in the report, and no
+    alloy is charged with more than its shortage.
+12. The lots of an issue or a return are confirmed all together or not at all, and none is ever
+    added afterwards.
 
 ## Other rules that a user would notice
 - A person has one role, for good. The program can't tell that two accounts are one human, so the
@@ -38,7 +42,14 @@ None.
   by itself, covers stock that comes back unused too, and doesn't carry over.
 - A goldsmith picks their job, and so their allowance. Any job is open to anyone, for good, and the
   storekeeper's only check is to cancel the issue.
-- An issue is one alloy, and the next is withheld until it's accounted for, even on the same job.
+- An issue has one balance over all its lots. The allowance, the standing and settlements apply to
+  that whole, so one alloy may be short by more than the allowance in a matched issue.
+- There are no top-ups. More metal needs a new issue, which is withheld until the last is accounted
+  for, even on the same job.
+- A return's lots needn't match its issue's, in number or in alloy.
+- A request with `lots` beside `alloy_id` or `grams` gets 400, even if one of them is null.
+- The wrong number of readings gets `lots_differ` only while the issue or return is pending. That
+  comes before `metal_withheld`, and before the 400 for an unknown alloy.
 - A surplus over the allowance withholds metal as a shortfall does, since it means that a weight or
   an alloy is wrong.
 - A goldsmith has at most one pending issue. Whether they're clear is checked when they sign, and
@@ -51,7 +62,7 @@ None.
 - An issue that's accounted for still takes returns and corrections. If one puts it out of balance,
   metal is withheld again, however old the issue is.
 - The manager may correct a weight, but not confirm one. Only the latest weighing of some metal can
-  be corrected, and a correction to 0 voids it.
+  be corrected, and a correction to 0 voids it. It's of one lot, and keeps that lot's number.
 - An alloy's name is unique, by its exact spelling, so "18k" and "18K" are two alloys. Its share can
   be changed only until some of it has been weighed. After that, add a new alloy, and correct any
   weighing that should have named it.
@@ -68,6 +79,8 @@ None.
   too, and then by which job and alloy were added first.
 - With `rank=missing`, goldsmiths and their lines go by loss plus what's outstanding, and ties go as
   with `rank=lost`. No figure changes. Any other `rank` gets 400, even an empty one.
-- In the report, a corrected issue counts under its corrected alloy, and a voided one still counts
-  among a line's `issues`.
-- A weight, and an issue's fine total on either side, is at most a tonne.
+- In `by_alloy` and the report, a corrected lot counts under its corrected alloy, and a voided one
+  still gives its alloy an entry and counts among that line's `issues`.
+- A weight, and an issue's fine total on either side, is at most a tonne. The total is only checked
+  as lots are weighed, so more than that can be signed for or declared, but not confirmed.
+- In a database from a build without lots, each issue and return is one lot, and no figure changes.
