@@ -170,6 +170,14 @@ pub fn returns_of(worker: Worker) -> sql.Writable<Returns, sql.Everyone> {
   Returns.rows()
 }
 
+pub type Lots {}
+Lots is tables.Shared { name = "lot" }
+
+pub fn lots_of(worker: Worker) -> sql.Writable<Lots, sql.Everyone> {
+  if worker.role == :goldsmith { return Lots.rows().restrict_to("goldsmith_id = {worker.id}") }
+  Lots.rows()
+}
+
 pub type Weighings {}
 Weighings is tables.Shared { name = "weighing" }
 

@@ -81,7 +81,7 @@ fn rows_of(tables: List<Text>) -> List<List<List<Text?>>> {
 test "a good request to confirm, correct or settle does and shows nothing from the wrong role" {
   route = each(OneOff.all)
   managers_tables: List<Text> = ["alloy", "job", "person", "settlement", "token_change"]
-  all_tables = managers_tables + ["issue", "metal_return", "weighing"]
+  all_tables = managers_tables + ["issue", "lot", "metal_return", "weighing"]
   with_workshop(shop => {
     path = route.path.replace(":id", "{route.prepare(shop)}")
     allowed = roles_for("POST {route.path}")

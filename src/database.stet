@@ -321,5 +321,69 @@ pub Migrations is db.Schema {
             and (change = 'revoked') = (new.token_hash is null))
         """,
     ),
+
+    // What was signed for or declared moves to a table of its own. An issue or a return says for
+    // good how many lots it has, so none can be added later.
+    db.step(
+      "create_lot",
+      """
+        alter table issue add lot_count integer not null default 1 check (lot_count between 1 and 10);
+        alter table metal_return
+          add lot_count integer not null default 1 check (lot_count between 1 and 10);
+        create table lot (
+          id bigserial primary key,
+          issue_id bigint not null,
+          goldsmith_id bigint not null,
+          return_id bigint,
+          number integer not null,
+          alloy_id bigint not null references alloy,
+          grams numeric(10, 3) not null check (grams > 0),
+          foreign key (issue_id, goldsmith_id) references issue (id, goldsmith_id),
+          foreign key (issue_id, return_id) references metal_return (issue_id, id));
+        insert into lot (issue_id, goldsmith_id, number, alloy_id, grams)
+          select id, goldsmith_id, 1, signed_alloy_id, signed_grams from issue;
+        insert into lot (issue_id, goldsmith_id, return_id, number, alloy_id, grams)
+          select issue_id, goldsmith_id, id, 1, declared_alloy_id, declared_grams from metal_return;
+        create unique index signed_lot on lot (issue_id, number) where return_id is null;
+        create unique index declared_lot on lot (return_id, number) where return_id is not null;
+        analyze lot
+        """,
+    ).block_rollback(),
+    db_rules.on_update("lot_is_final", "lot", "false"),
+    db_rules.on_delete("lot_stays", "lot", "false"),
+    db_rules.always(
+      "issue_has_its_lots",
+      "issue",
+      """
+        array(select generate_series(1, lot_count)) = array(
+          select number from lot where issue_id = issue.id and return_id is null order by number)
+        """,
+    ),
+    db_rules.always(
+      "return_has_its_lots",
+      "metal_return",
+      """
+        array(select generate_series(1, lot_count)) = array(
+          select number from lot where return_id = metal_return.id order by number)
+        """,
+    ),
+    db_rules.on_update("return_keeps_lot_count", "metal_return", "new.lot_count = old.lot_count"),
+    db_rules.on_update(
+      "issue_keeps_its_terms",
+      "issue",
+      """
+        (new.goldsmith_id, new.job_id, new.lot_count, new.signed_at, new.allowed_loss_percent)
+          = (old.goldsmith_id, old.job_id, old.lot_count, old.signed_at, old.allowed_loss_percent)
+        and (old.stage = 'pending' or new.stage = old.stage)
+        """,
+    ),
+    db_rules.drop("issue_terms_are_final"),
+    db.step(
+      "drop_single_lot_columns",
+      """
+        alter table issue drop signed_alloy_id, drop signed_grams;
+        alter table metal_return drop declared_alloy_id, drop declared_grams
+        """,
+    ),
   ]
 }

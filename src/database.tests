@@ -39,9 +39,9 @@ table Removal | pattern: Str {
   truncate    | "truncate %1$I cascade"
 }
 
-// Tries each of the table's rows, of which fill_tables leaves at most five.
+// Tries each of the table's rows, of which fill_tables leaves at most six.
 fn allows(removal: Removal, name: Str) -> Bool {
-  [1, 2, 3, 4, 5].any(id => {
+  [1, 2, 3, 4, 5, 6].any(id => {
     not database_refuses("", "select change_a_row(format({removal.pattern}, {name}::text, {id}))")
   })
 }

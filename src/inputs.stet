@@ -9,7 +9,7 @@ pub type Reason = Text
   where not it.is_blank() and it.char_count() <= 2000, "must have 1 to 2000 characters"
 
 // The weight of some metal that changes hands.
-pub type Lot = Weight where it > 0
+pub type LotWeight = Weight where it > 0
 
 // A list's `after` and `limit`, from the query string.
 pub type Paging = owned.Wanted<100>

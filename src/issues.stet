@@ -4,14 +4,14 @@ import json { Json }
 import sql { Row }
 import server/db { Page, Tx }
 import server/http { Created }
-import server/row
 import server/verbs { Verbs }
-import ./access { Bearer, Goldsmith, Staff, Worker }
+import ./access { Bearer, Goldsmith, Issues, Staff, Worker }
 import ./alloys
 import ./balance { Balance, Difference, Standing }
 import ./gold { AllowedLoss, FineWeight, Weight }
-import ./inputs { Lot, Paging }
+import ./inputs { LotWeight, Paging }
 import ./jobs
+import ./lots { Lot }
 import ./stage { Stage }
 
 pub fn add_routes(edit router: http.Router<Bearer>) {
@@ -25,20 +25,33 @@ pub data Issue is Row {
   id: Int,
   goldsmith_id: Int,
   job_id: Int,
-  signed_alloy_id: Int,
-  signed_grams: Weight,
+  signed_lots: json.AsText<List<Lot>>,
   signed_at: Moment,
   stage: Stage,
   canceled_by: Int?,
   balance: Balance,
 }
 
+// Each of these rows, with what other tables hold of it.
+fn in_full(worker: Worker, rows: sql.Writable<Issues, sql.Everyone>) -> sql.Rows<Issue> {
+  """
+    select issue.*,
+      to_json(array(
+        select json_build_object('alloy_id', alloy_id, 'grams', grams) from {access.lots_of(worker)}
+        where issue_id = issue.id and return_id is null order by number)) as signed_lots
+    from {rows}
+    """
+}
+
+fn issues_seen_by(worker: Worker) -> sql.Rows<Issue> { in_full(worker, access.issues_of(worker)) }
+
 pub data IssueView is Json {
   id: Int,
   goldsmith_id: Int,
   job_id: Int,
-  signed_alloy_id: Int,
-  signed_grams: Weight,
+  signed_lots: List<Lot>,
+  signed_alloy_id: Int?,  // These two are left out if there are several lots.
+  signed_grams: Weight?,
   signed_at: Moment,
   stage: Stage,
   canceled_by: Int?,
@@ -55,12 +68,14 @@ pub data BalanceView is Json {
 }
 
 fn Issue.view(self) -> IssueView {
+  only_lot = lots.only(@signed_lots.value)
   IssueView {
     id: @id,
     goldsmith_id: @goldsmith_id,
     job_id: @job_id,
-    signed_alloy_id: @signed_alloy_id,
-    signed_grams: @signed_grams,
+    signed_lots: @signed_lots.value,
+    signed_alloy_id: only_lot?.alloy_id,
+    signed_grams: only_lot?.grams,
     signed_at: @signed_at,
     stage: @stage,
     canceled_by: @canceled_by,
@@ -81,7 +96,7 @@ fn view_of(balance: Balance) -> BalanceView {
 
 // Another goldsmith's issue gets 404, as if it didn't exist.
 pub fn find(edit tx: Tx, worker: Worker, id: Int) -> Issue {
-  error.found(tx.find<Issue>(access.issues_of(worker), id))
+  error.found(tx.find<Issue>(issues_seen_by(worker), id))
 }
 
 pub fn find_confirmed(edit tx: Tx, worker: Worker, id: Int) -> Issue {
@@ -107,14 +122,14 @@ pub fn must_be_clear(edit tx: Tx, worker: Worker, goldsmith_id: Int) {
 
 // An issue's first balance confirms it.
 pub fn save_balance(edit tx: Tx, staff: Staff, id: Int, balance: Balance) -> IssueView {
-  row.required(tx.execute_one<Issue>("""
+  tx.must_change("""
     update {access.issues_of(staff.worker)}
     set stage = 'confirmed', issued_fine = {balance.issued_fine},
       returned_fine = {balance.returned_fine}, settled_fine = {balance.settled_fine},
       standing = {balance.standing()}
-    where id = {id} returning *
-    """))
-    .view()
+    where id = {id}
+    """)
+  find(edit tx, staff.worker, id).view()
 }
 
 data Filter is http.Query { goldsmith_id: Int?, job_id: Int?, stage: Stage?, standing: Standing? }
@@ -125,37 +140,39 @@ fn list_issues(worker: Worker, filter: Filter, paging: Paging) -> Page<IssueView
   if filter.job_id is some(id) { rows = rows.where("job_id = {id}") }
   if filter.stage is some(wanted) { rows = rows.where("stage = {wanted}") }
   if filter.standing is some(wanted) { rows = rows.where("standing = {wanted}") }
-  page = db.page<Issue>(rows, "id desc", paging.page())
+  page = db.page<Issue>(in_full(worker, rows), "id desc", paging.page())
   Page { items: page.items.map(issue => issue.view()), next: page.next }
 }
 
 fn show_issue(worker: Worker, id: Int) -> IssueView {
-  error.found(db.find<Issue>(access.issues_of(worker), id)).view()
+  error.found(db.find<Issue>(issues_seen_by(worker), id)).view()
 }
 
-data NewIssue is Json { job_id: Int, alloy_id: Int, grams: Lot }
+data NewIssue is Json { job_id: Int, alloy_id: Int, grams: LotWeight }
 
 // The issue keeps the job's allowance as it is now, which is what the goldsmith signs for.
 fn sign_out(goldsmith: Goldsmith, edit tx: Tx, new: NewIssue) -> Created<IssueView> {
   job = jobs.named_by(edit tx, new.job_id)
-  alloy = alloys.named_by(edit tx, new.alloy_id)
+  _ = alloys.named_by(edit tx, new.alloy_id)
+  signed = [Lot { alloy_id: new.alloy_id, grams: new.grams }]
   me = goldsmith.worker
   must_be_clear(edit tx, me, me.id)
-  issue = tx.execute_one<Issue>("""
-    insert into {access.issues_of(me)}
-      (goldsmith_id, job_id, signed_alloy_id, signed_grams, allowed_loss_percent)
-    values ({me.id}, {job.id}, {alloy.id}, {new.grams}, {job.allowed_loss_percent})
-    on conflict (goldsmith_id) where stage = 'pending' do nothing returning *
+  id = tx.execute_one<Int>("""
+    insert into {access.issues_of(me)} (goldsmith_id, job_id, lot_count, allowed_loss_percent)
+    values ({me.id}, {job.id}, {signed.size}, {job.allowed_loss_percent})
+    on conflict (goldsmith_id) where stage = 'pending' do nothing returning id
     """)
     else fail error.conflict("An earlier issue is still pending.", code: "issue_pending")
-  Created(issue.view())
+  lots.save(edit tx, me, lots.Owner { issue_id: id, goldsmith_id: me.id }, signed)
+  Created(find(edit tx, me, id).view())
 }
 
 fn cancel(worker: Worker, edit tx: Tx, id: Int) -> IssueView {
-  find(edit tx, worker, id).stage.must_be_pending()
-  row.required(tx.execute_one<Issue>("""
+  issue = find(edit tx, worker, id)
+  issue.stage.must_be_pending()
+  tx.must_change("""
     update {access.issues_of(worker)} set stage = 'canceled', canceled_by = {worker.id}
-    where id = {id} returning *
-    """))
-    .view()
+    where id = {id}
+    """)
+  Issue { ..issue, stage: :canceled, canceled_by: worker.id }.view()
 }

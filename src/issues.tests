@@ -56,7 +56,7 @@ test "a new allowance applies only to later issues" {
     expect manager().put("/jobs/1", `{"name":"ring","allowed_loss_percent":5}`).status() == 200
     expect shop.ann.get("/issues/{id}").json_at("allowed_loss_percent") == "2.00"
     expect ask_for(shop.bo, "10").json_at("allowed_loss_percent") == "5.00"
-    expect database_refuses("issue_terms_are_final", "update issue set allowed_loss_percent = 9")
+    expect database_refuses("issue_keeps_its_terms", "update issue set allowed_loss_percent = 9")
   })
 }
 
@@ -67,9 +67,9 @@ test "the database doesn't let an issue be put back with a larger allowance" {
       "issue_stays",
       """
         with gone as (delete from issue returning *)
-        insert into issue (id, goldsmith_id, job_id, signed_alloy_id, signed_grams, stage,
+        insert into issue (id, goldsmith_id, job_id, stage,
           issued_fine, returned_fine, allowed_loss_percent, standing)
-        select id, goldsmith_id, job_id, signed_alloy_id, signed_grams, stage,
+        select id, goldsmith_id, job_id, stage,
           issued_fine, returned_fine, 99, 'matched' from gone
         """,
     )

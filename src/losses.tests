@@ -147,9 +147,11 @@ fn hand_out_at(moment: Str) {
   write_directly("""
     with smith as (insert into person (name, role) values ({moment}, 'goldsmith') returning id),
       issued as (
-        insert into issue (goldsmith_id, job_id, signed_alloy_id, signed_grams,
-          allowed_loss_percent, stage, issued_fine, standing)
-        select id, 1, 1, 4, 2, 'confirmed', 3, 'outstanding' from smith returning id, goldsmith_id)
+        insert into issue (goldsmith_id, job_id, allowed_loss_percent, stage, issued_fine, standing)
+        select id, 1, 2, 'confirmed', 3, 'outstanding' from smith returning id, goldsmith_id),
+      signed as (
+        insert into lot (issue_id, goldsmith_id, number, alloy_id, grams)
+        select id, goldsmith_id, 1, 1, 4 from issued)
     insert into weighing
       (issue_id, goldsmith_id, alloy_id, share, grams, fine_grams, weighed_by, weighed_at)
     select id, goldsmith_id, 1, 0.75, 4, 3, 4, {moment}::text::timestamptz from issued

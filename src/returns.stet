@@ -9,8 +9,9 @@ import server/verbs { Verbs }
 import ./access { Bearer, Storekeeper, Worker }
 import ./alloys
 import ./gold { Weight }
-import ./inputs { Lot, Paging }
+import ./inputs { LotWeight, Paging }
 import ./issues
+import ./lots { Lot }
 import ./stage { Stage }
 
 pub fn add_routes(edit router: http.Router<Bearer>) {
@@ -23,32 +24,72 @@ pub type Kind = finished | filings | unused
 pub Kind is Json
 pub Kind is Row
 
-pub data Return is Json, Row {
+pub data Return is Row {
   id: Int,
   issue_id: Int,
   goldsmith_id: Int,
   kind: Kind,
-  declared_alloy_id: Int,
-  declared_grams: Weight,
+  declared_lots: json.AsText<List<Lot>>,
   declared_by: Int,
   declared_at: Moment,
   stage: Stage,
   canceled_by: Int?,
 }
 
+fn returns_seen_by(worker: Worker) -> sql.Rows<Return> {
+  """
+    select metal_return.*,
+      to_json(array(
+        select json_build_object('alloy_id', alloy_id, 'grams', grams) from {access.lots_of(worker)}
+        where return_id = metal_return.id order by number)) as declared_lots
+    from {access.returns_of(worker)}
+    """
+}
+
+data ReturnView is Json {
+  id: Int,
+  issue_id: Int,
+  goldsmith_id: Int,
+  kind: Kind,
+  declared_lots: List<Lot>,
+  declared_alloy_id: Int?,  // These two are left out if there are several lots.
+  declared_grams: Weight?,
+  declared_by: Int,
+  declared_at: Moment,
+  stage: Stage,
+  canceled_by: Int?,
+}
+
+fn Return.view(self) -> ReturnView {
+  only_lot = lots.only(@declared_lots.value)
+  ReturnView {
+    id: @id,
+    issue_id: @issue_id,
+    goldsmith_id: @goldsmith_id,
+    kind: @kind,
+    declared_lots: @declared_lots.value,
+    declared_alloy_id: only_lot?.alloy_id,
+    declared_grams: only_lot?.grams,
+    declared_by: @declared_by,
+    declared_at: @declared_at,
+    stage: @stage,
+    canceled_by: @canceled_by,
+  }
+}
+
 // Fails with 409 if it's no longer pending.
 fn find_pending(edit tx: Tx, worker: Worker, id: Int) -> Return {
-  found = error.found(tx.find<Return>(access.returns_of(worker), id))
+  found = error.found(tx.find<Return>(returns_seen_by(worker), id))
   found.stage.must_be_pending()
   found
 }
 
 // The database refuses the commit unless it also has the return's weighing.
 pub fn mark_confirmed(edit tx: Tx, keeper: Storekeeper, id: Int) -> Return {
-  pending = find_pending(edit tx, keeper.staff.worker, id)
-  confirmed = Return { ..pending, stage: :confirmed }
-  tx.save(access.returns_of(keeper.staff.worker), pending, confirmed)
-  confirmed
+  worker = keeper.staff.worker
+  pending = find_pending(edit tx, worker, id)
+  tx.must_change("update {access.returns_of(worker)} set stage = 'confirmed' where id = {id}")
+  Return { ..pending, stage: :confirmed }
 }
 
 pub fn has_pending(edit tx: Tx, worker: Worker, issue_id: Int) -> Bool {
@@ -61,31 +102,37 @@ pub fn has_pending(edit tx: Tx, worker: Worker, issue_id: Int) -> Bool {
 
 data Filter is http.Query { issue_id: Int?, stage: Stage? }
 
-fn list_returns(worker: Worker, filter: Filter, paging: Paging) -> Page<Return> {
-  var rows = access.returns_of(worker)
+fn list_returns(worker: Worker, filter: Filter, paging: Paging) -> Page<ReturnView> {
+  var rows = returns_seen_by(worker)
   if filter.issue_id is some(id) { rows = rows.where("issue_id = {id}") }
   if filter.stage is some(wanted) { rows = rows.where("stage = {wanted}") }
-  db.page<Return>(rows, "id desc", paging.page())
+  page = db.page<Return>(rows, "id desc", paging.page())
+  Page { items: page.items.map(each => each.view()), next: page.next }
 }
 
-data NewReturn is Json { kind: Kind, alloy_id: Int, grams: Lot }
+data NewReturn is Json { kind: Kind, alloy_id: Int, grams: LotWeight }
 
 // Staff may declare one too, as when they clear the bench of someone who has left. An issue that's
 // already accounted for still takes returns, since filings can turn up late.
-fn add_return(worker: Worker, edit tx: Tx, id: Int, new: NewReturn) -> Created<Return> {
+fn add_return(worker: Worker, edit tx: Tx, id: Int, new: NewReturn) -> Created<ReturnView> {
   issue = issues.find_confirmed(edit tx, worker, id)
-  alloy = alloys.named_by(edit tx, new.alloy_id)
-  Created(row.required(tx.execute_one<Return>("""
-    insert into {access.returns_of(worker)}
-      (issue_id, goldsmith_id, kind, declared_alloy_id, declared_grams, declared_by)
-    values ({issue.id}, {issue.goldsmith_id}, {new.kind}, {alloy.id}, {new.grams}, {worker.id})
-    returning *
-    """)))
+  _ = alloys.named_by(edit tx, new.alloy_id)
+  declared = [Lot { alloy_id: new.alloy_id, grams: new.grams }]
+  return_id = row.required(tx.execute_one<Int>("""
+    insert into {access.returns_of(worker)} (issue_id, goldsmith_id, kind, lot_count, declared_by)
+    values ({issue.id}, {issue.goldsmith_id}, {new.kind}, {declared.size}, {worker.id})
+    returning id
+    """))
+  owner = lots.Owner { issue_id: issue.id, goldsmith_id: issue.goldsmith_id, return_id }
+  lots.save(edit tx, worker, owner, declared)
+  Created(find_pending(edit tx, worker, return_id).view())
 }
 
-fn cancel(worker: Worker, edit tx: Tx, id: Int) -> Return {
+fn cancel(worker: Worker, edit tx: Tx, id: Int) -> ReturnView {
   pending = find_pending(edit tx, worker, id)
-  canceled = Return { ..pending, stage: :canceled, canceled_by: worker.id }
-  tx.save(access.returns_of(worker), pending, canceled)
-  canceled
+  tx.must_change("""
+    update {access.returns_of(worker)} set stage = 'canceled', canceled_by = {worker.id}
+    where id = {id}
+    """)
+  Return { ..pending, stage: :canceled, canceled_by: worker.id }.view()
 }

@@ -187,9 +187,11 @@ test "the database has an issue covered only by a settlement, and by all of a ne
     expect database_refuses(
       "issue_starts_unsettled",
       """
-        insert into issue
-          (goldsmith_id, job_id, signed_alloy_id, signed_grams, allowed_loss_percent, settled_fine)
-        values (3, 1, 1, 4, 2, 3)
+        with signed as (
+          insert into issue (goldsmith_id, job_id, allowed_loss_percent, settled_fine)
+          values (3, 1, 2, 3) returning id)
+        insert into lot (issue_id, goldsmith_id, number, alloy_id, grams)
+        select id, 3, 1, 1, 4 from signed
         """,
     )
   })

@@ -1,5 +1,5 @@
-// Opens a database from before settlements shrank and tokens left entries. Its rows are written as
-// that program wrote them, under the rules that it had.
+// Opens databases from older builds. Their rows are written as those programs wrote them, under the
+// rules that they had.
 import keys
 import sql
 import server/db { Schema }
@@ -8,11 +8,13 @@ import server/test_db
 import ./database
 import ./gold { Weight }
 import ./main
-import ./workshop { correct_to, manager, outcome, token_changes, with_token }
+import ./workshop { confirm, correct_to, hire, manager, outcome, token_changes, with_token }
 
 with scenarios, Keys, keys.KeyChecks = workshop.test_keys()
 
-const old_step_count = 32
+// How many migrations each older build had.
+const before_settlements_shrank = 32
+const before_lots = 43
 
 // Person 2 is the storekeeper.
 const old_shop: Sql = """
@@ -79,8 +81,8 @@ fn settled_surplus(id: Int) -> List<Sql> {
   [issue_40_grams(), take_back(id, 44, "surplus"), settle(id)]
 }
 
-fn with_old_database(rows: List<Sql>, scene: fn()) {
-  steps = database.Migrations.steps[..old_step_count]
+fn with_old_database(step_count: Int, rows: List<Sql>, scene: fn()) {
+  steps = database.Migrations.steps[..step_count]
   test_db.run(main.main, steps, inserts: [old_shop] + rows, scene)
 }
 
@@ -97,7 +99,7 @@ test "an old settlement keeps its issue's standing, and shrinks from the differe
     + [take_back(1, 10, "matched")]
     + settled_shortfall(2)
     + [take_back(2, 10, "matched"), correct_issued(2, 48, "settled")]
-  with_old_database(rows, () => {
+  with_old_database(before_settlements_shrank, rows, () => {
     expect standing_of(1) == "matched" and standing_of(2) == "settled"
     for id in [1, 2] {
       expect after_correcting_issued(id, "49") == "outstanding 6.7500000"
@@ -116,7 +118,7 @@ test "an old settlement doesn't grow to a wider difference, or outlast a change 
     + [take_back(2, 20, "surplus")]
     + settled_surplus(3)
     + [correct_issued(3, 42, "settled")]
-  with_old_database(rows, () => {
+  with_old_database(before_settlements_shrank, rows, () => {
     expect [1, 2, 3].map(id => standing_of(id)) == ["outstanding", "surplus", "settled"]
     expect after_correcting_issued(1, "41") == "outstanding 8.2500000"
     expect after_correcting_issued(1, "40") == "settled 7.5000000"
@@ -127,10 +129,43 @@ test "an old settlement doesn't grow to a wider difference, or outlast a change 
 }
 
 test "an old token still works, and has no entry until it's changed" {
-  with_old_database(["update person set token_hash = sha256('an old token') where id = 2"], () => {
+  rows: List<Sql> = ["update person set token_hash = sha256('an old token') where id = 2"]
+  with_old_database(before_settlements_shrank, rows, () => {
     expect with_token("sam", "an old token").get("/me").status() == 200
     expect token_changes().is_empty()
     expect manager().delete("/people/2/token").status() == 204
     expect token_changes() == ["2 revoked by 1"]
+  })
+}
+
+test "an old issue or return opens as one lot, whatever its stage" {
+  rows: List<Sql> = [
+    issue_40_grams(),
+    take_back(1, 30, "outstanding"),
+    """
+      insert into metal_return
+        (issue_id, goldsmith_id, kind, declared_alloy_id, declared_grams, declared_by)
+      values (1, 3, 'filings', 1, 10, 3)
+      """,
+    """
+      insert into issue (goldsmith_id, job_id, signed_alloy_id, signed_grams, allowed_loss_percent,
+        stage, canceled_by)
+      values (3, 1, 1, 5, 2, 'canceled', 3), (3, 1, 1, 6, 2, 'pending', null)
+      """,
+  ]
+  with_old_database(before_lots, rows, () => {
+    for (id, grams) in [(1, "40.000"), (2, "5.000"), (3, "6.000")] {
+      issue = manager().get("/issues/{id}")
+      expect issue.json_at("signed_lots") == "[\{\"alloy_id\":1,\"grams\":{grams}}]"
+      expect issue.int_at("signed_alloy_id") == 1 and issue.json_at("signed_grams") == grams
+    }
+
+    returns = manager().get("/returns")
+    expect returns.json_at("items.0.declared_lots") == `[{"alloy_id":1,"grams":10.000}]`
+    expect returns.json_at("items.1.declared_lots") == `[{"alloy_id":1,"grams":30.000}]`
+
+    keeper = hire("sue", :storekeeper)
+    expect outcome(confirm(keeper, "/returns/2", "10")) == "matched 0.0000000"
+    expect outcome(confirm(keeper, "/issues/3", "6")) == "outstanding 4.5000000"
   })
 }

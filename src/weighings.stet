@@ -13,7 +13,7 @@ import ./access { Bearer, Staff, Storekeeper, Weighings, Worker }
 import ./alloys
 import ./balance { Side }
 import ./gold { FineWeight, Share, Weight }
-import ./inputs { Lot, Paging, Reason }
+import ./inputs { LotWeight, Paging, Reason }
 import ./issues { Issue, IssueView }
 import ./returns
 
@@ -48,7 +48,7 @@ fn list_weighings(worker: Worker, filter: Filter, paging: Paging) -> Page<Weighi
 
 // The alloy has no default, because the fine weight depends on it as much as on the scale. So
 // neither is ever taken on the goldsmith's word.
-data Reading is Json { alloy_id: Int, grams: Lot }
+data Reading is Json { alloy_id: Int, grams: LotWeight }
 
 // A new weighing, and its issue as that left it.
 data Recorded is Json { weighing: Weighing, issue: IssueView }

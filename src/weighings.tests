@@ -78,7 +78,7 @@ test "the database keeps a confirmed weight, and a balance that agrees with it" 
     expect database_refuses(
       "weighing_stays",
       """
-        with gone as (delete from weighing) delete from issue
+        with gone as (delete from weighing), unsigned as (delete from lot) delete from issue
         """,
     )
     expect database_refuses("issue_adds_up", "update issue set issued_fine = 7")
@@ -93,9 +93,11 @@ test "the database withholds metal by itself" {
       "metal_is_withheld",
       """
         with second as (
-          insert into issue (goldsmith_id, job_id, signed_alloy_id, signed_grams,
-            allowed_loss_percent, stage, issued_fine, standing)
-          values (2, 1, 1, 4, 2, 'confirmed', 3, 'outstanding') returning id)
+            insert into issue (goldsmith_id, job_id, allowed_loss_percent, stage, issued_fine, standing)
+            values (2, 1, 2, 'confirmed', 3, 'outstanding') returning id),
+          signed as (
+            insert into lot (issue_id, goldsmith_id, number, alloy_id, grams)
+            select id, 2, 1, 1, 4 from second)
         insert into weighing (issue_id, goldsmith_id, alloy_id, share, grams, fine_grams, weighed_by)
         select id, 2, 1, 0.75, 4, 3, 4 from second
         """,
