@@ -191,6 +191,19 @@ pub fn weighings_seen_by(worker: Worker) -> sql.Rows<Weighings> {
 
 pub fn weighings_to_add(_: Staff) -> sql.Writable<Weighings, sql.Everyone> { Weighings.rows() }
 
+pub type Parts {}
+Parts is tables.Shared { name = "issue_part" }
+
+pub fn parts_seen_by(worker: Worker) -> sql.Rows<Parts> {
+  if worker.role == :goldsmith {
+    return Parts.rows().where("goldsmith_id = {worker.id}").read_only()
+  }
+
+  Parts.rows().read_only()
+}
+
+pub fn parts_to_replace(_: Staff) -> sql.Writable<Parts, sql.Everyone> { Parts.rows() }
+
 pub type Settlements {}
 Settlements is tables.Shared { name = "settlement" }
 

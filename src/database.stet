@@ -385,5 +385,56 @@ pub Migrations is db.Schema {
         alter table metal_return drop declared_alloy_id, drop declared_grams
         """,
     ),
+
+    // An issue keeps its parts by alloy as it does its totals, so the report only has to add them
+    // up. They're written afresh at each weighing. Until now, an issue's one alloy was the whole.
+    db.step(
+      "create_issue_part",
+      """
+        create table issue_part (
+          issue_id bigint not null,
+          goldsmith_id bigint not null,
+          alloy_id bigint not null,
+          issued_fine numeric(14, 7) not null,
+          missing_fine numeric(14, 7) not null,
+          primary key (issue_id, alloy_id),
+          foreign key (issue_id, goldsmith_id) references issue (id, goldsmith_id));
+        insert into issue_part
+          select issue.id, issue.goldsmith_id, alloy_id, issued_fine, issued_fine - returned_fine
+          from issue join weighing on weighing.issue_id = issue.id and return_id is null
+          where not exists (select 1 from weighing later where later.corrects_id = weighing.id);
+        analyze issue_part
+        """,
+    ).block_rollback(),
+    db_rules.always(
+      "parts_add_up",
+      "issue",
+      """
+        array(
+          select array[part.alloy_id, part.issued_fine] from issue_part part
+          where part.issue_id = issue.id order by part.alloy_id)
+        = array(
+          select array[w.alloy_id, sum(w.fine_grams)] from weighing w
+          where w.issue_id = issue.id and w.return_id is null
+            and not exists (select 1 from weighing later where later.corrects_id = w.id)
+          group by w.alloy_id order by w.alloy_id)
+        and issued_fine - returned_fine = (
+          select coalesce(sum(part.missing_fine), 0) from issue_part part
+          where part.issue_id = issue.id)
+        """,
+    ),
+    db_rules.always(
+      "only_a_shortage_is_charged",
+      "issue",
+      """
+        not exists (
+          select 1 from issue_part part
+          where part.issue_id = issue.id and part.missing_fine > 0
+            and (issue.returned_fine >= issue.issued_fine or part.missing_fine > part.issued_fine - (
+              select coalesce(sum(w.fine_grams), 0) from weighing w
+              where w.issue_id = issue.id and w.return_id is not null and w.alloy_id = part.alloy_id
+                and not exists (select 1 from weighing later where later.corrects_id = w.id))))
+        """,
+    ),
   ]
 }

@@ -21,11 +21,13 @@ fn fill_tables(shop: Shop) {
   _ = ask_for(shop.ann, "5")
 }
 
-// The workshop's own tables, including any that are added later.
+// The workshop's own tables, including any that are added later. An issue's parts aren't records,
+// but are written afresh from its weighings.
 fn table_names() -> List<Text> {
   test_db.rows("""
     select tablename::text from pg_tables
-    where schemaname = 'public' and tablename !~ '^st_' and tablename <> 'acted_once' order by 1
+    where schemaname = 'public' and tablename !~ '^st_' and tablename not in ('acted_once', 'issue_part')
+    order by 1
     """)
     .map(row => row[0] else panic("every table has a name"))
 }

@@ -12,6 +12,7 @@ import ./gold { AllowedLoss, FineWeight, Weight }
 import ./inputs { LotWeight, Paging }
 import ./jobs
 import ./lots { Lot }
+import ./parts { Part }
 import ./stage { Stage }
 
 pub fn add_routes(edit router: http.Router<Bearer>) {
@@ -30,6 +31,7 @@ pub data Issue is Row {
   stage: Stage,
   canceled_by: Int?,
   balance: Balance,
+  by_alloy: json.AsText<List<Part>>,
 }
 
 // Each of these rows, with what other tables hold of it.
@@ -38,7 +40,11 @@ fn in_full(worker: Worker, rows: sql.Writable<Issues, sql.Everyone>) -> sql.Rows
     select issue.*,
       to_json(array(
         select json_build_object('alloy_id', alloy_id, 'grams', grams) from {access.lots_of(worker)}
-        where issue_id = issue.id and return_id is null order by number)) as signed_lots
+        where issue_id = issue.id and return_id is null order by number)) as signed_lots,
+      to_json(array(
+        select json_build_object(
+          'alloy_id', alloy_id, 'issued_fine', issued_fine, 'missing_fine', missing_fine)
+        from {access.parts_seen_by(worker)} where issue_id = issue.id order by alloy_id)) as by_alloy
     from {rows}
     """
 }
@@ -65,6 +71,7 @@ pub data BalanceView is Json {
   missing_fine: Difference,
   allowance_fine: FineWeight,
   standing: Standing,
+  by_alloy: List<Part>,
 }
 
 fn Issue.view(self) -> IssueView {
@@ -80,17 +87,18 @@ fn Issue.view(self) -> IssueView {
     stage: @stage,
     canceled_by: @canceled_by,
     allowed_loss_percent: @balance.allowed_loss_percent,
-    balance: if @stage is :confirmed { view_of(@balance) } else { none },
+    balance: if @stage is :confirmed { view_of(@balance, @by_alloy.value) } else { none },
   }
 }
 
-fn view_of(balance: Balance) -> BalanceView {
+fn view_of(balance: Balance, by_alloy: List<Part>) -> BalanceView {
   BalanceView {
     issued_fine: balance.issued_fine,
     returned_fine: balance.returned_fine,
     missing_fine: balance.missing(),
     allowance_fine: balance.allowance(),
     standing: balance.standing(),
+    by_alloy,
   }
 }
 

@@ -151,7 +151,8 @@ fn hand_out_at(moment: Str) {
         select id, 1, 2, 'confirmed', 3, 'outstanding' from smith returning id, goldsmith_id),
       signed as (
         insert into lot (issue_id, goldsmith_id, number, alloy_id, grams)
-        select id, goldsmith_id, 1, 1, 4 from issued)
+        select id, goldsmith_id, 1, 1, 4 from issued),
+      divided as (insert into issue_part select id, goldsmith_id, 1, 3, 3 from issued)
     insert into weighing
       (issue_id, goldsmith_id, alloy_id, share, grams, fine_grams, weighed_by, weighed_at)
     select id, goldsmith_id, 1, 0.75, 4, 3, 4, {moment}::text::timestamptz from issued

@@ -7,7 +7,7 @@ import ./gold { FineWeight }
 // The fine gold that went out as one of an issue's alloys, and what came back under that name.
 pub data AlloyTotals is Row { alloy_id: Int, issued_fine: FineWeight, returned_fine: FineWeight }
 
-pub data Part is Json { alloy_id: Int, issued_fine: FineWeight, missing_fine: Difference }
+pub data Part is Json, Row { alloy_id: Int, issued_fine: FineWeight, missing_fine: Difference }
 
 fn AlloyTotals.shortage(self) -> FineWeight { max(@issued_fine - @returned_fine, 0) }
 

@@ -149,7 +149,11 @@ test "the database takes a settlement only from a manager, for what's missing, a
 fn correction(grams: Weight, covered: Difference, standing: Str) -> Sql {
   """
     with counted as (
-      update issue set issued_fine = {grams} * 0.75, settled_fine = {covered}, standing = {standing})
+        update issue set issued_fine = {grams} * 0.75, settled_fine = {covered}, standing = {standing}
+        returning *),
+      divided as (
+        update issue_part set (issued_fine, missing_fine)
+          = (select issued_fine, issued_fine - returned_fine from counted))
     insert into weighing (issue_id, goldsmith_id, alloy_id, share, grams, fine_grams, weighed_by,
       corrects_id, reason)
     values (1, 2, 1, 0.75, {grams}, {grams} * 0.75, 4, 1, 'misread')

@@ -8,7 +8,9 @@ import server/test_db
 import ./database
 import ./gold { Weight }
 import ./main
-import ./workshop { confirm, correct_to, hire, manager, outcome, token_changes, with_token }
+import ./workshop {
+  by_alloy, confirm, correct_to, hire, manager, outcome, token_changes, with_token,
+}
 
 with scenarios, Keys, keys.KeyChecks = workshop.test_keys()
 
@@ -167,5 +169,23 @@ test "an old issue or return opens as one lot, whatever its stage" {
     keeper = hire("sue", :storekeeper)
     expect outcome(confirm(keeper, "/returns/2", "10")) == "matched 0.0000000"
     expect outcome(confirm(keeper, "/issues/3", "6")) == "outstanding 4.5000000"
+  })
+}
+
+test "an old issue is all one part, under its corrected alloy" {
+  rows: List<Sql> = [
+    "insert into alloy (name, share) values ('yellow', 0.75)",
+    issue_40_grams(),
+    take_back(1, 44, "surplus"),
+    """
+      insert into weighing (issue_id, goldsmith_id, alloy_id, share, grams, fine_grams, weighed_by,
+        corrects_id, reason)
+      values (1, 3, 2, 0.75, 40, 30, 2, 1, 'misread')
+      """,
+    issue_40_grams(),
+    correct_issued(2, 0, "matched"),
+  ]
+  with_old_database(before_lots, rows, () => {
+    expect by_alloy(1) == ["alloy 2: -3 of 30"] and by_alloy(2) == ["alloy 1: 0 of 0"]
   })
 }

@@ -11,10 +11,11 @@ import server/row_ids { Id }
 import server/verbs { Verbs }
 import ./access { Bearer, Staff, Storekeeper, Weighings, Worker }
 import ./alloys
-import ./balance { Side }
+import ./balance { Difference, Side }
 import ./gold { FineWeight, Share, Weight }
 import ./inputs { LotWeight, Paging, Reason }
 import ./issues { Issue, IssueView }
+import ./parts { AlloyTotals, Part }
 import ./returns
 
 pub fn add_routes(edit router: http.Router<Bearer>) {
@@ -116,5 +117,28 @@ fn record(edit tx: Tx, staff: Staff, issue: Issue, entry: Entry) -> Recorded {
     returning *
     """))
 
+  save_parts(edit tx, staff, issue, balance.missing())
   Recorded { weighing, issue: issues.save_balance(edit tx, staff, issue.id, balance) }
+}
+
+data StoredPart is Row { issue_id: Int, goldsmith_id: Int, part: Part }
+
+// Divides the issue's difference afresh, by the weighings that count now.
+fn save_parts(edit tx: Tx, staff: Staff, issue: Issue, missing: Difference) {
+  weighings = access.weighings_seen_by(staff.worker)
+  totals = tx.all<AlloyTotals>("""
+    select alloy_id,
+      sum(case when return_id is null then fine_grams else 0 end) as issued_fine,
+      sum(case when return_id is null then 0 else fine_grams end) as returned_fine
+    from {weighings}
+    where issue_id = {issue.id}
+      and not exists (select 1 from {weighings} later where later.corrects_id = weighing.id)
+    group by alloy_id having bool_or(return_id is null) order by alloy_id
+    """)
+  stored = parts.divide(missing, totals).map(part => {
+    StoredPart { issue_id: issue.id, goldsmith_id: issue.goldsmith_id, part }
+  })
+
+  tx.execute("delete from {access.parts_to_replace(staff)} where issue_id = {issue.id}")
+  _ = tx.insert_all(access.parts_to_replace(staff), stored)
 }

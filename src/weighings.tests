@@ -2,8 +2,8 @@ import keys
 import tasks
 import server/scenarios
 import ./workshop {
-  ask_for, chain, conflict, confirm, correct_to, database_refuses, declare, gold_14k, hand_back,
-  hand_out, hire, manager, standing, with_workshop, write_directly,
+  ask_for, by_alloy, chain, conflict, confirm, correct_to, database_refuses, declare, gold_14k,
+  hand_back, hand_out, hire, manager, standing, with_workshop, write_directly,
 }
 
 with scenarios, Keys, keys.KeyChecks = workshop.test_keys()
@@ -78,7 +78,9 @@ test "the database keeps a confirmed weight, and a balance that agrees with it" 
     expect database_refuses(
       "weighing_stays",
       """
-        with gone as (delete from weighing), unsigned as (delete from lot) delete from issue
+        with gone as (delete from weighing), unsigned as (delete from lot),
+          undivided as (delete from issue_part)
+        delete from issue
         """,
     )
     expect database_refuses("issue_adds_up", "update issue set issued_fine = 7")
@@ -97,7 +99,8 @@ test "the database withholds metal by itself" {
             values (2, 1, 2, 'confirmed', 3, 'outstanding') returning id),
           signed as (
             insert into lot (issue_id, goldsmith_id, number, alloy_id, grams)
-            select id, 2, 1, 1, 4 from second)
+            select id, 2, 1, 1, 4 from second),
+          divided as (insert into issue_part select id, 2, 1, 3, 3 from second)
         insert into weighing (issue_id, goldsmith_id, alloy_id, share, grams, fine_grams, weighed_by)
         select id, 2, 1, 0.75, 4, 3, 4 from second
         """,
@@ -194,7 +197,8 @@ test "an issue's returns can't total more than a tonne of fine gold" {
 fn confirmation(fine: FineWeight, person_id: Int) -> Sql {
   """
     with confirmed as (update metal_return set stage = 'confirmed'),
-      counted as (update issue set returned_fine = {fine})
+      counted as (update issue set returned_fine = {fine}),
+      divided as (update issue_part set missing_fine = issued_fine - {fine})
     insert into weighing
       (issue_id, goldsmith_id, return_id, alloy_id, share, grams, fine_grams, weighed_by)
     values (1, 2, 1, 1, 0.75, 4, {fine}, {person_id})
@@ -308,5 +312,33 @@ test "a correction says who made it, and leaves who confirmed the weight on reco
     _ = correct_to(manager(), 1, "12")
     record = shop.ann.get("/weighings")
     expect record.int_at("items.0.weighed_by") == 1 and record.int_at("items.1.weighed_by") == 4
+  })
+}
+
+test "a balance's by_alloy follows the alloy that was weighed out, and not those that came back" {
+  with_workshop(shop => {
+    id = hand_out(shop, shop.ann, "40")
+    expect by_alloy(id) == ["alloy 1: 30 of 30"]
+    back = hand_back(shop, shop.ann, id, "30", gold_14k)
+    expect back.json_at("issue.balance.by_alloy")
+      == `[{"alloy_id":1,"issued_fine":30.0000000,"missing_fine":12.4500000}]`
+    expect shop.ann.get("/issues").json_at("items.0") == back.json_at("issue")
+    _ = correct_to(shop.sam, 1, "20", gold_14k)
+    expect by_alloy(id) == ["alloy 2: -5.85 of 11.7"]
+  })
+}
+
+test "the database keeps an issue's parts equal to the issue" {
+  with_workshop(shop => {
+    _ = hand_back(shop, shop.ann, hand_out(shop, shop.ann, "10"), "4")
+    wrongs: List<Sql> = [
+      "update issue_part set missing_fine = missing_fine - 0.0000001",
+      "update issue_part set issued_fine = issued_fine + 0.0000001",
+      "update issue_part set alloy_id = 2",
+      "insert into issue_part values (1, 2, 2, 0, 0)",
+      "delete from issue_part",
+    ]
+    for wrong in wrongs { expect database_refuses("parts_add_up", wrong) }
+    expect database_refuses("", "truncate issue_part")
   })
 }

@@ -8,6 +8,7 @@ import server/scenarios { Reply, TestClient, as_user }
 import server/test_db
 import ./access { Role }
 import ./database
+import ./gold { FineGrams }
 import ./main
 
 const manager_token: Str = "the manager's token for tests"
@@ -136,6 +137,23 @@ pub fn standing(reply: Reply) -> Text { reply.text_at("issue.balance.standing") 
 // That issue's standing and its missing_fine, as in "settled 1.5000000".
 pub fn outcome(reply: Reply) -> Text {
   "{standing(reply)} {reply.json_at("issue.balance.missing_fine")}"
+}
+
+// An issue's by_alloy, each entry as in "alloy 1: 0.15 of 9" for what's missing and what was
+// issued.
+pub fn by_alloy(issue_id: Int) -> List<Text> {
+  issue = manager().get("/issues/{issue_id}")
+  List.filled_by(issue.int_at("balance.by_alloy.size"), at => {
+    path = "balance.by_alloy.{at}"
+    (missing, issued) =
+      (fine_at(issue, "{path}.missing_fine"), fine_at(issue, "{path}.issued_fine"))
+    "alloy {issue.int_at("{path}.alloy_id")}: {missing} of {issued}"
+  })
+}
+
+// A fine weight, without its trailing zeros.
+pub fn fine_at(reply: Reply, path: Str) -> Text {
+  json.decode<FineGrams>(reply.json_at(path)).text().without_trailing_zeros()
 }
 
 // The code of a 409.
