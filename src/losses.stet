@@ -27,9 +27,11 @@ type Totals is Json, Row {
   claim @issued_fine - @returned_fine == @lost_fine + @outstanding_fine - @surplus_fine
   claim @lost_fine >= 0 and @outstanding_fine >= 0 and @surplus_fine >= 0
 
-// One goldsmith's issues of one alloy for one job.
+// One alloy's part of one goldsmith's issues for one job.
 data Line is Json, Row { job_id: Int, job: Text, alloy_id: Int, alloy: Text, totals: Totals }
-data GoldsmithLine is Row { goldsmith_id: Int, goldsmith: Text, line: Line }
+
+// An issue can be in several of a goldsmith's lines, and goldsmith_issues counts each of them once.
+data GoldsmithLine is Row { goldsmith_id: Int, goldsmith: Text, goldsmith_issues: Int, line: Line }
 
 data Goldsmith is Json { id: Int, name: Text, totals: Totals, by_job_and_alloy: List<Line> }
 data Report is Json { from: Date, to: Date, goldsmiths: List<Goldsmith> }
@@ -61,61 +63,67 @@ fn report(manager: Manager, question: Question) -> Report {
 
 type LineOrder {}
 
-// An issue belongs to the day of its first weighing, and to the alloy of its latest, which differ
-// if it has been corrected.
+// An issue belongs to the day of its first weighing, and has a part in one line for each alloy.
 fn find_lines(manager: Manager, question: Question) -> List<GoldsmithLine> {
   worker = manager.staff.worker
   var issues = access.issues_of(worker)
   if question.job_id is some(id) { issues = issues.where("job_id = {id}") }
-  var alloys = access.alloys()
-  if question.alloy_id is some(id) { alloys = alloys.where("id = {id}") }
-  weighings = access.weighings_seen_by(worker)
+  var parts = access.parts_seen_by(worker)
+  if question.alloy_id is some(id) {
+    parts = parts.where("alloy_id = {id}")
+    issues = issues.where("exists (select 1 from {parts} part where part.issue_id = issue.id)")
+  }
+
   ranked_by: sql.Fragment<LineOrder> = match question.rank {
     :lost => "lost_fine"
-    :missing => "sum(greatest(issued_fine - returned_fine, 0))"  // lost_fine + outstanding_fine
+    :missing => "sum(greatest(missing_fine, 0))"  // lost_fine + outstanding_fine
   }
 
   db.all<GoldsmithLine>("""
-    select person.id as goldsmith_id, person.name as goldsmith, job.id as job_id, job.name as job,
-      alloy.id as alloy_id, alloy.name as alloy, count(*) as issues,
+    with chosen as (
+      select issue.id, issue.goldsmith_id, job_id, standing,
+        count(*) over (partition by issue.goldsmith_id) as goldsmith_issues
+      from {issues}
+        join {access.weighings_seen_by(worker)} earliest on earliest.issue_id = issue.id
+          and earliest.return_id is null and earliest.corrects_id is null
+      where earliest.weighed_at >= {question.from}::date::timestamp at time zone 'UTC'
+        and earliest.weighed_at < ({question.to}::date + 1)::timestamp at time zone 'UTC')
+    select person.id as goldsmith_id, person.name as goldsmith, goldsmith_issues,
+      job.id as job_id, job.name as job, alloy.id as alloy_id, alloy.name as alloy,
+      count(*) as issues,
       sum(issued_fine) as issued_fine,
-      sum(returned_fine) as returned_fine,
+      sum(issued_fine - missing_fine) as returned_fine,
       sum(case when standing in ('matched', 'settled')
-        then greatest(issued_fine - returned_fine, 0) else 0 end) as lost_fine,
-      sum(case when standing = 'outstanding'
-        then issued_fine - returned_fine else 0 end) as outstanding_fine,
-      sum(greatest(returned_fine - issued_fine, 0)) as surplus_fine
-    from {issues}
-      join {weighings} earliest on earliest.issue_id = issue.id
-        and earliest.return_id is null and earliest.corrects_id is null
-      join {weighings} latest on latest.issue_id = issue.id and latest.return_id is null
-        and not exists (select 1 from {weighings} later where later.corrects_id = latest.id)
-      join {access.people_seen_by(worker)} on person.id = issue.goldsmith_id
-      join {access.jobs()} on job.id = issue.job_id
-      join {alloys} on alloy.id = latest.alloy_id
-    where earliest.weighed_at >= {question.from}::date::timestamp at time zone 'UTC'
-      and earliest.weighed_at < ({question.to}::date + 1)::timestamp at time zone 'UTC'
-    group by person.id, person.name, job.id, job.name, alloy.id, alloy.name
+        then greatest(missing_fine, 0) else 0 end) as lost_fine,
+      sum(case when standing = 'outstanding' then missing_fine else 0 end) as outstanding_fine,
+      sum(greatest(-missing_fine, 0)) as surplus_fine
+    from chosen
+      join {parts} on issue_part.issue_id = chosen.id
+      join {access.people_seen_by(worker)} on person.id = chosen.goldsmith_id
+      join {access.jobs()} on job.id = chosen.job_id
+      join {access.alloys()} on alloy.id = issue_part.alloy_id
+    group by person.id, person.name, goldsmith_issues, job.id, job.name, alloy.id, alloy.name
     order by {ranked_by} desc, lost_fine desc, outstanding_fine desc, job.id, alloy.id
     """)
 }
 
-spec fn is_total_of(totals: Totals, lines: [Line]) -> Bool {
-  totals.issues == lines.sum(line => line.totals.issues)
-    and totals.issued_fine == lines.sum(line => line.totals.issued_fine)
+spec fn has_weights_of(totals: Totals, lines: [Line]) -> Bool {
+  totals.issued_fine == lines.sum(line => line.totals.issued_fine)
     and totals.returned_fine == lines.sum(line => line.totals.returned_fine)
     and totals.lost_fine == lines.sum(line => line.totals.lost_fine)
     and totals.outstanding_fine == lines.sum(line => line.totals.outstanding_fine)
     and totals.surplus_fine == lines.sum(line => line.totals.surplus_fine)
 }
 
-// They have their own name, exactly their own lines in the same order, and the sums of those.
+// They have their own name and count of issues, exactly their own lines in the same order, and the
+// sums of those lines' weights.
 spec fn is_entry_for(listed: Goldsmith, lines: [GoldsmithLine]) -> Bool {
   own = lines.filter(each => each.goldsmith_id == listed.id)
   own.size > 0
     and listed.name == own[0].goldsmith
+    and listed.totals.issues == own[0].goldsmith_issues
     and listed.by_job_and_alloy == own.map(each => each.line)
-    and is_total_of(listed.totals, listed.by_job_and_alloy)
+    and has_weights_of(listed.totals, listed.by_job_and_alloy)
 }
 
 spec fn missing_units(totals: Totals) -> Int {
@@ -174,7 +182,7 @@ fn rank(lines: [GoldsmithLine], ranking: Ranking) -> List<Goldsmith> {
       )
 
     by_job_and_alloy = own.map(each => each.line)
-    totals = add_up(by_job_and_alloy)
+    totals = Totals { ..add_up(by_job_and_alloy), issues: own[0].goldsmith_issues }
     goldsmiths.push(Goldsmith { id, name: own[0].goldsmith, totals, by_job_and_alloy })
   }
 
@@ -200,7 +208,7 @@ fn Totals.ranked_by(self, ranking: Ranking) -> FineGrams {
 }
 
 fn add_up(lines: [Line]) -> Totals {
-  claim is_total_of(result, lines)
+  claim has_weights_of(result, lines)
 
   var sum = Totals {
     issues: 0,

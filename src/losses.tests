@@ -238,7 +238,7 @@ fn line_of(goldsmith_id: Int, lost: FineGrams, outstanding: FineGrams) -> Goldsm
   }
 
   line = Line { job_id: 1, job: "ring", alloy_id: 1, alloy: "18k", totals }
-  GoldsmithLine { goldsmith_id, goldsmith: "Alex", line }
+  GoldsmithLine { goldsmith_id, goldsmith: "Alex", goldsmith_issues: 3, line }
 }
 
 test "namesakes stay apart, and a tie goes by what's outstanding and then by id" {
@@ -255,4 +255,9 @@ test "a tie on what's missing goes by loss and then by id" {
     line_of(6, 0, 11),
   ]
   expect rank(lines, :missing).map(goldsmith => goldsmith.id) == [6, 4, 5, 2, 3]
+}
+
+test "a goldsmith's weights are the sums of their lines, but their count of issues needn't be" {
+  [alex] = rank([line_of(2, 1, 0), line_of(2, 4, 6)], :lost) else panic("they have both lines")
+  expect alex.totals.lost_fine == 5 and alex.totals.issues == 3
 }

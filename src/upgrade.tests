@@ -9,7 +9,7 @@ import ./database
 import ./gold { Weight }
 import ./main
 import ./workshop {
-  by_alloy, confirm, correct_to, hire, manager, outcome, token_changes, with_token,
+  by_alloy, confirm, correct_to, hire, manager, outcome, reported, token_changes, with_token,
 }
 
 with scenarios, Keys, keys.KeyChecks = workshop.test_keys()
@@ -187,5 +187,31 @@ test "an old issue is all one part, under its corrected alloy" {
   ]
   with_old_database(before_lots, rows, () => {
     expect by_alloy(1) == ["alloy 2: -3 of 30"] and by_alloy(2) == ["alloy 1: 0 of 0"]
+  })
+}
+
+test "an old issue that came back as another alloy has the figures that it had" {
+  rows: List<Sql> = [
+    "insert into alloy (name, share) values ('white', 0.585)",
+    issue_40_grams(),
+    """
+      with counted as (update issue set returned_fine = 17.55),
+        back as (
+          insert into metal_return
+            (issue_id, goldsmith_id, kind, declared_alloy_id, declared_grams, declared_by, stage)
+          values (1, 3, 'finished', 2, 30, 3, 'confirmed') returning id)
+      insert into weighing
+        (issue_id, goldsmith_id, return_id, alloy_id, share, grams, fine_grams, weighed_by)
+      select 1, 3, id, 2, 0.585, 30, 17.55, 2 from back
+      """,
+  ]
+  with_old_database(before_lots, rows, () => {
+    issue = manager().get("/issues/1")
+    expect issue.int_at("signed_lots.size") == 1 and issue.json_at("signed_grams") == "40.000"
+    expect by_alloy(1) == ["alloy 1: 12.45 of 30"]
+    expect reported() == [
+      "18k: issues 1, issued 30, returned 17.55, outstanding 12.45",
+      "total: issues 1, issued 30, returned 17.55, outstanding 12.45",
+    ]
   })
 }

@@ -151,6 +151,28 @@ pub fn by_alloy(issue_id: Int) -> List<Text> {
   })
 }
 
+// The first goldsmith's lines in the report for March, and then their totals. Each is as in
+// "18k: issues 1, issued 9, returned 8.85, lost 0.15", without the weights that are 0.
+pub fn reported(filter: Str = "") -> List<Text> {
+  report = manager().get("/reports/losses?from=2027-03-01&to=2027-03-31&{filter}")
+  lines = List.filled_by(report.int_at("goldsmiths.0.by_job_and_alloy.size"), at => {
+    path = "goldsmiths.0.by_job_and_alloy.{at}"
+    "{report.text_at("{path}.alloy")}: {totals_at(report, "{path}.totals")}"
+  })
+
+  lines + ["total: {totals_at(report, "goldsmiths.0.totals")}"]
+}
+
+fn totals_at(report: Reply, path: Str) -> Text {
+  var text = "issues {report.int_at("{path}.issues")}"
+  for name in ["issued", "returned", "lost", "outstanding", "surplus"] {
+    fine = fine_at(report, "{path}.{name}_fine")
+    if fine != "0" { text.add(", {name} {fine}") }
+  }
+
+  text
+}
+
 // A fine weight, without its trailing zeros.
 pub fn fine_at(reply: Reply, path: Str) -> Text {
   json.decode<FineGrams>(reply.json_at(path)).text().without_trailing_zeros()
