@@ -19,9 +19,9 @@ pub fn add_routes(edit router: http.Router<Bearer>) {
 
 pub data Alloy is Json, Row { id: Id<Alloys>, name: Text, share: Share }
 
-// Finds an alloy that a request's body names.
-pub fn named_by(edit tx: Tx, alloy_id: Int) -> Alloy {
-  error.check_field("alloy_id", tx.find<Alloy>(access.alloys(), alloy_id), "isn't an alloy")
+// Finds an alloy that a request's body names in this field.
+pub fn named_by(edit tx: Tx, alloy_id: Int, field: Str = "alloy_id") -> Alloy {
+  error.check_field(field, tx.find<Alloy>(access.alloys(), alloy_id), "isn't an alloy")
 }
 
 fn list_alloys(_: Worker, paging: Paging) -> Page<Alloy> {

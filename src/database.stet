@@ -436,5 +436,42 @@ pub Migrations is db.Schema {
                 and not exists (select 1 from weighing later where later.corrects_id = w.id))))
         """,
     ),
+
+    // A weighing is of one lot. Until now, each issue and return had only one.
+    db.step(
+      "add_lot_to_weighing",
+      """
+        alter table weighing add lot integer not null default 1;
+        drop index issue_confirmed_once, return_confirmed_once;
+        create unique index issue_confirmed_once on weighing (issue_id, lot)
+          where return_id is null and corrects_id is null;
+        create unique index return_confirmed_once on weighing (return_id, lot)
+          where corrects_id is null;
+        analyze weighing
+        """,
+    ).block_rollback(),
+    db_rules.on_insert(
+      "correction_keeps_its_lot",
+      "weighing",
+      "new.corrects_id is null or new.lot = (select lot from weighing where id = new.corrects_id)",
+    ),
+    db_rules.always(
+      "issue_is_weighed_whole",
+      "issue",
+      """
+        array(select generate_series(1, lot_count) where stage = 'confirmed') = array(
+          select lot from weighing
+          where issue_id = issue.id and return_id is null and corrects_id is null order by lot)
+        """,
+    ),
+    db_rules.always(
+      "return_is_weighed_whole",
+      "metal_return",
+      """
+        array(select generate_series(1, lot_count) where stage = 'confirmed') = array(
+          select lot from weighing
+          where return_id = metal_return.id and corrects_id is null order by lot)
+        """,
+    ),
   ]
 }

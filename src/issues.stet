@@ -1,5 +1,6 @@
 // A goldsmith signs metal out for a job. It stays in the safe until the storekeeper has weighed it.
 import error
+import format { Flat }
 import json { Json }
 import sql { Row }
 import server/db { Page, Tx }
@@ -156,13 +157,13 @@ fn show_issue(worker: Worker, id: Int) -> IssueView {
   error.found(db.find<Issue>(issues_seen_by(worker), id)).view()
 }
 
-data NewIssue is Json { job_id: Int, alloy_id: Int, grams: LotWeight }
+data NewIssue is Json { job_id: Int, metal: Flat<lots.Given> }
 
 // The issue keeps the job's allowance as it is now, which is what the goldsmith signs for.
 fn sign_out(goldsmith: Goldsmith, edit tx: Tx, new: NewIssue) -> Created<IssueView> {
+  signed = new.metal.value.list()
   job = jobs.named_by(edit tx, new.job_id)
-  _ = alloys.named_by(edit tx, new.alloy_id)
-  signed = [Lot { alloy_id: new.alloy_id, grams: new.grams }]
+  _ = new.metal.value.find_alloys(edit tx)
   me = goldsmith.worker
   must_be_clear(edit tx, me, me.id)
   id = tx.execute_one<Int>("""

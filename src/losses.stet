@@ -85,7 +85,7 @@ fn find_lines(manager: Manager, question: Question) -> List<GoldsmithLine> {
         count(*) over (partition by issue.goldsmith_id) as goldsmith_issues
       from {issues}
         join {access.weighings_seen_by(worker)} earliest on earliest.issue_id = issue.id
-          and earliest.return_id is null and earliest.corrects_id is null
+          and earliest.return_id is null and earliest.corrects_id is null and earliest.lot = 1
       where earliest.weighed_at >= {question.from}::date::timestamp at time zone 'UTC'
         and earliest.weighed_at < ({question.to}::date + 1)::timestamp at time zone 'UTC')
     select person.id as goldsmith_id, person.name as goldsmith, goldsmith_issues,

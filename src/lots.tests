@@ -1,6 +1,10 @@
 import keys
-import server/scenarios
-import ./workshop { ask_for, database_refuses, declare, gold_14k, hand_out, with_workshop }
+import server/scenarios { Reply }
+import ./workshop {
+  Metal, Shop, ask_for, ask_for_lots, by_alloy, confirm, confirm_lots, conflict, correct_to,
+  database_refuses, declare, declare_lots, fine_at, gold_14k, hand_out, hire, lots_json, manager,
+  with_workshop,
+}
 
 with scenarios, Keys, keys.KeyChecks = workshop.test_keys()
 
@@ -15,6 +19,150 @@ test "an alloy and a weight are one lot, which is also shown by itself" {
     expect declared.int_at("declared_alloy_id") == 2
     expect declared.json_at("declared_grams") == "3.000"
     expect shop.ann.get("/returns").json_at("items.0") == declared.body
+  })
+}
+
+const yellow = 1
+const white = 2
+const solder = 3
+const the_ring: Metal = [(yellow, "12"), (white, "4"), (solder, "0.4")]
+
+fn with_three_alloys(scene: fn(Shop)) {
+  with_workshop(shop => {
+    _ = manager().put("/alloys/{yellow}", `{"name":"yellow","share":0.75}`)
+    _ = manager().put("/alloys/{white}", `{"name":"white","share":0.585}`)
+    expect manager().post("/alloys", `{"name":"solder","share":0.375}`).int_at("id") == solder
+    scene(shop)
+  })
+}
+
+// Ann's first issue.
+fn issue_lots(shop: Shop, metal: Metal) -> Reply {
+  expect ask_for_lots(shop.ann, metal).int_at("id") == 1
+  confirm_lots(shop.sam, "/issues/1", metal)
+}
+
+// Each new weighing's lot and fine weight.
+fn weighed(reply: Reply) -> List<(Int, Text)> {
+  List.filled_by(reply.int_at("weighings.size"), at => {
+    (reply.int_at("weighings.{at}.lot"), fine_at(reply, "weighings.{at}.fine_grams"))
+  })
+}
+
+test "lots keep their order, may repeat an alloy, and aren't shown singly if there are several" {
+  with_three_alloys(shop => {
+    metal: Metal = [(white, "4.000"), (yellow, "2.000"), (white, "1.000")]
+    signed = ask_for_lots(shop.ann, metal)
+    expect signed.contains("signed_{lots_json(metal)[1..]}")
+    expect not signed.contains("signed_alloy_id") and not signed.contains("signed_grams")
+
+    // The storekeeper's readings count, and not what was signed for.
+    confirmed = confirm_lots(shop.sam, "/issues/1", [(white, "4"), (solder, "2"), (white, "2")])
+    expect weighed(confirmed) == [(1, "2.34"), (2, "0.75"), (3, "1.17")]
+    expect not confirmed.contains(`"weighing"`)
+    expect confirmed.json_at("issue.signed_lots") == signed.json_at("signed_lots")
+    expect by_alloy(1) == ["alloy 2: 3.51 of 3.51", "alloy 3: 0.75 of 0.75"]
+
+    declared = declare_lots(shop.ann, 1, metal)
+    expect declared.json_at("declared_lots") == signed.json_at("signed_lots")
+    expect not declared.contains("declared_alloy_id") and not declared.contains("declared_grams")
+    expect weighed(confirm_lots(shop.sam, "/returns/1", metal))
+      == [(1, "2.34"), (2, "1.5"), (3, "0.585")]
+  })
+}
+
+test "one lot is the same in either form" {
+  is_signed_as_list = each(true, false)
+  with_workshop(shop => {
+    metal: Metal = [(yellow, "10")]
+    signed = if is_signed_as_list { ask_for_lots(shop.ann, metal) } else { ask_for(shop.ann, "10") }
+    expect signed.json_at("signed_grams") == "10.000"
+    confirmed = if is_signed_as_list {
+      confirm(shop.sam, "/issues/1", "10")
+    } else {
+      confirm_lots(shop.sam, "/issues/1", metal)
+    }
+
+    expect weighed(confirmed) == [(1, "7.5")]
+    expect confirmed.json_at("weighing") == confirmed.json_at("weighings.0")
+  })
+}
+
+test "a request has 1 to 10 lots, in just one of the two forms" {
+  (path, others) = each(
+    ("/issues", `"job_id":1,`),
+    ("/issues/1/returns", `"kind":"unused",`),
+    ("/issues/2/confirm", ""),
+    ("/returns/1/confirm", ""),
+  )
+  with_workshop(shop => {
+    ten: Metal = List.filled(10, (yellow, "1"))
+    _ = declare_lots(shop.ann, hand_out(shop, shop.ann, "10"), ten)
+    _ = ask_for_lots(hire("cy", :goldsmith), ten)
+    client = if path.ends_with("confirm") {
+      shop.sam
+    } else if path == "/issues" {
+      shop.bo
+    } else {
+      shop.ann
+    }
+
+    refusals: List<(Text, Text)> = [
+      ("", "alloy_id"),
+      (`"alloy_id":1`, "grams"),
+      (lots_json([]), "lots"),
+      (lots_json(ten + [(yellow, "1")]), "lots"),
+      (lots_json(ten) + `,"grams":1`, "lots"),
+      (lots_json(ten) + `,"alloy_id":1`, "lots"),
+      (lots_json(ten) + `,"alloy_id":1,"grams":1`, "lots"),
+      (`"lots":null,"alloy_id":1,"grams":1`, "lots"),
+      (lots_json(ten[1..] + [(yellow, "0")]), "lots[9].grams"),
+      (lots_json(ten[1..] + [(99, "1")]), "lots[9].alloy_id"),
+      (lots_json(ten) + `,"gems":1`, "gems"),
+    ]
+    for (metal, field) in refusals {
+      refusal = client.post(path, "\{{(others + metal).trim_suffix(",")}}")
+      expect (metal, refusal.status(), refusal.text_at("field")) == (metal, 400, field)
+    }
+
+    expect client.post(path, "\{{others}{lots_json(ten)}}").status() == 201
+  })
+}
+
+test "a confirmation that's refused leaves every lot unweighed" {
+  is_return = each(false, true)
+  with_three_alloys(shop => {
+    if is_return {
+      _ = declare_lots(shop.ann, hand_out(shop, shop.ann, "10"), the_ring)
+    } else {
+      _ = ask_for_lots(shop.ann, the_ring)
+    }
+
+    list = if is_return { "/returns" } else { "/issues" }
+    path = "{list}/1"
+    before = ["/issues", "/returns", "/weighings"].map(each => shop.sam.get(each).body)
+    expect conflict(confirm_lots(shop.sam, path, the_ring[..2])) == "lots_differ"
+    expect conflict(confirm_lots(shop.sam, path, the_ring + [(yellow, "1")])) == "lots_differ"
+    expect conflict(confirm(shop.sam, path, "12")) == "lots_differ"
+    expect confirm_lots(shop.sam, path, the_ring[..2] + [(99, "0.4")]).status() == 400
+    heavy: Metal = List.filled(3, (yellow, "700000"))
+    expect conflict(confirm_lots(shop.sam, path, heavy)) == "too_heavy"
+    expect shop.sam.get(list).text_at("items.0.stage") == "pending"
+    expect ["/issues", "/returns", "/weighings"].map(each => shop.sam.get(each).body) == before
+
+    expect confirm_lots(shop.sam, path, the_ring).status() == 201
+    expect conflict(confirm(shop.sam, path, "12")) == "already_confirmed"
+  })
+}
+
+test "a correction is of one lot, and keeps its number" {
+  with_three_alloys(shop => {
+    _ = issue_lots(shop, the_ring)
+    first = correct_to(shop.sam, 2, "5", white)
+    expect weighed(first) == [(2, "2.925")]
+    second = correct_to(shop.sam, first.int_at("weighing.id"), "1", solder)
+    expect second.int_at("weighing.lot") == 2
+    expect by_alloy(1) == ["alloy 1: 9 of 9", "alloy 3: 0.525 of 0.525"]
   })
 }
 

@@ -1,5 +1,6 @@
 // A goldsmith hands metal back against an issue. It counts once the storekeeper has weighed it.
 import error
+import format { Flat }
 import json { Json }
 import sql { Row }
 import server/db { Page, Tx }
@@ -84,7 +85,7 @@ fn find_pending(edit tx: Tx, worker: Worker, id: Int) -> Return {
   found
 }
 
-// The database refuses the commit unless it also has the return's weighing.
+// The database refuses the commit unless it also has a weighing of each of the return's lots.
 pub fn mark_confirmed(edit tx: Tx, keeper: Storekeeper, id: Int) -> Return {
   worker = keeper.staff.worker
   pending = find_pending(edit tx, worker, id)
@@ -110,14 +111,14 @@ fn list_returns(worker: Worker, filter: Filter, paging: Paging) -> Page<ReturnVi
   Page { items: page.items.map(each => each.view()), next: page.next }
 }
 
-data NewReturn is Json { kind: Kind, alloy_id: Int, grams: LotWeight }
+data NewReturn is Json { kind: Kind, metal: Flat<lots.Given> }
 
 // Staff may declare one too, as when they clear the bench of someone who has left. An issue that's
 // already accounted for still takes returns, since filings can turn up late.
 fn add_return(worker: Worker, edit tx: Tx, id: Int, new: NewReturn) -> Created<ReturnView> {
+  declared = new.metal.value.list()
   issue = issues.find_confirmed(edit tx, worker, id)
-  _ = alloys.named_by(edit tx, new.alloy_id)
-  declared = [Lot { alloy_id: new.alloy_id, grams: new.grams }]
+  _ = new.metal.value.find_alloys(edit tx)
   return_id = row.required(tx.execute_one<Int>("""
     insert into {access.returns_of(worker)} (issue_id, goldsmith_id, kind, lot_count, declared_by)
     values ({issue.id}, {issue.goldsmith_id}, {new.kind}, {declared.size}, {worker.id})

@@ -10,11 +10,12 @@ import server/row
 import server/row_ids { Id }
 import server/verbs { Verbs }
 import ./access { Bearer, Staff, Storekeeper, Weighings, Worker }
-import ./alloys
+import ./alloys { Alloy }
 import ./balance { Difference, Side }
 import ./gold { FineWeight, Share, Weight }
 import ./inputs { LotWeight, Paging, Reason }
 import ./issues { Issue, IssueView }
+import ./lots { Given, Lot }
 import ./parts { AlloyTotals, Part }
 import ./returns
 
@@ -29,6 +30,7 @@ data Weighing is Json, Row {
   id: Id<Weighings>,
   issue_id: Int,
   return_id: Int?,  // With none, this is the weight of the metal issued.
+  lot: Int,         // Numbered from 1, within that return or the issue.
   alloy_id: Int,
   share: Share,
   grams: Weight,
@@ -47,32 +49,42 @@ fn list_weighings(worker: Worker, filter: Filter, paging: Paging) -> Page<Weighi
   db.page<Weighing>(rows, "id desc", paging.page())
 }
 
-// The alloy has no default, because the fine weight depends on it as much as on the scale. So
-// neither is ever taken on the goldsmith's word.
-data Reading is Json { alloy_id: Int, grams: LotWeight }
-
-// A new weighing, and its issue as that left it.
-data Recorded is Json { weighing: Weighing, issue: IssueView }
+// The new weighings, and their issue as they left it.
+data Recorded is Json { weighings: List<Weighing>, weighing: Weighing?, issue: IssueView }
 
 // This is when the metal leaves the safe.
-fn confirm_issue(keeper: Storekeeper, edit tx: Tx, id: Int, reading: Reading) -> Created<Recorded> {
+fn confirm_issue(keeper: Storekeeper, edit tx: Tx, id: Int, given: Given) -> Created<Recorded> {
+  count = given.list().size
   issue = issues.find(edit tx, keeper.staff.worker, id)
   issue.stage.must_be_pending()
+  must_weigh_each(issue.signed_lots.value, count)
   issues.must_be_clear(edit tx, keeper.staff.worker, issue.goldsmith_id)
-  entry = Entry { alloy_id: reading.alloy_id, grams: reading.grams }
-  Created(record(edit tx, keeper.staff, issue, entry))
+  entries = entries_for(edit tx, given)
+  Created(record(edit tx, keeper.staff, issue, none, entries))
 }
 
-fn confirm_return(
-  keeper: Storekeeper,
-  edit tx: Tx,
-  id: Int,
-  reading: Reading,
-) -> Created<Recorded> {
+fn confirm_return(keeper: Storekeeper, edit tx: Tx, id: Int, given: Given) -> Created<Recorded> {
+  count = given.list().size
   confirmed = returns.mark_confirmed(edit tx, keeper, id)
+  must_weigh_each(confirmed.declared_lots.value, count)
   issue = issues.find(edit tx, keeper.staff.worker, confirmed.issue_id)
-  entry = Entry { return_id: id, alloy_id: reading.alloy_id, grams: reading.grams }
-  Created(record(edit tx, keeper.staff, issue, entry))
+  entries = entries_for(edit tx, given)
+  Created(record(edit tx, keeper.staff, issue, id, entries))
+}
+
+fn must_weigh_each(waiting: [Lot], reading_count: Int) {
+  if reading_count != waiting.size {
+    fail error.conflict("Give one reading for each lot, in order.", code: "lots_differ")
+  }
+}
+
+// A reading's alloy has no default, because the fine weight depends on it as much as on the scale.
+// So neither is ever taken on the goldsmith's word.
+fn entries_for(edit tx: Tx, given: Given) -> List<Entry> {
+  (readings, found) = (given.list(), given.find_alloys(edit tx))
+  List.filled_by(readings.size, at => {
+    Entry { lot: at + 1, alloy: found[at], grams: readings[at].grams }
+  })
 }
 
 // A weight of 0 voids a weighing that should never have been made.
@@ -88,37 +100,43 @@ fn correct(staff: Staff, edit tx: Tx, id: Int, new: Correction) -> Created<Recor
   }
 
   issue = issues.find(edit tx, staff.worker, wrong.issue_id)
-  Created(record(edit tx, staff, issue, Entry {
-    return_id: wrong.return_id,
-    alloy_id: new.alloy_id,
+  entry = Entry {
+    lot: wrong.lot,
+    alloy: alloys.named_by(edit tx, new.alloy_id),
     grams: new.grams,
     replaces: Replaced { id, fine_grams: wrong.fine_grams, reason: new.reason },
-  }))
+  }
+
+  Created(record(edit tx, staff, issue, wrong.return_id, [entry]))
 }
 
-data Entry { return_id: Int? = none, alloy_id: Int, grams: Weight, replaces: Replaced? = none }
+data Entry { lot: Int, alloy: Alloy, grams: Weight, replaces: Replaced? = none }
 data Replaced { id: Int, fine_grams: FineWeight, reason: Text }
 
-// Adds a weighing, and counts it in its issue's balance.
-fn record(edit tx: Tx, staff: Staff, issue: Issue, entry: Entry) -> Recorded {
-  alloy = alloys.named_by(edit tx, entry.alloy_id)
-  fine = gold.fine_weight(entry.grams, alloy.share)
-  side: Side = if entry.return_id is none { :issued } else { :returned }
-  balance = issue.balance.with_weighing(side, fine, entry.replaces?.fine_grams else 0)
-    else fail error.conflict("An issue can't total over a tonne of fine gold.", code: "too_heavy")
+// Adds a weighing for each entry, and counts them in their issue's balance.
+fn record(edit tx: Tx, staff: Staff, issue: Issue, return_id: Int?, entries: [Entry]) -> Recorded {
+  side: Side = if return_id is none { :issued } else { :returned }
+  var balance = issue.balance, weighings = List<Weighing>()
+  for entry in entries {
+    fine = gold.fine_weight(entry.grams, entry.alloy.share)
+    balance = balance.with_weighing(side, fine, entry.replaces?.fine_grams else 0)
+      else fail error.conflict("An issue can't total over a tonne of fine gold.", code: "too_heavy")
 
-  weighing = row.required(tx.execute_one<Weighing>("""
-    insert into {access.weighings_to_add(staff)}
-      (issue_id, goldsmith_id, return_id, alloy_id, share, grams, fine_grams, weighed_by,
-       corrects_id, reason)
-    values
-      ({issue.id}, {issue.goldsmith_id}, {entry.return_id}, {alloy.id}, {alloy.share},
-       {entry.grams}, {fine}, {staff.worker.id}, {entry.replaces?.id}, {entry.replaces?.reason})
-    returning *
-    """))
+    weighings.push(row.required(tx.execute_one<Weighing>("""
+      insert into {access.weighings_to_add(staff)}
+        (issue_id, goldsmith_id, return_id, lot, alloy_id, share, grams, fine_grams, weighed_by,
+         corrects_id, reason)
+      values
+        ({issue.id}, {issue.goldsmith_id}, {return_id}, {entry.lot}, {entry.alloy.id},
+         {entry.alloy.share}, {entry.grams}, {fine}, {staff.worker.id}, {entry.replaces?.id},
+         {entry.replaces?.reason})
+      returning *
+      """)))
+  }
 
   save_parts(edit tx, staff, issue, balance.missing())
-  Recorded { weighing, issue: issues.save_balance(edit tx, staff, issue.id, balance) }
+  saved = issues.save_balance(edit tx, staff, issue.id, balance)
+  Recorded { weighings, weighing: lots.only(weighings), issue: saved }
 }
 
 data StoredPart is Row { issue_id: Int, goldsmith_id: Int, part: Part }

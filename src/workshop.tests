@@ -116,6 +116,27 @@ pub fn hand_back(
   confirm(shop.sam, "/returns/{id}", grams, alloy_id)
 }
 
+// Some lots, each as its alloy's id and its grams.
+pub type Metal = List<(Int, Text)>
+
+// The member `lots` of a request's body.
+pub fn lots_json(metal: Metal) -> Text {
+  items = metal.map(((alloy_id, grams)) => "\{\"alloy_id\":{alloy_id},\"grams\":{grams}}")
+  "\"lots\":[{items.join(",")}]"
+}
+
+pub fn ask_for_lots(goldsmith: TestClient, metal: Metal, job_id: Int = ring) -> Reply {
+  goldsmith.post("/issues", "\{\"job_id\":{job_id},{lots_json(metal)}}")
+}
+
+pub fn declare_lots(client: TestClient, issue_id: Int, metal: Metal) -> Reply {
+  client.post("/issues/{issue_id}/returns", "\{\"kind\":\"finished\",{lots_json(metal)}}")
+}
+
+pub fn confirm_lots(client: TestClient, path: Str, metal: Metal) -> Reply {
+  client.post("{path}/confirm", "\{{lots_json(metal)}}")
+}
+
 pub fn correct_to(
   client: TestClient,
   weighing_id: Int,
