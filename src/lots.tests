@@ -3,7 +3,7 @@ import server/scenarios { Reply }
 import ./workshop {
   Metal, Shop, ask_for, ask_for_lots, by_alloy, confirm, confirm_lots, conflict, correct_to,
   database_refuses, declare, declare_lots, fine_at, gold_14k, hand_out, hire, lots_json, manager,
-  with_workshop,
+  outcome, reported, settle, standing, with_workshop,
 }
 
 with scenarios, Keys, keys.KeyChecks = workshop.test_keys()
@@ -163,6 +163,104 @@ test "a correction is of one lot, and keeps its number" {
     second = correct_to(shop.sam, first.int_at("weighing.id"), "1", solder)
     expect second.int_at("weighing.lot") == 2
     expect by_alloy(1) == ["alloy 1: 9 of 9", "alloy 3: 0.525 of 0.525"]
+  })
+}
+
+fn return_lots(shop: Shop, metal: Metal) -> Reply {
+  confirm_lots(shop.sam, "/returns/{declare_lots(shop.ann, 1, metal).int_at("id")}", metal)
+}
+
+test "an issue of three alloys has one balance, and three lines in the report" {
+  with_three_alloys(shop => {
+    issued = issue_lots(shop, the_ring)
+    expect weighed(issued) == [(1, "9"), (2, "2.34"), (3, "0.15")]
+    expect fine_at(issued, "issue.balance.allowance_fine") == "0.2298"
+    expect fine_at(issued, "issue.balance.issued_fine") == "11.49"
+    expect standing(issued) == "outstanding"
+    expect conflict(ask_for(shop.ann, "1")) == "metal_withheld"
+    expect reported() == [
+      "yellow: issues 1, issued 9, outstanding 9",
+      "white: issues 1, issued 2.34, outstanding 2.34",
+      "solder: issues 1, issued 0.15, outstanding 0.15",
+      "total: issues 1, issued 11.49, outstanding 11.49",
+    ]
+  })
+}
+
+test "the allowance is for the whole issue, though one alloy is short by more" {
+  with_three_alloys(shop => {
+    _ = issue_lots(shop, the_ring)
+    back = return_lots(shop, [(yellow, "11.8"), (white, "3.9"), (solder, "0.4")])
+    expect outcome(back) == "matched 0.2085000"
+    expect by_alloy(1) == ["alloy 1: 0.15 of 9", "alloy 2: 0.0585 of 2.34", "alloy 3: 0 of 0.15"]
+    expect reported("alloy_id={white}") == [
+      "white: issues 1, issued 2.34, returned 2.2815, lost 0.0585",
+      "total: issues 1, issued 2.34, returned 2.2815, lost 0.0585",
+    ]
+  })
+}
+
+test "metal that comes back as one alloy makes up for the smallest shortage, or is its surplus" {
+  with_three_alloys(shop => {
+    _ = issue_lots(shop, the_ring)
+    back = return_lots(shop, [(yellow, "12.1")])
+    expect outcome(back) == "outstanding 2.4150000"
+    expect by_alloy(1) == ["alloy 1: 0 of 9", "alloy 2: 2.34 of 2.34", "alloy 3: 0.075 of 0.15"]
+    expect reported() == [
+      "white: issues 1, issued 2.34, outstanding 2.34",
+      "solder: issues 1, issued 0.15, returned 0.075, outstanding 0.075",
+      "yellow: issues 1, issued 9, returned 9",
+      "total: issues 1, issued 11.49, returned 9.075, outstanding 2.415",
+    ]
+
+    expect standing(correct_to(shop.sam, back.int_at("weighing.id"), "16")) == "surplus"
+    expect by_alloy(1) == ["alloy 1: -0.51 of 9", "alloy 2: 0 of 2.34", "alloy 3: 0 of 0.15"]
+    expect reported()[0] == "yellow: issues 1, issued 9, returned 9.51, surplus 0.51"
+  })
+}
+
+test "each alloy's charge is lost or outstanding by the whole issue's standing" {
+  with_three_alloys(shop => {
+    _ = issue_lots(shop, the_ring)
+    _ = return_lots(shop, [(yellow, "10"), (white, "4"), (solder, "0.4")])
+    expect standing(settle(manager(), 1, "1.5")) == "settled"
+    expect reported()[0] == "yellow: issues 1, issued 9, returned 7.5, lost 1.5"
+
+    corrected = correct_to(shop.sam, 3, "0.8", solder)
+    expect corrected.int_at("weighing.lot") == 3 and outcome(corrected) == "outstanding 1.6500000"
+    expect reported() == [
+      "yellow: issues 1, issued 9, returned 7.5, outstanding 1.5",
+      "solder: issues 1, issued 0.3, returned 0.15, outstanding 0.15",
+      "white: issues 1, issued 2.34, returned 2.34",
+      "total: issues 1, issued 11.64, returned 9.99, outstanding 1.65",
+    ]
+  })
+}
+
+test "an alloy that's corrected away loses its entry, and one that's voided keeps it" {
+  with_three_alloys(shop => {
+    _ = issue_lots(shop, the_ring)
+    _ = correct_to(shop.sam, 2, "4", yellow)
+    _ = correct_to(shop.sam, 3, "0", solder)
+    expect by_alloy(1) == ["alloy 1: 12 of 12", "alloy 3: 0 of 0"]
+    expect reported() == [
+      "yellow: issues 1, issued 12, outstanding 12",
+      "solder: issues 1",
+      "total: issues 1, issued 12, outstanding 12",
+    ]
+  })
+}
+
+test "a tie goes to the alloy that was added first, and one that wasn't issued has no line" {
+  with_three_alloys(shop => {
+    _ = issue_lots(shop, [(solder, "10"), (yellow, "5")])
+    expect outcome(return_lots(shop, [(white, "2")])) == "outstanding 6.3300000"
+    expect by_alloy(1) == ["alloy 1: 3.75 of 3.75", "alloy 3: 2.58 of 3.75"]
+    expect reported() == [
+      "yellow: issues 1, issued 3.75, outstanding 3.75",
+      "solder: issues 1, issued 3.75, returned 1.17, outstanding 2.58",
+      "total: issues 1, issued 7.5, returned 1.17, outstanding 6.33",
+    ]
   })
 }
 

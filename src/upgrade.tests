@@ -208,6 +208,8 @@ test "an old issue that came back as another alloy has the figures that it had" 
   with_old_database(before_lots, rows, () => {
     issue = manager().get("/issues/1")
     expect issue.int_at("signed_lots.size") == 1 and issue.json_at("signed_grams") == "40.000"
+    weighings = manager().get("/weighings")
+    expect weighings.int_at("items.0.lot") == 1 and weighings.int_at("items.1.lot") == 1
     expect by_alloy(1) == ["alloy 1: 12.45 of 30"]
     expect reported() == [
       "18k: issues 1, issued 30, returned 17.55, outstanding 12.45",
