@@ -74,14 +74,14 @@ fn OneOff.prepare(self, shop: Shop) -> Int {
 
 fn rows_of(tables: List<Text>) -> List<List<List<Text?>>> {
   tables.map(name => test_db.rows("""
-    select query_to_xml(format('select * from %I order by id', {name}::text), true, false, '')::text
+    select query_to_xml(format('select * from %I order by 1, 2, 3', {name}::text), true, false, '')::text
     """))
 }
 
 test "a good request to confirm, correct or settle does and shows nothing from the wrong role" {
   route = each(OneOff.all)
   managers_tables: List<Text> = ["alloy", "job", "person", "settlement", "token_change"]
-  all_tables = managers_tables + ["issue", "lot", "metal_return", "weighing"]
+  all_tables = managers_tables + ["issue", "issue_part", "lot", "metal_return", "weighing"]
   with_workshop(shop => {
     path = route.path.replace(":id", "{route.prepare(shop)}")
     allowed = roles_for("POST {route.path}")

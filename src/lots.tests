@@ -1,9 +1,11 @@
 import keys
+import tasks
 import server/scenarios { Reply }
+import ./gold { FineGrams }
 import ./workshop {
   Metal, Shop, ask_for, ask_for_lots, by_alloy, confirm, confirm_lots, conflict, correct_to,
   database_refuses, declare, declare_lots, fine_at, gold_14k, hand_out, hire, lots_json, manager,
-  outcome, reported, settle, standing, with_workshop,
+  outcome, reported, settle, standing, with_workshop, write_directly,
 }
 
 with scenarios, Keys, keys.KeyChecks = workshop.test_keys()
@@ -294,5 +296,131 @@ test "the database lets no lot be added to an issue or a return afterwards, or b
         values (1, 2, 1, 2, 1, 5)
         """,
     )
+  })
+}
+
+// All that confirming Ann's issue writes, but with a weighing of 4 g of yellow for each of these
+// lots.
+fn issue_confirmation(numbers: List<Int>) -> Sql {
+  fine = 3 * numbers.size
+  """
+    with counted as (
+        update issue set stage = 'confirmed', issued_fine = {fine}, standing = 'outstanding'),
+      divided as (insert into issue_part values (1, 2, 1, {fine}, {fine}))
+    insert into weighing (issue_id, goldsmith_id, lot, alloy_id, share, grams, fine_grams, weighed_by)
+    select 1, 2, number, 1, 0.75, 4, 3, 4 from unnest({numbers}::bigint[]) number
+    """
+}
+
+// The same for her return. These weigh nothing, so they needn't be counted.
+fn return_confirmation(numbers: List<Int>) -> Sql {
+  """
+    with confirmed as (update metal_return set stage = 'confirmed' where stage = 'pending')
+    insert into weighing
+      (issue_id, goldsmith_id, return_id, lot, alloy_id, share, grams, fine_grams, weighed_by)
+    select 1, 2, 1, number, 1, 0.75, 0, 0, 4 from unnest({numbers}::bigint[]) number
+    """
+}
+
+test "the database has lots weighed all together, and once each" {
+  with_three_alloys(shop => {
+    wrongs: List<List<Int>> = [[1, 2], [1, 2, 4], [1, 2, 3, 4]]
+    _ = ask_for_lots(shop.ann, the_ring)
+    for numbers in wrongs {
+      expect database_refuses("issue_is_weighed_whole", issue_confirmation(numbers))
+    }
+
+    expect database_refuses("issue_confirmed_once", issue_confirmation([1, 2, 2]))
+    write_directly(issue_confirmation([1, 2, 3]))
+
+    _ = declare_lots(shop.ann, 1, the_ring)
+    for numbers in wrongs {
+      expect database_refuses("return_is_weighed_whole", return_confirmation(numbers))
+    }
+
+    expect database_refuses("return_confirmed_once", return_confirmation([1, 2, 2]))
+    write_directly(return_confirmation([1, 2, 3]))
+    expect database_refuses("return_is_weighed_whole", return_confirmation([4]))
+  })
+}
+
+test "the database doesn't let a correction move to another lot" {
+  with_three_alloys(shop => {
+    _ = issue_lots(shop, the_ring)
+    expect database_refuses(
+      "correction_keeps_its_lot",
+      """
+        insert into weighing (issue_id, goldsmith_id, lot, alloy_id, share, grams, fine_grams,
+          weighed_by, corrects_id, reason)
+        values (1, 2, 2, 1, 0.75, 12, 9, 4, 1, 'misread')
+        """,
+    )
+  })
+}
+
+// These add up to the issue's 1.5 g either way.
+fn charge(to_yellow: FineGrams) -> Sql {
+  """
+    update issue_part set missing_fine = case alloy_id when 1 then {to_yellow} else 1.5 - {to_yellow} end
+    """
+}
+
+test "the database charges no alloy with more than its shortage" {
+  with_three_alloys(shop => {
+    _ = issue_lots(shop, [(yellow, "4"), (solder, "4")])
+    _ = return_lots(shop, [(yellow, "4")])
+    expect database_refuses("only_a_shortage_is_charged", charge(0.0000001))
+    expect database_refuses("only_a_shortage_is_charged", charge(-0.0000001))
+    write_directly(charge(0))
+  })
+}
+
+test "of two storekeepers who confirm at once, all the readings are one's" {
+  with_three_alloys(shop => {
+    keepers = [shop.sam, hire("sue", :storekeeper)]
+    readings: List<Metal> = [the_ring, List.filled(3, (solder, "1"))]
+    _ = ask_for_lots(shop.ann, the_ring)
+    replies = simulate(only: [], () => {
+      tasks.map_index(2, i => confirm_lots(keepers[i], "/issues/1", readings[i]))
+    })
+
+    taken = replies.find_where(reply => reply.status() == 201) else panic("one came first")
+    expect conflict(replies[1 - taken]) == "already_confirmed"
+    record = shop.ann.get("/weighings")
+    expect record.int_at("items.size") == 3
+    for at in 0..3 {
+      expect record.json_at("items.{2 - at}") == replies[taken].json_at("weighings.{at}")
+    }
+  })
+}
+
+test "corrections of different lots that arrive together both count, in every part" {
+  with_three_alloys(shop => {
+    _ = issue_lots(shop, the_ring)
+    _ = return_lots(shop, [(yellow, "12.1")])
+    (first, second) = simulate(only: [], () => {
+      tasks.all(
+        () => correct_to(shop.sam, 2, "4", yellow),
+        () => correct_to(manager(), 3, "8", solder),
+      )
+    })
+
+    expect first.status() == 201 and second.status() == 201
+    expect by_alloy(1) == ["alloy 1: 2.925 of 12", "alloy 3: 3 of 3"]
+  })
+}
+
+test "whatever fails, a return's lots are all weighed or none is" {
+  set_time_limit(5m)
+  with_three_alloys(shop => {
+    _ = issue_lots(shop, the_ring)
+    _ = declare_lots(shop.ann, 1, the_ring)
+    reply = simulate(() => confirm_lots(shop.sam, "/returns/1", the_ring))
+
+    is_confirmed = shop.ann.get("/returns").text_at("items.0.stage") == "confirmed"
+    if reply.end is :status(201) { expect is_confirmed }
+    expect shop.ann.get("/weighings").int_at("items.size") == if is_confirmed { 6 } else { 3 }
+    expect by_alloy(1)[2]
+      == if is_confirmed { "alloy 3: 0 of 0.15" } else { "alloy 3: 0.15 of 0.15" }
   })
 }

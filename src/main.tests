@@ -7,8 +7,8 @@ import server/request_search
 import server/scenarios { Reply }
 import server/test_db
 import ./workshop {
-  Shop, ask_for, confirm, correct_to, declare, hand_back, hand_out, hire, manager, settle,
-  with_server, with_workshop,
+  Metal, Shop, ask_for, ask_for_lots, confirm, correct_to, declare, declare_lots, gold_14k,
+  gold_18k, hand_back, hand_out, hire, manager, settle, with_server, with_workshop,
 }
 
 with scenarios, Keys, keys.KeyChecks = workshop.test_keys()
@@ -33,9 +33,10 @@ fn set_up_goldsmith(name: Str) -> Customer {
   _ = correct_to(keeper, hand_back(shop, goldsmith, id, "7").int_at("weighing.id"), "8")
   _ = settle(manager(), id, "1.5")
   _ = goldsmith.post("/returns/{declare(goldsmith, id, "1").int_at("id")}/cancel", "")
-  _ = declare(goldsmith, id, "1")
+  two_lots: Metal = [(gold_18k, "1"), (gold_14k, "2")]
+  _ = declare_lots(goldsmith, id, two_lots)
   _ = goldsmith.post("/issues/{ask_for(goldsmith, "5").int_at("id")}/cancel", "")
-  _ = ask_for(goldsmith, "5")
+  _ = ask_for_lots(goldsmith, two_lots)
   _ = manager().get("/reports/losses?from=2027-03-01&to=2027-03-31")
   _ = manager().get("/token-changes")
 
@@ -55,6 +56,7 @@ fn set_up_goldsmith(name: Str) -> Customer {
     ],
     never_changes: [
       ([goldsmith], "select * from weighing"),
+      ([goldsmith], "select * from issue_part"),
       ([goldsmith], "select * from issue where stage = 'confirmed'"),
       ([goldsmith, keeper], "select * from settlement"),
       ([goldsmith, keeper], "select * from alloy"),
