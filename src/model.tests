@@ -4,7 +4,8 @@ import json { Json }
 import keys
 import server/scenarios { Reply, TestClient, move_clock }
 import ./workshop {
-  Shop, ask_for, conflict, confirm, correct_to, declare, hand_back, manager, settle, with_workshop,
+  Shop, ask_for_lots, conflict, confirm, confirm_lots, correct_to, declare_lots, manager, settle,
+  with_workshop,
 }
 
 with scenarios, Keys, keys.KeyChecks = workshop.test_keys()
@@ -17,9 +18,11 @@ table Smith | id: Int {
 table Alloy | id: Int | title: Str {
   rich      | 1       | "18k"
   poor      | 2       | "14k"
+  solder    | 3       | "solder"
 }
 
 table Share | ten_thousandths: Int {
+  k9        | 3750
   k14       | 5850
   k18       | 7500
   k22       | 9167
@@ -42,6 +45,7 @@ table Amount  | milligrams: Int {
 }
 
 data Metal { alloy: Alloy, amount: Amount }
+type Lots = List<Metal> where 1 <= it.size <= 4
 
 // Counts back from the latest issue, return or weighing, and wraps around.
 type Back = Int where 0 <= it <= 3
@@ -49,8 +53,10 @@ type Back = Int where 0 <= it <= 3
 type Action =
   | sign_out(Smith, Job)
   | confirm_issue(Smith, Metal)
+  | take_out_lots(Smith, Job, Lots)
   | cancel_issue(Smith)
   | give_back(Back, Metal)
+  | give_back_lots(Back, Lots)
   | declare_only(Back)
   | confirm_return(Back, Metal)
   | cancel_return(Back)
@@ -77,12 +83,19 @@ data Issue {
   id: Int,
   smith: Smith,
   job: Job,
+  lot_count: Int,
   percent: Int,
   day_weighed: Int = 0,
   since_settled: List<Int> = [],  // Each difference that it has had, from its latest settlement on.
 }
 
-data Return { id: Int, issue_id: Int, is_confirmed: Bool = false, is_canceled: Bool = false }
+data Return {
+  id: Int,
+  issue_id: Int,
+  lot_count: Int,
+  is_confirmed: Bool = false,
+  is_canceled: Bool = false,
+}
 
 fn Return.is_pending(self) -> Bool { not @is_confirmed and not @is_canceled }
 
@@ -91,11 +104,13 @@ fn Return.refusals(self) -> List<(Text, Bool)> {
 }
 
 // Only the latest weighing of each lot of metal. Fine weights are in ten-millionths of a gram.
-data Weighing { id: Int, issue_id: Int, is_return: Bool, alloy: Alloy, fine: Int }
+data Weighing { id: Int, place: Place, alloy: Alloy, fine: Int }
+data Place { issue_id: Int, is_return: Bool, lot: Int }
 
 data Model {
   today: Int = 1,
-  shares: Map<Alloy, Share> = Map.of_pairs([(Alloy.rich, Share.k18), (Alloy.poor, Share.k14)]),
+  shares: Map<Alloy, Share> =
+    Map.of_pairs([(Alloy.rich, Share.k18), (Alloy.poor, Share.k14), (Alloy.solder, Share.k9)]),
   percents: Map<Job, Int> = Map.of_pairs([(Job.ring, 2), (Job.chain, 0)]),
   ever_weighed: Set<Alloy> = Set(),
   requests: List<Issue> = [],
@@ -104,13 +119,44 @@ data Model {
   weighings: List<Weighing> = [],
 }
 
+fn Model.weighed(self, issue: Issue, is_return: Bool) -> List<Weighing> {
+  @weighings.filter(each => each.place.issue_id == issue.id and each.place.is_return == is_return)
+}
+
 fn Model.total(self, issue: Issue, is_return: Bool) -> Int {
-  @weighings
-    .filter(each => each.issue_id == issue.id and each.is_return == is_return)
-    .sum(each => each.fine)
+  @weighed(issue, is_return).sum(each => each.fine)
 }
 
 fn Model.missing(self, issue: Issue) -> Int { @total(issue, false) - @total(issue, true) }
+
+fn Model.total_in(self, issue: Issue, is_return: Bool, alloy: Alloy) -> Int {
+  @weighed(issue, is_return).filter(each => each.alloy == alloy).sum(each => each.fine)
+}
+
+fn Model.has_alloy(self, issue: Issue, alloy: Alloy) -> Bool {
+  @weighed(issue, false).any(each => each.alloy == alloy)
+}
+
+fn Model.shortage(self, issue: Issue, alloy: Alloy) -> Int {
+  max(@total_in(issue, false, alloy) - @total_in(issue, true, alloy), 0)
+}
+
+data Part { alloy: Alloy, issued: Int, missing: Int }
+
+// Each alloy is charged with what the shortages ahead of it leave. The sorts are stable, so a tie
+// goes to the alloy that was added first.
+fn Model.parts(self, issue: Issue) -> List<Part> {
+  alloys = Alloy.all.filter(alloy => @has_alloy(issue, alloy))
+  by_issued = alloys.sorted_by(alloy => -@total_in(issue, false, alloy))
+  by_shortage = alloys.sorted_by(alloy => -@shortage(issue, alloy))
+  alloys.map(alloy => {
+    ahead = by_shortage[..by_shortage.find(alloy) else panic("it's one of them")]
+    left = @missing(issue) - ahead.sum(other => @shortage(issue, other))
+    is_surplus = @missing(issue) < 0 and alloy == by_issued[0]
+    missing = if is_surplus { @missing(issue) } else { left.clamp(0, @shortage(issue, alloy)) }
+    Part { alloy, issued: @total_in(issue, false, alloy), missing }
+  })
+}
 
 fn Model.standing(self, issue: Issue) -> Str {
   missing = @missing(issue)
@@ -148,49 +194,95 @@ fn is_accepted(reply: Reply, status: Int, refusals: [(Text, Bool)]) -> Bool {
   true
 }
 
-// Takes only the new weighing's id from the reply.
-fn Model.weigh(
-  edit self,
-  reply: Reply,
-  issue_id: Int,
-  is_return: Bool,
-  alloy: Alloy,
-  milligrams: Int,
-) {
+// Takes only the weighing's id from the reply, in which it's at `path`.
+fn Model.weigh(edit self, reply: Reply, path: Str, place: Place, alloy: Alloy, milligrams: Int) {
+  expect reply.int_at("{path}.lot") == place.lot
   fine = milligrams * @shares[alloy].ten_thousandths
-  @weighings.push(Weighing { id: reply.int_at("weighing.id"), issue_id, is_return, alloy, fine })
+  @weighings.push(Weighing { id: reply.int_at("{path}.id"), place, alloy, fine })
   @ever_weighed.add(alloy)
+}
+
+// All that one request weighs makes one new difference.
+fn Model.note_difference(edit self, issue_id: Int) {
   at = @issues.find_where(issue => issue.id == issue_id) else panic("its issue is confirmed")
   missing = @missing(@issues[at])
   if not @issues[at].since_settled.is_empty() { @issues[at].since_settled.push(missing) }
 }
 
+fn Model.weigh_lots(edit self, reply: Reply, issue_id: Int, is_return: Bool, lots: [Metal]) {
+  for at, metal in lots {
+    place = Place { issue_id, is_return, lot: at + 1 }
+    @weigh(reply, "weighings.{at}", place, metal.alloy, metal.amount.milligrams)
+  }
+
+  @note_difference(issue_id)
+}
+
 fn Model.correct(edit self, shop: Shop, back: Back, alloy: Alloy, milligrams: Int) {
   wrong = @weighings.remove(position(@weighings.size, back) else return)
   reply = correct_to(shop.sam, wrong.id, decimal(milligrams, 3), alloy.id)
-  @weigh(reply, wrong.issue_id, wrong.is_return, alloy, milligrams)
+  @weigh(reply, "weighing", wrong.place, alloy, milligrams)
+  @note_difference(wrong.place.issue_id)
+}
+
+// What's signed for or declared doesn't count, apart from how many lots it is.
+fn some_lots(count: Int) -> workshop.Metal { List.filled(count, (Alloy.rich.id, "1")) }
+
+fn send_readings(shop: Shop, path: Str, lots: [Metal]) -> Reply {
+  if lots is [metal] {
+    return confirm(shop.sam, path, metal.grams(), metal.alloy.id)
+  }
+
+  confirm_lots(shop.sam, path, lots.map(metal => (metal.alloy.id, metal.grams())))
+}
+
+fn Model.sign_out(edit self, shop: Shop, smith: Smith, job: Job, lot_count: Int) {
+  reply = ask_for_lots(client(shop, smith), some_lots(lot_count), job.id)
+  is_waiting = @requests.any(request => request.smith == smith)
+  if is_accepted(reply, 201, [
+    ("metal_withheld", not @is_clear(smith)),
+    ("issue_pending", is_waiting),
+  ]) {
+    @requests.push(Issue { id: reply.int_at("id"), smith, job, lot_count, percent: @percents[job] })
+  }
+}
+
+fn Model.confirm_issue(edit self, shop: Shop, smith: Smith, lots: [Metal]) {
+  at = @requests.find_where(request => request.smith == smith) else return
+  id = @requests[at].id
+  reply = send_readings(shop, "/issues/{id}", lots)
+  if is_accepted(reply, 201, [
+    ("lots_differ", lots.size != @requests[at].lot_count),
+    ("metal_withheld", not @is_clear(smith)),
+  ]) {
+    @issues.push(Issue { ..@requests.remove(at), day_weighed: @today })
+    @weigh_lots(reply, id, false, lots)
+  }
+}
+
+fn Model.declare(edit self, shop: Shop, back: Back, lot_count: Int) {
+  issue = @issues[position(@issues.size, back) else return]
+  id = declare_lots(client(shop, issue.smith), issue.id, some_lots(lot_count)).int_at("id")
+  @returns.push(Return { id, issue_id: issue.id, lot_count })
+}
+
+fn Model.confirm_return(edit self, shop: Shop, back: Back, lots: [Metal]) {
+  at = position(@returns.size, back) else return
+  reply = send_readings(shop, "/returns/{@returns[at].id}", lots)
+  refusals = @returns[at].refusals() + [("lots_differ", lots.size != @returns[at].lot_count)]
+  if is_accepted(reply, 201, refusals) {
+    @returns[at].is_confirmed = true
+    @weigh_lots(reply, @returns[at].issue_id, true, lots)
+  }
 }
 
 fn Model.act(edit self, shop: Shop, action: Action) {
   match action {
-    :sign_out(smith, job) => {
-      reply = ask_for(client(shop, smith), "1", job_id: job.id)
-      is_waiting = @requests.any(request => request.smith == smith)
-      if is_accepted(reply, 201, [
-        ("metal_withheld", not @is_clear(smith)),
-        ("issue_pending", is_waiting),
-      ]) {
-        @requests.push(Issue { id: reply.int_at("id"), smith, job, percent: @percents[job] })
-      }
-    }
-    :confirm_issue(smith, metal) => {
-      at = @requests.find_where(request => request.smith == smith) else return
-      id = @requests[at].id
-      reply = confirm(shop.sam, "/issues/{id}", metal.grams(), metal.alloy.id)
-      if is_accepted(reply, 201, [("metal_withheld", not @is_clear(smith))]) {
-        @issues.push(Issue { ..@requests.remove(at), day_weighed: @today })
-        @weigh(reply, id, false, metal.alloy, metal.amount.milligrams)
-      }
+    :sign_out(smith, job) => @sign_out(shop, smith, job, 1)
+    :confirm_issue(smith, metal) => @confirm_issue(shop, smith, [metal])
+    :take_out_lots(smith, job, lots) => {
+      @sign_out(shop, smith, job, lots.size)
+      @confirm_issue(shop, smith, lots)
     }
     :cancel_issue(smith) => {
       // With no request waiting, they try to be rid of metal that they've had.
@@ -204,23 +296,13 @@ fn Model.act(edit self, shop: Shop, action: Action) {
       reply = client(shop, smith).post("/issues/{id}/cancel", "")
       _ = is_accepted(reply, 200, [("already_confirmed", at is none)])
     }
-    :give_back(back, metal) => {
-      @act(shop, :declare_only(back))
-      @act(shop, :confirm_return(0, metal))
+    :give_back(back, metal) => @act(shop, :give_back_lots(back, [metal]))
+    :give_back_lots(back, lots) => {
+      @declare(shop, back, lots.size)
+      @confirm_return(shop, 0, lots)
     }
-    :declare_only(back) => {
-      issue = @issues[position(@issues.size, back) else return]
-      id = declare(client(shop, issue.smith), issue.id, "100").int_at("id")
-      @returns.push(Return { id, issue_id: issue.id })
-    }
-    :confirm_return(back, metal) => {
-      at = position(@returns.size, back) else return
-      reply = confirm(shop.sam, "/returns/{@returns[at].id}", metal.grams(), metal.alloy.id)
-      if is_accepted(reply, 201, @returns[at].refusals()) {
-        @returns[at].is_confirmed = true
-        @weigh(reply, @returns[at].issue_id, true, metal.alloy, metal.amount.milligrams)
-      }
-    }
+    :declare_only(back) => @declare(shop, back, 1)
+    :confirm_return(back, metal) => @confirm_return(shop, back, [metal])
     :cancel_return(back) => {
       edit declared = @returns[position(@returns.size, back) else return]
       reply = shop.sam.post("/returns/{declared.id}/cancel", "")
@@ -257,6 +339,10 @@ fn Model.act(edit self, shop: Shop, action: Action) {
   }
 }
 
+type Fine = Decimal(7)
+
+data PartView is Json { alloy_id: Int, issued_fine: Fine, missing_fine: Fine }
+
 fn Model.expect_same_issues(self) {
   listed = manager().get("/issues?stage=confirmed")
   expect listed.int_at("items.size") == @issues.size
@@ -264,12 +350,17 @@ fn Model.expect_same_issues(self) {
     expect listed.json_at("items.{at}.allowed_loss_percent") == "{issue.percent}.00"
     expect listed.json_at("items.{at}.balance.missing_fine") == decimal(@missing(issue), 7)
     expect listed.text_at("items.{at}.balance.standing") == @standing(issue)
+    by_alloy = @parts(issue).map(part => PartView {
+      alloy_id: part.alloy.id,
+      issued_fine: Fine.units(part.issued),
+      missing_fine: Fine.units(part.missing),
+    })
+
+    expect listed.json_at("items.{at}.balance.by_alloy") == json.encode(by_alloy)
   }
 }
 
 // ## The report
-
-type Fine = Decimal(7)
 
 data Totals is Json {
   issues: Int,
@@ -293,24 +384,31 @@ data Question {
   rank: Rank? = none,
 }
 
-fn Model.alloy_of(self, issue: Issue) -> Alloy {
-  @weighings.first_where(each => each.issue_id == issue.id and not each.is_return)?.alloy
-    else panic("an issue is weighed as it's confirmed")
-}
+// Each of these issues' parts, or only those of one alloy.
+fn Model.totals(self, issues: [Issue], alloy: Alloy?) -> Totals {
+  var issued = 0, returned = 0, lost = 0, outstanding = 0, surplus = 0
+  for issue in issues {
+    for part in @parts(issue) {
+      if alloy is not none and alloy != part.alloy { continue }
+      issued += part.issued
+      returned += part.issued - part.missing
+      if part.missing < 0 {
+        surplus -= part.missing
+      } else if @is_accounted_for(issue) {
+        lost += part.missing
+      } else {
+        outstanding += part.missing
+      }
+    }
+  }
 
-fn Model.totals(self, issues: [Issue]) -> Totals {
-  short = issues.filter(issue => @missing(issue) > 0)
   Totals {
     issues: issues.size,
-    issued_fine: Fine.units(issues.sum(issue => @total(issue, false))),
-    returned_fine: Fine.units(issues.sum(issue => @total(issue, true))),
-    lost_fine: Fine.units(
-      short.filter(issue => @is_accounted_for(issue)).sum(issue => @missing(issue))
-    ),
-    outstanding_fine: Fine.units(
-      short.filter(issue => not @is_accounted_for(issue)).sum(issue => @missing(issue))
-    ),
-    surplus_fine: Fine.units(issues.sum(issue => max(-@missing(issue), 0))),
+    issued_fine: Fine.units(issued),
+    returned_fine: Fine.units(returned),
+    lost_fine: Fine.units(lost),
+    outstanding_fine: Fine.units(outstanding),
+    surplus_fine: Fine.units(surplus),
   }
 }
 
@@ -320,13 +418,13 @@ fn Totals.worst_first(self, rank: Rank?) -> List<Fine> {
   if rank == :missing { [-@lost_fine - @outstanding_fine] + usual } else { usual }
 }
 
-fn Model.lines(self, issues: [Issue], rank: Rank?) -> List<Line> {
+fn Model.lines(self, issues: [Issue], question: Question) -> List<Line> {
   var lines = List<Line>()
   for job in Job.all {
     for alloy in Alloy.all {
-      own = issues.filter(issue => issue.job == job and @alloy_of(issue) == alloy)
-      if own.is_empty() { continue }
-      totals = @totals(own)
+      own = issues.filter(issue => issue.job == job and @has_alloy(issue, alloy))
+      if own.is_empty() or (question.alloy is not none and question.alloy != alloy) { continue }
+      totals = @totals(own, alloy)
       lines.push(Line {
         job_id: job.id,
         job: job.name,
@@ -337,14 +435,14 @@ fn Model.lines(self, issues: [Issue], rank: Rank?) -> List<Line> {
     }
   }
 
-  lines.sorted_by(line => line.totals.worst_first(rank))
+  lines.sorted_by(line => line.totals.worst_first(question.rank))
 }
 
 fn Model.report(self, question: Question) -> List<Entry> {
   asked_for = @issues.filter(issue => {
     question.from <= issue.day_weighed <= question.to
       and (question.job is none or question.job == issue.job)
-      and (question.alloy is none or question.alloy == @alloy_of(issue))
+      and (question.alloy is not some(alloy) or @has_alloy(issue, alloy))
   })
 
   var entries = List<Entry>()
@@ -354,8 +452,8 @@ fn Model.report(self, question: Question) -> List<Entry> {
     entries.push(Entry {
       id: smith.id,
       name: smith.name,
-      totals: @totals(own),
-      by_job_and_alloy: @lines(own, question.rank),
+      totals: @totals(own, question.alloy),
+      by_job_and_alloy: @lines(own, question),
     })
   }
 
@@ -372,7 +470,7 @@ fn Model.expect_same_report(self, question: Question) {
 
 fn every_question() -> List<Question> {
   jobs: List<Job?> = [none, :ring, :chain]
-  alloys: List<Alloy?> = [none, :rich, :poor]
+  alloys: List<Alloy?> = [none, :rich, :poor, :solder]
   var questions = List<Question>()
   for from in 1..=last_day {
     for to in from..=last_day {
@@ -398,6 +496,7 @@ const opening: List<Action> = [
 
 fn compare(actions: [Action]) {
   with_workshop(shop => {
+    expect manager().post("/alloys", `{"name":"solder","share":0.375}`).status() == 201
     var model = Model {}
     for action in opening + actions {
       model.act(shop, action)
@@ -418,10 +517,20 @@ test "the server agrees with a plain model of the workshop" (actions: Actions) {
 
 fn rich(amount: Amount) -> Metal { Metal { alloy: :rich, amount } }
 fn poor(amount: Amount) -> Metal { Metal { alloy: :poor, amount } }
+fn solder(amount: Amount) -> Metal { Metal { alloy: :solder, amount } }
 
 // What can move an issue's difference, or settle it.
-type Turn = give_back(Metal) | correct(Back, Metal) | void(Back) | settle
+type Turn = give_back(Lots) | correct(Back, Metal) | void(Back) | settle
 type Turns = List<Turn> where it.size <= 12
+
+fn Turn.action(self) -> Action {
+  match self {
+    :give_back(lots) => :give_back_lots(0, lots)
+    :correct(back, metal) => :correct(back, metal)
+    :void(back) => :void(back)
+    :settle => :settle(0)
+  }
+}
 
 // Generated days seldom settle an issue and then move its difference both ways.
 test "the server agrees with the model about all that follows a settlement" (
@@ -430,14 +539,32 @@ test "the server agrees with the model about all that follows a settlement" (
 ) {
   set_time_limit(5m)
   start: List<Action> = [:give_back(0, first), :give_back(0, poor(:scraps)), :settle(0)]
-  compare(
-    start + turns.map(turn => match turn {
-      :give_back(metal) => Action.give_back(0, metal)
-      :correct(back, metal) => Action.correct(back, metal)
-      :void(back) => Action.void(back)
-      :settle => Action.settle(0)
-    })
-  )
+  compare(start + turns.map(turn => turn.action()))
+}
+
+test "the server agrees with the model about all that follows an issue of several lots" (
+  lots: Lots,
+  turns: Turns,
+) {
+  set_time_limit(5m)
+  start: List<Action> = [:cancel_issue(:bo), :take_out_lots(:bo, :ring, lots)]
+  compare(start + turns.map(turn => turn.action()))
+}
+
+test "the report agrees with the model when a goldsmith's issues share only some of their lines" {
+  compare([
+    :give_back(0, rich(:just_enough)),
+    :take_out_lots(:bo, :ring, [poor(:whole), solder(:scraps)]),  // He has signed for one lot.
+    :take_out_lots(:ann, :ring, [solder(:scraps), rich(:whole), rich(:scraps)]),
+    :give_back_lots(0, [rich(:whole), poor(:scraps)]),
+    :next_day,
+    :take_out_lots(:ann, :ring, [poor(:whole), solder(:whole)]),
+    :give_back_lots(0, [poor(:just_enough), solder(:scraps)]),
+    :settle(0),
+    :take_out_lots(:ann, :chain, [poor(:scraps), rich(:scraps)]),
+    :give_back(0, solder(:whole)),
+    :give_back_lots(1, [solder(:just_short), solder(:speck)]),
+  ])
 }
 
 // Generated actions seldom clear a goldsmith often enough to give them several lines.
