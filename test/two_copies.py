@@ -135,6 +135,21 @@ def race_new_tokens(name):
     assert sorted(makers) == ids and holders == makers[:1], (holders, entries)
 
 
+def race_most_lots(keeper):
+    """Ten lots go out and come back, and each confirmation weighs all of them once."""
+    goldsmith = hire("many lots", "goldsmith")
+    alloys = [created(MANAGER, "/alloys", {"name": f"lot {n}", "share": 1}) for n in range(10)]
+    lots = [{"alloy_id": alloy["id"], "grams": 100_000} for alloy in alloys]
+    issue = race(goldsmith, "/issues", {"job_id": 1, "lots": lots})["id"]
+    race(keeper, f"/issues/{issue}/confirm", {"lots": lots})
+    back = created(goldsmith, f"/issues/{issue}/returns", {"kind": "unused", "lots": lots})["id"]
+    lots[-1]["grams"] = 99_999
+    balance = race(keeper, f"/returns/{back}/confirm", {"lots": lots})["issue"]["balance"]
+    assert [part["missing_fine"] for part in balance["by_alloy"]] == [0] * 9 + [1], balance
+    weighings = call(keeper, f"/weighings?issue_id={issue}")[1]["items"]
+    assert [weighing["lot"] for weighing in weighings] == list(range(10, 0, -1)) * 2, weighings
+
+
 def check():
     created(MANAGER, "/alloys", {"name": "22k", "share": 0.9167})
     created(MANAGER, "/jobs", {"name": "ring", "allowed_loss_percent": 1})
@@ -146,6 +161,8 @@ def check():
     _, report = call(MANAGER, "/reports/losses?from=2000-01-01&to=9999-12-31")
     lost = [goldsmith["totals"]["lost_fine"] for goldsmith in report["goldsmiths"]]
     assert lost == [Decimal("0.09167") * ROUNDS] * GOLDSMITHS, lost
+
+    race_most_lots(keeper)
 
     for n in range(3 * ROUNDS):
         race_unlike_requests(f"racer {n}", keeper)
