@@ -10,8 +10,10 @@ import ./access { Bearer, Manager }
 import ./gold { FineGrams }
 
 pub fn add_routes(edit router: http.Router<Bearer>) {
-  // A report on 100,000 jobs takes about a second, so the usual CPU limit could stop it.
-  router.with(http.Options { cpu: 5s }, group => group.read("GET /reports/losses", report))
+  // 100,000 issues can make a million lines. That takes about 15 s, of which 2 are spent here, and
+  // a gigabyte, so the usual limits would stop it.
+  limits = http.Options { time_limit: 2m, cpu: 20s, memory: 2560 << 20 }
+  router.with(limits, group => group.read("GET /reports/losses", report))
 }
 
 // A surplus is kept apart, so that one on one issue can't hide a loss on another.
