@@ -84,3 +84,4 @@ None.
 - A weight, and an issue's fine total on either side, is at most a tonne. The total is only checked
   as lots are weighed, so more than that can be signed for or declared, but not confirmed.
 - In a database from a build without lots, each issue and return is one lot, and no figure changes.
+  A write that's retried across that upgrade gets its first reply, without the new fields.

@@ -9,6 +9,16 @@ once its issue is confirmed. An issue is `matched` when the fine weight returned
 allowance of the fine weight issued. While it's `outstanding` or in `surplus`, that goldsmith gets
 no more.
 
+An issue or a return has 1 to 10 lots, each a weight of one alloy, and the storekeeper gives a
+reading for each. The issue still has one balance, whose `by_alloy` divides the difference between
+the alloys that were issued. An alloy's shortage is its fine weight issued less its fine weight
+returned, and never below 0. A shortfall is charged to the greatest shortage, up to that shortage,
+and then to the next. A surplus goes whole to the alloy with the most fine weight issued. Ties go to
+the alloy that was added first.
+
+A scale can't tell how a finished piece divides between its alloys, so the storekeeper's division is
+taken as entered. When metal comes back under another alloy's name, the charge is a guess.
+
 A difference ends with another return, a correction or a settlement. To settle, the storekeeper
 first confirms or cancels the issue's pending returns. The manager then names the exact
 `missing_fine` and a reason, such as "written off" or "paid for". The issue becomes `settled`, and
@@ -51,9 +61,9 @@ On a new database, this goes from an empty workshop to its first report:
 | `GET /token-changes` | manager | `person_id` |
 | `POST /alloys`, `PUT /alloys/:id` | manager | `name`, `share` |
 | `POST /jobs`, `PUT /jobs/:id` | manager | `name`, `allowed_loss_percent` |
-| `POST /issues` | goldsmith | `job_id`, `alloy_id`, `grams` |
-| `POST /issues/:id/returns` | anyone | `kind`: finished, filings or unused, `alloy_id`, `grams` |
-| `POST /issues/:id/confirm`, `/returns/:id/confirm` | storekeeper | `alloy_id`, `grams` |
+| `POST /issues` | goldsmith | `job_id`, `lots` |
+| `POST /issues/:id/returns` | anyone | `kind`: finished, filings or unused, `lots` |
+| `POST /issues/:id/confirm`, `/returns/:id/confirm` | storekeeper | `lots`: a reading for each lot, in order |
 | `POST /issues/:id/cancel`, `/returns/:id/cancel` | anyone | Only while it's pending |
 | `POST /weighings/:id/corrections` | storekeeper, manager | `alloy_id`, `grams`, `reason` |
 | `POST /issues/:id/settlements` | manager | `missing_fine`, which is negative for a surplus, `reason` |
@@ -65,6 +75,12 @@ On a new database, this goes from an empty workshop to its first report:
 
 - "Anyone" has signed in, and a goldsmith reaches only their own records. `GET /healthz` is public,
   and says only that the server is up. While the database is down, the other routes answer 503.
+- `lots` is a list such as `[{"alloy_id": 1, "grams": 12}, {"alloy_id": 2, "grams": 4}]`. For one
+  lot, `alloy_id` and `grams` may stand in its place. Both forms at once, or neither, get 400, and
+  the wrong number of readings gets 409 `lots_differ`.
+- An issue shows its `signed_lots`, a return its `declared_lots`, and a confirmation or a correction
+  its `weighings`, each with its `lot`, from 1. Only if there's just one do they also show
+  `signed_alloy_id` and `signed_grams`, `declared_alloy_id` and `declared_grams`, or `weighing`.
 - Grams have up to 3 decimal places, a share 4 and a percentage 2. A number that would have to be
   rounded is refused. Fine weights are grams with 7 places. Enter a piece's metal without its stones.
 - A list has `items`, up to 100 or `limit`, and a `next` to pass as `after` if there are more.
@@ -76,6 +92,10 @@ On a new database, this goes from an empty workshop to its first report:
 - The report ranks goldsmiths by `lost_fine`, which is what's missing from their matched and settled
   issues, with a line for each job and alloy. Metal that's still at the bench, or short and not yet
   settled, is `outstanding_fine`. A surplus is shown apart, and never offsets a loss.
+- An issue counts in one line for each entry of its `by_alloy`, and once in its goldsmith's total of
+  `issues`. `alloy_id` picks lines, and doesn't change their figures.
+- The report comes in one piece. 100,000 lines take under 2 s. The most that 100,000 issues can make
+  is a million, which take about 15 s and 1 GB of the server's memory.
 - With `rank=missing`, goldsmiths and their lines go by `lost_fine` plus `outstanding_fine`, so a
   shortfall counts before it's settled. That also counts work in progress, since the program can't
   tell a shortfall from metal at the bench.
@@ -90,10 +110,13 @@ On a new database, this goes from an empty workshop to its first report:
 - After a weighing, a settlement covers exactly what it covered before and is still unaccounted for.
   No balance has a settlement that covers more than its difference, or the other side.
 - A balance takes a settlement only if it's open and the amount is exact, and its totals don't move.
+- Given what went out and came back as each alloy, an issue's difference is divided exactly, by the
+  rule above and its ties. No alloy is charged with more than its shortage, and none shows a loss
+  while another shows a surplus.
 - Given the lines that its query finds, the report lists each of their goldsmiths once and nobody
   else, in order of loss, then of what's outstanding, then of id. With `rank=missing`, loss plus
   what's outstanding comes before those three. In either order, each has exactly their own lines,
-  and totals that are the sums of those. So no loss that was found is dropped or counted twice.
+  and weights that are the sums of those. So no loss that was found is dropped or counted twice.
 - In each goldsmith's totals, issued less returned is lost plus outstanding less surplus.
 
 The proofs stop at the database and at JSON. They don't say what a statement finds or saves, or that
@@ -110,9 +133,14 @@ That doesn't bind someone who changes the schema or turns its triggers off.
   A correction names a storekeeper or a manager, and a settlement names a manager. Each has a
   reason, though only the server refuses a blank one.
 - No token is made or revoked without an entry that says so, and names the person and a manager.
-- No person, issue, return, weighing, settlement or token's entry is renumbered or deleted, even by
-  truncating its table. No weighing, settlement or entry is updated. No share that has been used is
-  changed, and nor is an issue's allowance or a person's role.
+- No person, issue, return, lot, weighing, settlement or token's entry is renumbered or deleted,
+  even by truncating its table. No lot, weighing, settlement or entry is updated. No share that has
+  been used is changed, and nor is an issue's allowance or a person's role.
+- An issue or a return keeps the lots that it began with. Each has one first weighing if it's
+  confirmed, and otherwise none has. A correction keeps its lot.
+- An issue has a part for each alloy that its lots have after corrections, with the fine weight
+  issued in it. The parts' charges add up to the issue's difference, and none is more than its
+  alloy's shortage.
 - An issue's totals agree with its weighings, and its standing with those and with what's covered.
   That starts at a new settlement's amount, and each time the totals are saved it shrinks by just
   what they account for. Only another settlement raises it.
@@ -124,11 +152,14 @@ That doesn't bind someone who changes the schema or turns its triggers off.
   arriving.
 - That each change of token leaves just one entry, in the order in which they took effect, and that
   a refused request leaves none.
-- Which issues the report finds for a period and its filters, each line's figures, and the order of
-  the lines. Also that an issue takes its job's allowance, and that a pending return holds up a
-  settlement. Generated days in the workshop are compared with a plain model (src/model.tests), and
-  a period's ends are tried at midnight itself, on databases in three time zones.
+- Which issues the report finds for a period and its filters, each line's figures, the order of the
+  lines, and a goldsmith's count of issues. Also finding each alloy's totals for `by_alloy`, that an
+  issue takes its job's allowance, and that a pending return holds up a settlement. Generated days
+  in the workshop are compared with a plain model (src/model.tests), and a period's ends are tried
+  at midnight itself, on databases in three time zones.
+- That the report answers for 100,000 issues, of three alloys each (test/large_report.py) or ten
+  (slow/largest_report.sh, which the gate doesn't run).
 - That requests which arrive together end as if one came first (src/races.tests). A lock forces one
   to overtake the other, and a script races two copies of the built program on one database.
-- That an older database opens with every standing as it was (src/upgrade.tests).
+- That an older database opens with every standing and figure as it was (src/upgrade.tests).
 - Retries and crashes.
