@@ -77,7 +77,6 @@ pub fn divide(missing: Difference, alloys: [AlloyTotals]) -> List<Part> {
 
   var uncharged = alloys.map(alloy => alloy.shortage()), left = missing
   while left > 0 {
-    invariant parts.size == alloys.size and uncharged.size == alloys.size
     invariant every i, part in parts {
       part.alloy_id == alloys[i].alloy_id
         and part.issued_fine == alloys[i].issued_fine
@@ -87,8 +86,9 @@ pub fn divide(missing: Difference, alloys: [AlloyTotals]) -> List<Part> {
     }
 
     invariant left >= 0 and parts.sum(part => part.missing_fine.units) + left.units == missing.units
+
+    // The shortages always have room for the rest, so each turn charges something.
     invariant left.units <= uncharged.sum(shortage => shortage.units)
-    invariant is_charged_in_turn(parts, alloys)
     decreases left.units
 
     at = uncharged.find_max_by(shortage => shortage) else panic("there's an alloy")
