@@ -95,7 +95,7 @@ On a new database, this goes from an empty workshop to its first report:
 - An issue counts in one line for each entry of its `by_alloy`, and once in its goldsmith's total of
   `issues`. `alloy_id` picks lines, and doesn't change their figures.
 - The report comes in one piece. 100,000 lines take under 2 s. The most that 100,000 issues can make
-  is a million, which take about 15 s and 1 GB of the server's memory.
+  is a million, which take about 20 s and 1 GB of the server's memory.
 - With `rank=missing`, goldsmiths and their lines go by `lost_fine` plus `outstanding_fine`, so a
   shortfall counts before it's settled. That also counts work in progress, since the program can't
   tell a shortfall from metal at the bench.
