@@ -1,7 +1,14 @@
 # Notes
 
 ## Open questions for the owner
-None.
+- **Should a moved issue take its new job's allowance?** The ticket on moves says that the issue
+  belongs to the new job "just as if it had been signed for under that job", and its cases all allow
+  2%. Where the allowances differ, that clashes with rules 1 and 5. The storekeeper could clear a
+  shortfall that only the manager may settle, by moving it to a job that allows more. A move there
+  and back would also put a newer allowance on an old issue. So the move goes through, but the issue
+  keeps the allowance that it was signed with, and so its standing. If the new job allows more, the
+  manager can settle the difference. If it allows less, nothing more is withheld. To give a pending
+  issue the new job's allowance, cancel it and sign again.
 
 ## Rules that must always hold
 1. Nobody gets new metal until what they've handed back matches the fine weight issued, within the
@@ -26,6 +33,9 @@ None.
     alloy is charged with more than its shortage.
 12. The lots of an issue or a return are confirmed all together or not at all, and none is ever
     added afterwards.
+13. An issue counts under just one job, and a move never changes how much was issued or returned.
+14. Every move stays on record, and each starts from the job where the one before it ended, even if
+    two arrive together.
 
 ## Other rules that a user would notice
 - A person has one role, for good. The program can't tell that two accounts are one human, so the
@@ -41,7 +51,7 @@ None.
 - The allowance is set by job, as a percentage of the fine weight issued. It applies to each issue
   by itself, covers stock that comes back unused too, and doesn't carry over.
 - A goldsmith picks their job, and so their allowance. Any job is open to anyone, for good, and the
-  storekeeper's only check is to cancel the issue.
+  storekeeper's only check on the allowance is to cancel the issue.
 - An issue has one balance over all its lots. The allowance, the standing and settlements apply to
   that whole, so one alloy may be short by more than the allowance in a matched issue.
 - There are no top-ups. More metal needs a new issue, which is withheld until the last is accounted
@@ -54,7 +64,10 @@ None.
   an alloy is wrong.
 - A goldsmith has at most one pending issue. Whether they're clear is checked when they sign, and
   again when the storekeeper confirms.
-- An issue keeps the allowance that its job had when it was signed.
+- An issue keeps the allowance that its first job had when it was signed, wherever it's moved.
+- A move's refusals go in this order: 403 for a goldsmith, 400 for a body that doesn't fit, as with a
+  blank reason, 404, `canceled`, 400 for an unknown job, and `same_job`.
+- A goldsmith sees the moves of their own issues, with the reasons.
 - The storekeeper and the manager may declare a return for a goldsmith, as when clearing a bench.
 - A pending return neither releases nor withholds metal.
 - Pending returns have no cap. Each has to be confirmed or canceled before its issue can be settled,
@@ -73,7 +86,7 @@ None.
 - In a database from a build whose settlements didn't shrink, each shrinks from the difference that
   its issue has at the upgrade, so no standing changes then.
 - A loss belongs to the day on which the metal left the safe, in UTC. So a late return or a
-  correction changes the report for that earlier period.
+  correction changes the report for that earlier period, and so does a move.
 - With `rank=lost`, or no `rank`, the report goes by loss. Ties go to whoever has more outstanding,
   and then to whoever was added first. A goldsmith's lines go by loss and then by what's outstanding
   too, and then by which job and alloy were added first.
@@ -84,4 +97,4 @@ None.
 - A weight, and an issue's fine total on either side, is at most a tonne. The total is only checked
   as lots are weighed, so more than that can be signed for or declared, but not confirmed.
 - In a database from a build without lots, each issue and return is one lot, and no figure changes.
-  A write that's retried across that upgrade gets its first reply, without the new fields.
+- A write that's retried across an upgrade gets its first reply, without new fields such as `moves`.
