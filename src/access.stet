@@ -219,6 +219,17 @@ pub fn settlements_to_add(_: Manager) -> sql.Writable<Settlements, sql.Everyone>
   Settlements.rows()
 }
 
+pub type Moves {}
+Moves is tables.Shared { name = "issue_move" }
+
+pub fn moves_seen_by(worker: Worker) -> sql.Rows<Moves> {
+  if worker.role == :goldsmith {
+    return Moves.rows().where("goldsmith_id = {worker.id}").read_only()
+  }
+
+  Moves.rows().read_only()
+}
+
 // ## Ids
 // A change that replies with a row's text has to name the row by its `Id`.
 

@@ -473,5 +473,66 @@ pub Migrations is db.Schema {
           where return_id = metal_return.id and corrects_id is null order by lot)
         """,
     ),
+
+    // An issue counts its moves. Its job changes only as that count goes up by one, and the move
+    // with that number has to name both jobs. So each starts where the one before it ended. A move
+    // is timed as it's written, since its transaction may have begun before the last one's did.
+    db.step(
+      "create_issue_move",
+      """
+        alter table issue add move_count bigint not null default 0;
+        create table issue_move (
+          id bigserial primary key,
+          issue_id bigint not null,
+          goldsmith_id bigint not null,
+          number bigint not null,
+          from_job_id bigint not null references job,
+          to_job_id bigint not null references job,
+          reason text not null,
+          moved_by bigint not null references person,
+          moved_at timestamptz not null default clock_timestamp(),
+          foreign key (issue_id, goldsmith_id) references issue (id, goldsmith_id),
+          constraint moves_take_turns unique (issue_id, number),
+          constraint move_is_to_another_job check (to_job_id <> from_job_id))
+        """,
+    ),
+    db_rules.on_update("move_is_final", "issue_move", "false"),
+    db_rules.on_delete("move_stays", "issue_move", "false"),
+    db_rules.on_insert(
+      "staff_move_issues",
+      "issue_move",
+      """
+        exists (
+          select 1 from person
+          where person.id = new.moved_by and role in ('storekeeper', 'manager'))
+        """,
+    ),
+    db_rules.on_insert("issue_starts_unmoved", "issue", "new.move_count = 0"),
+    db_rules.on_insert(
+      "move_is_counted",
+      "issue_move",
+      "new.number between 1 and (select move_count from issue where id = new.issue_id)",
+    ),
+    db_rules.on_update(
+      "job_changes_by_a_move",
+      "issue",
+      """
+        (new.job_id, new.move_count) = (old.job_id, old.move_count)
+        or old.stage <> 'canceled' and new.move_count = old.move_count + 1 and exists (
+          select 1 from issue_move
+          where issue_id = new.id and number = new.move_count
+            and from_job_id = old.job_id and to_job_id = new.job_id)
+        """,
+    ),
+    db_rules.on_update(
+      "issue_keeps_other_terms",
+      "issue",
+      """
+        (new.goldsmith_id, new.lot_count, new.signed_at, new.allowed_loss_percent)
+          = (old.goldsmith_id, old.lot_count, old.signed_at, old.allowed_loss_percent)
+        and (old.stage = 'pending' or new.stage = old.stage)
+        """,
+    ),
+    db_rules.drop("issue_keeps_its_terms"),
   ]
 }

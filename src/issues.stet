@@ -5,6 +5,7 @@ import json { Json }
 import sql { Row }
 import server/db { Page, Tx }
 import server/http { Created }
+import server/row_ids
 import server/verbs { Verbs }
 import ./access { Bearer, Goldsmith, Issues, Staff, Worker }
 import ./alloys
@@ -33,7 +34,19 @@ pub data Issue is Row {
   canceled_by: Int?,
   balance: Balance,
   by_alloy: json.AsText<List<Part>>,
+  moves: json.AsText<List<Move>>,
 }
+
+pub data Move is Json {
+  from_job_id: Int,
+  to_job_id: Int,
+  reason: Text,
+  moved_by: Int,
+  moved_at: Moment,
+}
+
+// A move is never deleted, so a retry may always be shown its reason.
+pub Move is row_ids.Searchable { skip reason }
 
 // Each of these rows, with what other tables hold of it.
 fn in_full(worker: Worker, rows: sql.Writable<Issues, sql.Everyone>) -> sql.Rows<Issue> {
@@ -45,7 +58,11 @@ fn in_full(worker: Worker, rows: sql.Writable<Issues, sql.Everyone>) -> sql.Rows
       to_json(array(
         select json_build_object(
           'alloy_id', alloy_id, 'issued_fine', issued_fine, 'missing_fine', missing_fine)
-        from {access.parts_seen_by(worker)} where issue_id = issue.id order by alloy_id)) as by_alloy
+        from {access.parts_seen_by(worker)} where issue_id = issue.id order by alloy_id)) as by_alloy,
+      to_json(array(
+        select json_build_object('from_job_id', from_job_id, 'to_job_id', to_job_id,
+          'reason', reason, 'moved_by', moved_by, 'moved_at', moved_at)
+        from {access.moves_seen_by(worker)} where issue_id = issue.id order by number)) as moves
     from {rows}
     """
 }
@@ -64,6 +81,7 @@ pub data IssueView is Json {
   canceled_by: Int?,
   allowed_loss_percent: AllowedLoss,
   balance: BalanceView?,  // Only a confirmed issue has one.
+  moves: List<Move>,      // Oldest first.
 }
 
 pub data BalanceView is Json {
@@ -89,6 +107,7 @@ fn Issue.view(self) -> IssueView {
     canceled_by: @canceled_by,
     allowed_loss_percent: @balance.allowed_loss_percent,
     balance: if @stage is :confirmed { view_of(@balance, @by_alloy.value) } else { none },
+    moves: @moves.value,
   }
 }
 

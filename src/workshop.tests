@@ -172,6 +172,15 @@ pub fn by_alloy(issue_id: Int) -> List<Text> {
   })
 }
 
+// An issue's moves, oldest first, each as in "1 to 2 by 4" for its jobs and who made it.
+pub fn moves(issue_id: Int) -> List<Text> {
+  issue = manager().get("/issues/{issue_id}")
+  List.filled_by(issue.int_at("moves.size"), at => {
+    (from, to) = (issue.int_at("moves.{at}.from_job_id"), issue.int_at("moves.{at}.to_job_id"))
+    "{from} to {to} by {issue.int_at("moves.{at}.moved_by")}"
+  })
+}
+
 // The first goldsmith's lines in the report for March, and then their totals. Each is as in
 // "18k: issues 1, issued 9, returned 8.85, lost 0.15", without the weights that are 0.
 pub fn reported(filter: Str = "") -> List<Text> {
