@@ -230,6 +230,8 @@ pub fn moves_seen_by(worker: Worker) -> sql.Rows<Moves> {
   Moves.rows().read_only()
 }
 
+pub fn moves_to_add(_: Staff) -> sql.Writable<Moves, sql.Everyone> { Moves.rows() }
+
 // ## Ids
 // A change that replies with a row's text has to name the row by its `Id`.
 

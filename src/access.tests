@@ -4,8 +4,8 @@ import server/scenarios { Reply, TestClient, anonymous, served_routes, wait }
 import server/test_db
 import server/two_worlds
 import ./workshop {
-  Shop, ask_for, correct_to, declare, hand_back, hand_out, hire, manager, open_shop, settle,
-  with_server, with_token, with_workshop,
+  Shop, ask_for, correct_to, declare, hand_back, hand_out, hire, manager, move_to, open_shop,
+  settle, with_server, with_token, with_workshop,
 }
 
 with scenarios, Keys, keys.KeyChecks = workshop.test_keys()
@@ -20,7 +20,7 @@ fn roles_for(route: Str) -> List<Role> {
     "POST /issues/:id/settlements" | "GET /reports/losses" | "GET /token-changes" => [:manager]
     "POST /issues" => [:goldsmith]
     "POST /issues/:id/confirm" | "POST /returns/:id/confirm" => [:storekeeper]
-    "POST /weighings/:id/corrections" => [:storekeeper, :manager]
+    "POST /weighings/:id/corrections" | "POST /issues/:id/move" => [:storekeeper, :manager]
     "POST /issues/:id/returns" | "POST /issues/:id/cancel" | "POST /returns/:id/cancel" => everyone
     "GET /issues" | "GET /issues/:id" | "GET /returns" | "GET /weighings" => everyone
     "GET /settlements" | "GET /me" | "GET /people" | "GET /alloys" | "GET /jobs" => everyone
@@ -58,6 +58,7 @@ table OneOff | path: Str                    | body: Str {
   returned   | "/returns/:id/confirm"       | `{"alloy_id":1,"grams":1}`
   correction | "/weighings/:id/corrections" | `{"alloy_id":1,"grams":10,"reason":"misread"}`
   settlement | "/issues/:id/settlements"    | `{"missing_fine":1.5,"reason":"paid for"}`
+  moved      | "/issues/:id/move"           | `{"job_id":2,"reason":"wrong job"}`
 }
 
 // Gives Ann a record that the route would change, and returns its id.
@@ -78,10 +79,11 @@ fn rows_of(tables: List<Text>) -> List<List<List<Text?>>> {
     """))
 }
 
-test "a good request to confirm, correct or settle does and shows nothing from the wrong role" {
+test "a good request to confirm, correct, settle or move does and shows nothing from the wrong role" {
   route = each(OneOff.all)
   managers_tables: List<Text> = ["alloy", "job", "person", "settlement", "token_change"]
-  all_tables = managers_tables + ["issue", "issue_part", "lot", "metal_return", "weighing"]
+  all_tables =
+    managers_tables + ["issue", "issue_move", "issue_part", "lot", "metal_return", "weighing"]
   with_workshop(shop => {
     path = route.path.replace(":id", "{route.prepare(shop)}")
     allowed = roles_for("POST {route.path}")
@@ -102,7 +104,8 @@ test "a good request to confirm, correct or settle does and shows nothing from t
 
     // The request was good, and the storekeeper's leaves what's the manager's alone.
     is_keepers = allowed.has(:storekeeper)
-    expect (if is_keepers { shop.sam } else { manager() }).post(path, route.body).status() == 201
+    accepted = (if is_keepers { shop.sam } else { manager() }).post(path, route.body)
+    expect accepted.status() == if route is :moved { 200 } else { 201 }
     expect rows_of(all_tables) != before
     expect (rows_of(managers_tables) == managers_before) == is_keepers
   })
@@ -225,6 +228,7 @@ test "nothing that Bo is sent, even a refusal, depends on what's in Ann's record
         next = ask_for(shop.ann, "5")
         _ = declare(shop.ann, id, "1")
         _ = correct_to(shop.sam, 4, "9")
+        _ = move_to(shop.sam, id, workshop.chain)
         next
       },
       () => {
@@ -234,12 +238,14 @@ test "nothing that Bo is sent, even a refusal, depends on what's in Ann's record
         next = shop.ann.post("/issues/{ask_for(shop.ann, "7").int_at("id")}/cancel", "")
         _ = shop.ann.post("/returns/{declare(shop.ann, id, "2").int_at("id")}/cancel", "")
         _ = correct_to(shop.sam, 4, "3")
+        _ = move_to(shop.sam, id, workshop.ring, "it was a ring")
         next
       },
     )
 
     for id in 1..=3 {
       _ = declare(shop.bo, id, "1")
+      _ = move_to(shop.bo, id, workshop.chain)
       _ = shop.bo.post("/issues/{id}/cancel", "")
       _ = shop.bo.post("/returns/{id}/cancel", "")
     }

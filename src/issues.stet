@@ -11,7 +11,7 @@ import ./access { Bearer, Goldsmith, Issues, Staff, Worker }
 import ./alloys
 import ./balance { Balance, Difference, Standing }
 import ./gold { AllowedLoss, FineWeight, Weight }
-import ./inputs { LotWeight, Paging }
+import ./inputs { LotWeight, Paging, Reason }
 import ./jobs
 import ./lots { Lot }
 import ./parts { Part }
@@ -22,6 +22,7 @@ pub fn add_routes(edit router: http.Router<Bearer>) {
   router.read("GET /issues/:id", show_issue)
   router.change("POST /issues", sign_out)
   router.change("POST /issues/:id/cancel", cancel)
+  router.change("POST /issues/:id/move", move_to_job)
 }
 
 pub data Issue is Row {
@@ -203,4 +204,34 @@ fn cancel(worker: Worker, edit tx: Tx, id: Int) -> IssueView {
     where id = {id}
     """)
   Issue { ..issue, stage: :canceled, canceled_by: worker.id }.view()
+}
+
+data NewMove is Json { job_id: Int, reason: Reason }
+
+// The issue keeps its allowance, and so its standing. With the new job's, a move could clear a
+// shortfall that only the manager may settle, or put a new allowance on an old record.
+fn move_to_job(staff: Staff, edit tx: Tx, id: Int, new: NewMove) -> IssueView {
+  worker = staff.worker
+  issue = find(edit tx, worker, id)
+  if issue.stage is :canceled {
+    fail error.conflict("It has been canceled.", code: "canceled")
+  }
+
+  job = jobs.named_by(edit tx, new.job_id)
+  if job.id.value == issue.job_id {
+    fail error.conflict("It's on that job already.", code: "same_job")
+  }
+
+  // If two moves arrive together, the second waits at this update, and is then run again.
+  number = issue.moves.value.size + 1
+  tx.must_change("""
+    update {access.issues_of(worker)} set job_id = {job.id}, move_count = {number} where id = {id}
+    """)
+  tx.execute("""
+    insert into {access.moves_to_add(staff)}
+      (issue_id, goldsmith_id, number, from_job_id, to_job_id, reason, moved_by)
+    values
+      ({id}, {issue.goldsmith_id}, {number}, {issue.job_id}, {job.id}, {new.reason}, {worker.id})
+    """)
+  find(edit tx, worker, id).view()
 }

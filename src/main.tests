@@ -8,7 +8,7 @@ import server/scenarios { Reply }
 import server/test_db
 import ./workshop {
   Metal, Shop, ask_for, ask_for_lots, confirm, correct_to, declare, declare_lots, gold_14k,
-  gold_18k, hand_back, hand_out, hire, manager, settle, with_server, with_workshop,
+  gold_18k, hand_back, hand_out, hire, manager, move_to, settle, with_server, with_workshop,
 }
 
 with scenarios, Keys, keys.KeyChecks = workshop.test_keys()
@@ -32,6 +32,7 @@ fn set_up_goldsmith(name: Str) -> Customer {
   id = hand_out(shop, goldsmith, "10")
   _ = correct_to(keeper, hand_back(shop, goldsmith, id, "7").int_at("weighing.id"), "8")
   _ = settle(manager(), id, "1.5")
+  _ = move_to(keeper, id, workshop.chain)
   _ = goldsmith.post("/returns/{declare(goldsmith, id, "1").int_at("id")}/cancel", "")
   two_lots: Metal = [(gold_18k, "1"), (gold_14k, "2")]
   _ = declare_lots(goldsmith, id, two_lots)
@@ -51,12 +52,14 @@ fn set_up_goldsmith(name: Str) -> Customer {
       "/returns/:id/confirm",
       "/weighings/:id/corrections",
       "/issues/:id/settlements",
+      "/issues/:id/move",
       "/reports/*",
       "/token-changes",
     ],
     never_changes: [
       ([goldsmith], "select * from weighing"),
       ([goldsmith], "select * from issue_part"),
+      ([goldsmith], "select * from issue_move"),
       ([goldsmith], "select * from issue where stage = 'confirmed'"),
       ([goldsmith, keeper], "select * from settlement"),
       ([goldsmith, keeper], "select * from alloy"),

@@ -3,8 +3,9 @@ import keys
 import sql
 import server/scenarios
 import ./workshop {
-  Shop, ask_for, chain, database_refuses, hand_out, manager, moves, ring, with_workshop,
-  write_directly,
+  Metal, Shop, ask_for, ask_for_lots, chain, confirm, confirm_lots, conflict, database_refuses,
+  gold_14k, gold_18k, hand_back, hand_out, manager, move_to, moves, reported, ring, settle,
+  with_workshop, write_directly,
 }
 
 with scenarios, Keys, keys.KeyChecks = workshop.test_keys()
@@ -19,6 +20,118 @@ fn with_three_jobs(scene: fn(Shop)) {
     expect manager().post("/jobs", `{"name":"brooch","allowed_loss_percent":2}`).int_at("id")
       == brooch
     scene(shop)
+  })
+}
+
+// How many goldsmiths the report has for this job.
+fn reported_for(job_id: Int) -> Int {
+  manager()
+    .get("/reports/losses?from=2027-03-01&to=2027-03-31&job_id={job_id}")
+    .int_at("goldsmiths.size")
+}
+
+// ## The ticket's cases
+
+test "a moved issue is listed and reported only under its new job" {
+  with_three_jobs(shop => {
+    id = hand_out(shop, shop.ann, "20")
+    expect hand_back(shop, shop.ann, id, "19.8").json_at("issue.moves") == "[]"
+
+    moved = move_to(shop.sam, id, chain)
+    expect moved.status() == 200 and moved.int_at("job_id") == chain
+    expect moves(id) == ["1 to 2 by 4"] and moved.text_at("moves.0.reason") == "wrong job"
+    expect shop.ann.get("/issues/{id}").body == moved.body
+
+    expect shop.sam.get("/issues?job_id={ring}").json_at("items") == "[]"
+      and reported_for(ring) == 0
+    expect shop.sam.get("/issues?job_id={chain}").json_at("items") == "[{moved.body}]"
+    expect reported("job_id={chain}") == [
+      "18k: issues 1, issued 15, returned 14.85, lost 0.15",
+      "total: issues 1, issued 15, returned 14.85, lost 0.15",
+    ]
+  })
+}
+
+test "all of an issue's parts move, and its metal is still withheld" {
+  with_three_jobs(shop => {
+    metal: Metal = [(gold_18k, "12"), (gold_14k, "4")]
+    id = ask_for_lots(shop.ann, metal).int_at("id")
+    _ = confirm_lots(shop.sam, "/issues/{id}", metal)
+    expect move_to(shop.sam, id, chain).status() == 200
+
+    expect reported() == reported("job_id={chain}")
+    expect reported() == [
+      "18k: issues 1, issued 9, outstanding 9",
+      "14k: issues 1, issued 2.34, outstanding 2.34",
+      "total: issues 1, issued 11.34, outstanding 11.34",
+    ]
+    expect conflict(ask_for(shop.ann, "1")) == "metal_withheld"
+  })
+}
+
+test "a moved issue joins the line that its new job already has" {
+  with_three_jobs(shop => {
+    for job_id in [ring, chain] {
+      _ = hand_back(shop, shop.ann, hand_out(shop, shop.ann, "20", job_id: job_id), "19.8")
+    }
+
+    expect move_to(manager(), 1, chain).status() == 200
+    expect reported() == [
+      "18k: issues 2, issued 30, returned 29.7, lost 0.3",
+      "total: issues 2, issued 30, returned 29.7, lost 0.3",
+    ]
+  })
+}
+
+test "a pending issue can be moved, and counts under its new job once it's confirmed" {
+  with_three_jobs(shop => {
+    id = ask_for(shop.ann, "20").int_at("id")
+    expect move_to(shop.sam, id, chain).text_at("stage") == "pending"
+    expect [ring, chain].map(job_id => reported_for(job_id)) == [0, 0]
+
+    expect confirm(shop.sam, "/issues/{id}", "20").int_at("issue.moves.size") == 1
+    expect reported("job_id={chain}")[0] == "18k: issues 1, issued 15, outstanding 15"
+  })
+}
+
+test "a settled issue that's moved there and back keeps both moves and its settlement" {
+  with_three_jobs(shop => {
+    id = hand_out(shop, shop.ann, "40")
+    _ = hand_back(shop, shop.ann, id, "30")
+    _ = settle(manager(), id, "7.5")
+    _ = move_to(shop.sam, id, chain)
+
+    expect move_to(manager(), id, ring).text_at("balance.standing") == "settled"
+    expect moves(id) == ["1 to 2 by 4", "2 to 1 by 1"]
+    expect manager().get("/settlements?issue_id={id}").int_at("items.size") == 1
+    expect reported("job_id={ring}")[0] == "18k: issues 1, issued 30, returned 22.5, lost 7.5"
+    expect reported_for(chain) == 0
+  })
+}
+
+test "a refused move leaves the issue where it was, with no move" {
+  with_three_jobs(shop => {
+    id = hand_out(shop, shop.ann, "20")
+    expect move_to(shop.ann, id, chain).status() == 403
+    expect conflict(move_to(shop.sam, id, ring)) == "same_job"
+    for (field, refusal) in [
+      ("job_id", move_to(shop.sam, id, 99)),
+      ("reason", move_to(shop.sam, id, chain, " ")),
+      ("reason", move_to(shop.sam, id, chain, "x".repeat(2001))),
+    ] {
+      expect refusal.status() == 400 and refusal.text_at("field") == field
+    }
+
+    expect shop.ann.get("/issues/{id}").int_at("job_id") == ring and moves(id).is_empty()
+
+    // These two come before any refusal of the job.
+    canceled = shop.bo.post("/issues/{ask_for(shop.bo, "20").int_at("id")}/cancel", "").int_at("id")
+    for job_id in [chain, ring, 99] {
+      expect move_to(shop.sam, 99, job_id).status() == 404
+      expect conflict(move_to(shop.sam, canceled, job_id)) == "canceled"
+    }
+
+    expect moves(canceled).is_empty()
   })
 }
 

@@ -152,6 +152,11 @@ pub fn settle(client: TestClient, issue_id: Int, missing_fine: Str) -> Reply {
   client.post("/issues/{issue_id}/settlements", body)
 }
 
+pub fn move_to(client: TestClient, issue_id: Int, job_id: Int, reason: Str = "wrong job") -> Reply {
+  body = json.object().put("job_id", job_id).text("reason", reason).finish()
+  client.post("/issues/{issue_id}/move", body)
+}
+
 // The standing of the issue in a change's reply.
 pub fn standing(reply: Reply) -> Text { reply.text_at("issue.balance.standing") }
 
