@@ -181,6 +181,16 @@ fn set_database_zone(zone: Str) {
   start([])
 }
 
+test "a move is timed in UTC, whatever the database's time zone" {
+  zone = each("Asia/Kathmandu", "America/Los_Angeles")
+  with_workshop(shop => {
+    set_database_zone(zone)
+    moved = workshop.move_to(shop.sam, hand_out(shop, shop.ann, "10"), chain)
+    expect moved.text_at("moves.0.moved_at").starts_with("2027-03-01T09:0")
+    expect moved.text_at("moves.0.moved_at").ends_with("Z")
+  })
+}
+
 test "midnight in UTC belongs to the day that it begins, whatever the database's time zone" {
   // These are 14 hours ahead, and 8 behind until the clocks change on March 14.
   zone = each("UTC", "Pacific/Kiritimati", "America/Los_Angeles")

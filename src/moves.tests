@@ -1,7 +1,7 @@
 // Moving an issue to another job.
 import keys
 import sql
-import server/scenarios
+import server/scenarios { move_clock }
 import ./workshop {
   Metal, Shop, ask_for, ask_for_lots, chain, confirm, confirm_lots, conflict, database_refuses,
   gold_14k, gold_18k, hand_back, hand_out, manager, move_to, moves, reported, ring, settle,
@@ -132,6 +132,72 @@ test "a refused move leaves the issue where it was, with no move" {
     }
 
     expect moves(canceled).is_empty()
+  })
+}
+
+// ## What a move leaves alone
+
+fn allow(job_id: Int, percent: Int) {
+  body = "\{\"name\":\"job {job_id}\",\"allowed_loss_percent\":{percent}}"
+  expect manager().put("/jobs/{job_id}", body).status() == 200
+}
+
+test "no move clears a shortfall, whether to a job that allows more or back to a new allowance" {
+  is_by_manager = each(false, true)
+  with_three_jobs(shop => {
+    mover = if is_by_manager { manager() } else { shop.sam }
+    allow(chain, 50)
+    id = hand_out(shop, shop.ann, "40")
+    balance = hand_back(shop, shop.ann, id, "30").json_at("issue.balance")
+    allow(ring, 50)
+
+    for job_id in [chain, ring] {
+      moved = move_to(mover, id, job_id)
+      expect moved.json_at("allowed_loss_percent") == "2.00" and moved.json_at("balance") == balance
+      expect conflict(ask_for(shop.ann, "1")) == "metal_withheld"
+    }
+  })
+}
+
+test "an issue that's moved to a job which allows less is judged as it was signed" {
+  with_three_jobs(shop => {
+    allow(chain, 0)
+    allow(brooch, 0)
+    id = ask_for(shop.ann, "20").int_at("id")
+    expect move_to(shop.sam, id, chain).json_at("allowed_loss_percent") == "2.00"
+    _ = confirm(shop.sam, "/issues/{id}", "20")
+    _ = hand_back(shop, shop.ann, id, "19.8")
+    expect move_to(shop.sam, id, brooch).text_at("balance.standing") == "matched"
+  })
+}
+
+test "a move a year later keeps the issue's records, and the day on which it's reported" {
+  with_three_jobs(shop => {
+    id = hand_out(shop, shop.ann, "40")
+    _ = hand_back(shop, shop.ann, id, "30")
+    before = settle(manager(), id, "7.5")
+    lists = ["/returns", "/weighings", "/settlements"]
+    (records, lines) = (lists.map(path => manager().get(path).body), reported())
+
+    move_clock(366 * 24h)
+    moved = move_to(shop.sam, id, chain)
+    expect moved.text_at("moves.0.moved_at").starts_with("2028-03-01T09:")
+    for field in ["id", "goldsmith_id", "signed_lots", "signed_at", "stage", "balance"] {
+      expect moved.json_at(field) == before.json_at("issue.{field}")
+    }
+
+    expect lists.map(path => manager().get(path).body) == records
+    expect reported("job_id={chain}") == lines
+  })
+}
+
+test "a move's reason comes back as it was sent, even once the issue is canceled" {
+  with_three_jobs(shop => {
+    id = ask_for(shop.ann, "20").int_at("id")
+    reason = "a \"ring\",\n\\ not a 💍"
+    expect move_to(shop.sam, id, chain, "a\u{0}b").status() == 400
+    _ = move_to(shop.sam, id, chain, reason)
+    expect shop.ann.post("/issues/{id}/cancel", "").text_at("moves.0.reason") == reason
   })
 }
 

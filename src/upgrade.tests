@@ -9,7 +9,8 @@ import ./database
 import ./gold { Weight }
 import ./main
 import ./workshop {
-  by_alloy, confirm, correct_to, hire, manager, outcome, reported, token_changes, with_token,
+  by_alloy, confirm, correct_to, hire, manager, move_to, moves, outcome, reported, token_changes,
+  with_token,
 }
 
 with scenarios, Keys, keys.KeyChecks = workshop.test_keys()
@@ -215,5 +216,15 @@ test "an old issue that came back as another alloy has the figures that it had" 
       "18k: issues 1, issued 30, returned 17.55, outstanding 12.45",
       "total: issues 1, issued 30, returned 17.55, outstanding 12.45",
     ]
+  })
+}
+
+test "an old issue opens with no moves, and can be moved" {
+  new_job: List<Sql> = ["insert into job (name, allowed_loss_percent) values ('chain', 2)"]
+  with_old_database(before_lots, new_job + settled_shortfall(1), () => {
+    expect manager().get("/issues/1").json_at("moves") == "[]"
+    expect move_to(manager(), 1, 2).text_at("balance.standing") == "settled"
+    expect moves(1) == ["1 to 2 by 1"]
+    expect reported("job_id=2")[0] == "18k: issues 1, issued 30, returned 22.5, lost 7.5"
   })
 }
