@@ -97,6 +97,18 @@ test "whatever fails, a return that's confirmed again counts once" {
   })
 }
 
+test "whatever fails, a move that's sent again is made once" {
+  set_time_limit(5m)
+  with_workshop(shop => {
+    id = hand_out(shop, shop.ann, "10")
+    sam = shop.sam.with_header("idempotency-key", "k")
+    _ = simulate(() => move_to(sam, id, workshop.chain))
+
+    expect move_to(sam, id, workshop.chain).body == shop.ann.get("/issues/{id}").body
+    expect workshop.moves(id) == ["1 to 2 by 4"]
+  })
+}
+
 test "whatever fails, a token is changed exactly if there's an entry for it" {
   set_time_limit(5m)
   method = each("POST", "DELETE")

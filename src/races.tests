@@ -6,8 +6,8 @@ import server/db
 import server/scenarios { Reply, wait }
 import server/test_db
 import ./workshop {
-  Shop, ask_for, conflict, confirm, correct_to, declare, hand_back, hand_out, hire, manager, settle,
-  standing, token_changes, with_server, with_token, with_workshop,
+  Shop, ask_for, chain, conflict, confirm, correct_to, declare, hand_back, hand_out, hire, manager,
+  move_to, moves, reported, settle, standing, token_changes, with_server, with_token, with_workshop,
 }
 
 with scenarios, Keys, keys.KeyChecks = workshop.test_keys()
@@ -284,6 +284,71 @@ test "no metal leaves on an issue whose cancellation has been answered" {
     expect canceled.status() == 200 and conflict(confirmed) == "canceled"
     expect shop.sam.get("/issues/1").text_at("stage") == "canceled"
     expect shop.sam.get("/weighings").int_at("items.size") == 0
+  })
+}
+
+// ## A move, against another change to its issue
+
+test "two moves that arrive together follow one another, unless they're to the same job" {
+  other_job = each(3, chain)
+  with_workshop(shop => {
+    _ = manager().post("/jobs", `{"name":"brooch","allowed_loss_percent":2}`)
+    id = hand_out(shop, shop.ann, "20")
+    (by_sam, by_manager) =
+      together(() => move_to(shop.sam, id, chain), () => move_to(manager(), id, other_job))
+
+    job_id = shop.ann.get("/issues/{id}").int_at("job_id")
+    if other_job == chain {
+      (taken, refused) = if by_sam.status() == 200 {
+        (by_sam, by_manager)
+      } else {
+        (by_manager, by_sam)
+      }
+
+      expect conflict(refused) == "same_job" and job_id == chain
+      expect moves(id) == ["1 to 2 by {taken.int_at("moves.0.moved_by")}"]
+      return
+    }
+
+    expect by_sam.status() == 200 and by_manager.status() == 200
+    expect (job_id, moves(id)) == (3, ["1 to 2 by 4", "2 to 3 by 1"])
+      or (job_id, moves(id)) == (2, ["1 to 3 by 1", "3 to 2 by 4"])
+  })
+}
+
+test "a weighing that a move overtakes counts under the new job" {
+  is_return = each(false, true)
+  with_workshop(shop => {
+    if is_return {
+      _ = declare(shop.ann, hand_out(shop, shop.ann, "10"), "10")
+    } else {
+      _ = ask_for(shop.ann, "10")
+    }
+
+    (confirmed, moved) = overtake(
+      "lock table weighing in share mode",
+      () => confirm(shop.sam, if is_return { "/returns/1" } else { "/issues/1" }, "10"),
+      () => move_to(manager(), 1, chain),
+    )
+
+    expect moved.status() == 200 and confirmed.int_at("issue.job_id") == chain
+    rest = if is_return { "returned" } else { "outstanding" }
+    expect reported("job_id={chain}")[0] == "18k: issues 1, issued 7.5, {rest} 7.5"
+  })
+}
+
+test "a move that arrives together with a cancellation comes before it or is refused" {
+  with_workshop(shop => {
+    _ = ask_for(shop.ann, "10")
+    (moved, canceled) =
+      together(() => move_to(shop.sam, 1, chain), () => shop.ann.post("/issues/1/cancel", ""))
+
+    expect canceled.body == shop.ann.get("/issues/1").body
+    if moved.status() == 200 {
+      expect moves(1) == ["1 to 2 by 4"]
+    } else {
+      expect conflict(moved) == "canceled" and moves(1).is_empty()
+    }
   })
 }
 

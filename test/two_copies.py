@@ -150,6 +150,27 @@ def race_most_lots(keeper):
     assert [weighing["lot"] for weighing in weighings] == list(range(10, 0, -1)) * 2, weighings
 
 
+def race_moves(name, keeper):
+    """One issue is moved to several jobs at once. Each move starts where the last one ended."""
+    metal = {"alloy_id": 1, "grams": 20}
+    issue = created(hire(name, "goldsmith"), "/issues", {"job_id": 1, **metal})["id"]
+    balance = created(keeper, f"/issues/{issue}/confirm", metal)["issue"]["balance"]
+    details = {"name": name, "allowed_loss_percent": 2}
+    jobs = [created(MANAGER, "/jobs", details)["id"] for _ in range(AT_ONCE)]
+
+    def move(n):
+        body = {"job_id": jobs[n], "reason": "\U0001F48D" * 2000}  # the longest reason
+        return call(keeper, f"/issues/{issue}/move", body, copy=n)[0]
+
+    with ThreadPoolExecutor(AT_ONCE) as pool:
+        assert list(pool.map(move, range(AT_ONCE))) == [200] * AT_ONCE
+    moved = call(keeper, f"/issues/{issue}")[1]
+    starts = [move["from_job_id"] for move in moved["moves"]]
+    ends = [move["to_job_id"] for move in moved["moves"]]
+    assert starts + [moved["job_id"]] == [1] + ends and sorted(ends) == jobs, (starts, ends)
+    assert moved["balance"] == balance, moved["balance"]
+
+
 def check():
     created(MANAGER, "/alloys", {"name": "22k", "share": 0.9167})
     created(MANAGER, "/jobs", {"name": "ring", "allowed_loss_percent": 1})
@@ -169,6 +190,7 @@ def check():
 
     for n in range(ROUNDS):
         race_new_tokens(f"keeper {n}")
+        race_moves(f"mover {n}", keeper)
 
     # The largest body that any route takes, and one over the server's limit.
     largest = {"alloy_id": 1, "grams": 1_000_000, "reason": "\U0001F48D" * 2000}
