@@ -4,8 +4,8 @@ import json { Json }
 import keys
 import server/scenarios { Reply, TestClient, move_clock }
 import ./workshop {
-  Shop, ask_for_lots, conflict, confirm, confirm_lots, correct_to, declare_lots, manager, settle,
-  with_workshop,
+  Shop, ask_for_lots, conflict, confirm, confirm_lots, correct_to, declare_lots, manager, move_to,
+  settle, with_workshop,
 }
 
 with scenarios, Keys, keys.KeyChecks = workshop.test_keys()
@@ -63,6 +63,8 @@ type Action =
   | correct(Back, Metal)
   | void(Back)
   | settle(Back)
+  | move_issue(Back, Job)
+  | move_request(Smith, Job)
   | set_share(Alloy, Share)
   | set_allowance(Job, Percent)
   | next_day
@@ -87,6 +89,15 @@ data Issue {
   percent: Int,
   day_weighed: Int = 0,
   since_settled: List<Int> = [],  // Each difference that it has had, from its latest settlement on.
+  earlier_jobs: List<Job> = [],
+}
+
+// It keeps its percent, and all else but its job.
+fn Issue.move(edit self, shop: Shop, job: Job) {
+  if is_accepted(move_to(shop.sam, @id, job.id), 200, [("same_job", job == @job)]) {
+    @earlier_jobs.push(@job)
+    @job = job
+  }
 }
 
 data Return {
@@ -321,6 +332,11 @@ fn Model.act(edit self, shop: Shop, action: Action) {
         @issues[at].since_settled = [missing]
       }
     }
+    :move_issue(back, job) => @issues[position(@issues.size, back) else return].move(shop, job)
+    :move_request(smith, job) => {
+      at = @requests.find_where(request => request.smith == smith) else return
+      @requests[at].move(shop, job)
+    }
     :set_share(alloy, share) => {
       body = "\{\"name\":\"{alloy.title}\",\"share\":{decimal(share.ten_thousandths, 4)}}"
       is_in_use = @ever_weighed.has(alloy) and share != @shares[alloy]
@@ -350,6 +366,14 @@ fn Model.expect_same_issues(self) {
     expect listed.json_at("items.{at}.allowed_loss_percent") == "{issue.percent}.00"
     expect listed.json_at("items.{at}.balance.missing_fine") == decimal(@missing(issue), 7)
     expect listed.text_at("items.{at}.balance.standing") == @standing(issue)
+    jobs = issue.earlier_jobs + [issue.job]
+    expect listed.int_at("items.{at}.job_id") == issue.job.id
+    expect listed.int_at("items.{at}.moves.size") == issue.earlier_jobs.size
+    for step in 0..issue.earlier_jobs.size {
+      expect listed.int_at("items.{at}.moves.{step}.from_job_id") == jobs[step].id
+      expect listed.int_at("items.{at}.moves.{step}.to_job_id") == jobs[step + 1].id
+    }
+
     by_alloy = @parts(issue).map(part => PartView {
       alloy_id: part.alloy.id,
       issued_fine: Fine.units(part.issued),
@@ -618,5 +642,26 @@ test "the server agrees with the model when terms change and records are cancele
     :void(2),
     :void(3),
     :set_share(:poor, :k14),  // No weighing of it counts now, but they're still on record.
+  ])
+}
+
+test "the server agrees with the model when issues move between jobs with different allowances" {
+  compare([
+    :move_request(:bo, :chain),  // He has signed for that job,
+    :move_request(:bo, :ring),   // and keeps its 0%.
+    :give_back(0, rich(:just_enough)),
+    :next_day,
+    :confirm_issue(:bo, poor(:whole)),
+    :give_back(0, poor(:just_enough)),
+    :move_issue(1, :chain),
+    :take_out_lots(:ann, :chain, [rich(:whole), solder(:scraps)]),
+    :next_day,
+    :set_allowance(:ring, 3),
+    :move_issue(0, :ring),
+    :give_back(0, rich(:whole)),
+    :settle(0),
+    :move_issue(2, :ring),
+    :move_issue(1, :chain),
+    :correct(0, poor(:whole)),
   ])
 }
