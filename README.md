@@ -25,10 +25,15 @@ first confirms or cancels the issue's pending returns. The manager then names th
 the loss stays in the report. A settlement shrinks as returns and corrections narrow the difference,
 and never grows again. NOTES.md has the finer rules.
 
+The storekeeper or the manager can move an issue that was signed under the wrong job, unless it's
+canceled. The list and the report then have it only under the new job, on the same day as before.
+It keeps the allowance that it was signed with, so a move never releases or withholds metal.
+
 ## Running it
 It needs Postgres 14 or later and an empty database, where it makes its own tables. It listens on
 127.0.0.1:8080, unless you set HOST and PORT. Several copies can share the database.
-To upgrade, stop every copy of the older build first. It won't start on that database again.
+To upgrade, stop every copy of the older build first. One from before lots won't start on that
+database again. A later one will, but shows no moves.
 
     stet build
     export DATABASE_URL=postgres://localhost/gold
@@ -65,6 +70,7 @@ On a new database, this goes from an empty workshop to its first report:
 | `POST /issues/:id/returns` | anyone | `kind`: finished, filings or unused, `lots` |
 | `POST /issues/:id/confirm`, `/returns/:id/confirm` | storekeeper | `lots`: a reading for each lot, in order |
 | `POST /issues/:id/cancel`, `/returns/:id/cancel` | anyone | Only while it's pending |
+| `POST /issues/:id/move` | storekeeper, manager | `job_id`, `reason` |
 | `POST /weighings/:id/corrections` | storekeeper, manager | `alloy_id`, `grams`, `reason` |
 | `POST /issues/:id/settlements` | manager | `missing_fine`, which is negative for a surplus, `reason` |
 | `GET /reports/losses` | manager | `from` and `to`, both included, and optionally `job_id`, `alloy_id`, `rank`: lost or missing |
@@ -81,6 +87,10 @@ On a new database, this goes from an empty workshop to its first report:
 - An issue shows its `signed_lots`, a return its `declared_lots`, and a confirmation or a correction
   its `weighings`, each with its `lot`, from 1. Only if there's just one do they also show
   `signed_alloy_id` and `signed_grams`, `declared_alloy_id` and `declared_grams`, or `weighing`.
+- An issue shows its `moves`, oldest first, each with `from_job_id`, `to_job_id`, `reason`,
+  `moved_by` and `moved_at`. A move to the job that it's on gets 409 `same_job`. Moves have no cap,
+  but a reply has to fit in a request's 256 MB. One with 100,000 short moves, or 4,000 with the
+  longest reasons, takes under a second, and one with 10,000 of those fails.
 - Grams have up to 3 decimal places, a share 4 and a percentage 2. A number that would have to be
   rounded is refused. Fine weights are grams with 7 places. Enter a piece's metal without its stones.
 - A list has `items`, up to 100 or `limit`, and a `next` to pass as `after` if there are more.
@@ -130,12 +140,14 @@ surplus, and none of those three is negative. Otherwise the report fails with a 
 That doesn't bind someone who changes the schema or turns its triggers off.
 - No issue is confirmed while another of that goldsmith's is outstanding or in surplus.
 - A weight is confirmed only in a storekeeper's name, and never in that of the metal's goldsmith.
-  A correction names a storekeeper or a manager, and a settlement names a manager. Each has a
-  reason, though only the server refuses a blank one.
+  A correction or a move names a storekeeper or a manager, and a settlement names a manager. Each
+  has a reason, though only the server refuses a blank one.
 - No token is made or revoked without an entry that says so, and names the person and a manager.
-- No person, issue, return, lot, weighing, settlement or token's entry is renumbered or deleted,
-  even by truncating its table. No lot, weighing, settlement or entry is updated. No share that has
-  been used is changed, and nor is an issue's allowance or a person's role.
+- No person, issue, return, lot, weighing, settlement, move or token's entry is renumbered or
+  deleted, even by truncating its table. No lot, weighing, settlement, move or entry is updated. No
+  share that has been used is changed, and nor is an issue's allowance or a person's role.
+- An issue has one job, which changes only with a move that names the old job and the new. Each move
+  starts where the one before it ended, and a canceled issue doesn't move.
 - An issue or a return keeps the lots that it began with. Each has one first weighing if it's
   confirmed, and otherwise none has. A correction keeps its lot.
 - An issue has a part for each alloy that its lots have after corrections, with the fine weight
@@ -157,6 +169,8 @@ That doesn't bind someone who changes the schema or turns its triggers off.
   issue takes its job's allowance, and that a pending return holds up a settlement. Generated days
   in the workshop are compared with a plain model (src/model.tests), and a period's ends are tried
   at midnight itself, on databases in three time zones.
+- That a move leaves an issue's balance, its records and its day as they were, and that a refused
+  one leaves nothing (src/moves.tests).
 - That the report answers for 100,000 issues, of three alloys each (test/large_report.py) or ten
   (slow/largest_report.sh, which the gate doesn't run).
 - That requests which arrive together end as if one came first (src/races.tests). A lock forces one
