@@ -113,28 +113,38 @@ On a new database, this goes from an empty workshop to its first report:
 ## What's proved, checked and tested
 **Proved,** for every weight, share and allowance:
 - A fine weight is exactly the weight times the share, so weighing metal in lots changes no total.
-- Given its totals, an issue is matched exactly when they differ by no more than the allowance, and
-  otherwise settled exactly when its settlement covers the difference. Someone who hands back
-  everything is matched, and someone who had some gold and hands back none isn't.
-- Counting a weighing moves one total, by exactly its fine weight less the one that it replaces.
-- After a weighing, a settlement covers exactly what it covered before and is still unaccounted for.
-  No balance has a settlement that covers more than its difference, or the other side.
-- A balance takes a settlement only if it's open and the amount is exact, and its totals don't move.
-- Given what went out and came back as each alloy, an issue's difference is divided exactly, by the
-  rule above and its ties. No alloy is charged with more than its shortage, and none shows a loss
-  while another shows a surplus.
-- Given the lines that its query finds, the report lists each of their goldsmiths once and nobody
-  else, in order of loss, then of what's outstanding, then of id. With `rank=missing`, loss plus
-  what's outstanding comes before those three. In either order, each has exactly their own lines,
-  and weights that are the sums of those. So no loss that was found is dropped or counted twice.
-- In each goldsmith's totals, issued less returned is lost plus outstanding less surplus.
+- An issue is `matched` exactly when the fine weights issued and returned differ by no more than its
+  allowance. Otherwise it's `settled` exactly when its settlement covers the difference. Someone who
+  hands back everything is matched, and someone who had some gold and hands back none isn't.
+- A weighing adds exactly its fine weight to the total issued or the total returned, and leaves the
+  other alone. A correction also takes off the fine weight that it replaces.
+- Only an issue that's `outstanding` or in `surplus` can be settled, and only for its exact
+  difference. Settling changes neither total.
+- A settlement never covers more than the issue's difference. After a weighing, it covers just what
+  it covered before and is still unaccounted for. So one for a shortfall never covers a surplus, or
+  the other way round.
+- An issue's parts by alloy add up exactly to its difference. A shortfall goes to the greatest
+  shortage first, and a surplus to the alloy with the most issued. No alloy is charged with more than
+  its shortage, and none shows a loss while another shows a surplus. That ties go to the alloy which
+  was added first is only tested.
+- The report lists each goldsmith who has a line, once, and nobody else. Each has exactly their own
+  lines, and weights that are the sums of those. So no loss that was found is dropped or counted
+  twice.
+- Goldsmiths are ranked by loss, then by what's outstanding, then by id. With `rank=missing`, loss
+  plus what's outstanding comes before those three.
+- In each goldsmith's totals, issued less returned is lost plus outstanding less surplus. That rests
+  on the check of each line, below.
 
-The proofs stop at the database and at JSON. They don't say what a statement finds or saves, or that
-a route which writes passes these functions the right values. The report's proofs also assume that
-its sums don't overflow, which would take 900,000 tonnes and fail the request.
+These proofs are about calculations on the figures that they're given. They don't cover reading a
+request, finding the right figures in the database, or saving and sending the answer. So which
+allowance an issue has, each alloy's totals and the report's lines aren't proved. Nor are
+withholding metal, who may confirm a weight, keeping records or moving an issue. Those are checked
+or tested, as below. The report's proofs also assume that its sums don't overflow, which would take
+900,000 tonnes and fail the request.
 
 **Checked on every report:** in each line, issued less returned is lost plus outstanding less
-surplus, and none of those three is negative. Otherwise the report fails with a 500.
+surplus, and none of those three is negative. Otherwise the report fails with a 500. This shows that
+a line agrees with itself, and doesn't compare it with the weighings.
 
 **Checked by the database on every commit,** whichever route or program writes (src/database.stet).
 That doesn't bind someone who changes the schema or turns its triggers off.
