@@ -129,8 +129,8 @@ pub fn ask_for_lots(goldsmith: TestClient, metal: Metal, job_id: Int = ring) -> 
   goldsmith.post("/issues", "\{\"job_id\":{job_id},{lots_json(metal)}}")
 }
 
-pub fn declare_lots(client: TestClient, issue_id: Int, metal: Metal) -> Reply {
-  client.post("/issues/{issue_id}/returns", "\{\"kind\":\"finished\",{lots_json(metal)}}")
+pub fn declare_lots(client: TestClient, issue_id: Int, metal: Metal, kind: Str = "finished") -> Reply {
+  client.post("/issues/{issue_id}/returns", "\{\"kind\":\"{kind}\",{lots_json(metal)}}")
 }
 
 pub fn confirm_lots(client: TestClient, path: Str, metal: Metal) -> Reply {
@@ -163,6 +163,14 @@ pub fn standing(reply: Reply) -> Text { reply.text_at("issue.balance.standing") 
 // That issue's standing and its missing_fine, as in "settled 1.5000000".
 pub fn outcome(reply: Reply) -> Text {
   "{standing(reply)} {reply.json_at("issue.balance.missing_fine")}"
+}
+
+// How an issue stands now, as in "matched: 0.15 missing, 0.3 allowed".
+pub fn verdict(issue_id: Int) -> Text {
+  issue = manager().get("/issues/{issue_id}")
+  missing = fine_at(issue, "balance.missing_fine")
+  allowed = fine_at(issue, "balance.allowance_fine")
+  "{issue.text_at("balance.standing")}: {missing} missing, {allowed} allowed"
 }
 
 // An issue's by_alloy, each entry as in "alloy 1: 0.15 of 9" for what's missing and what was

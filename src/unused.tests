@@ -1,0 +1,70 @@
+// The allowance is on the metal that's worked, so unused stock earns none.
+import keys
+import server/scenarios
+import ./workshop {
+  Metal, ask_for, ask_for_lots, confirm, confirm_lots, conflict, correct_to, declare, declare_lots,
+  gold_14k, gold_18k, hand_back, hand_out, manager, reported, settle, standing, verdict,
+  with_workshop,
+}
+
+with scenarios, Keys, keys.KeyChecks = workshop.test_keys()
+
+test "extra metal that comes back unused doesn't hide a shortfall" {
+  with_workshop(shop => {
+    id = hand_out(shop, shop.bo, "1000")
+    _ = hand_back(shop, shop.bo, id, "970", kind: "unused")
+    _ = hand_back(shop, shop.bo, id, "10")
+
+    expect verdict(id) == "outstanding: 15 missing, 0.45 allowed"
+    expect conflict(ask_for(shop.bo, "1")) == "metal_withheld"
+    expect reported()[0] == "18k: issues 1, issued 750, returned 735, outstanding 15"
+    expect standing(settle(manager(), id, "15")) == "settled"
+  })
+}
+
+test "the allowance follows the unused stock that's confirmed, after corrections" {
+  with_workshop(shop => {
+    id = hand_out(shop, shop.bo, "50")
+    path = "/returns/{declare(shop.bo, id, "40", kind: "unused").int_at("id")}"
+    expect verdict(id) == "outstanding: 37.5 missing, 0.75 allowed"
+    unused = confirm(shop.sam, path, "40").int_at("weighing.id")
+    expect verdict(id) == "outstanding: 7.5 missing, 0.15 allowed"
+
+    finished = hand_back(shop, shop.bo, id, "9.8").int_at("weighing.id")
+    expect verdict(id) == "matched: 0.15 missing, 0.15 allowed"
+    _ = correct_to(shop.sam, finished, "9.799")
+    expect verdict(id) == "outstanding: 0.15075 missing, 0.15 allowed"
+
+    corrected = correct_to(shop.sam, unused, "40.1").int_at("weighing.id")
+    expect verdict(id) == "matched: 0.07575 missing, 0.1485 allowed"
+    _ = correct_to(shop.sam, corrected, "0")
+    expect verdict(id) == "outstanding: 30.15075 missing, 0.75 allowed"
+    _ = hand_back(shop, shop.bo, id, "40", kind: "filings")
+    expect verdict(id) == "matched: 0.15075 missing, 0.75 allowed"
+  })
+}
+
+test "an issue that comes back only as unused stock has to come back exactly" {
+  (grams, expected) = each(
+    ("20", "matched: 0 missing, 0 allowed"),
+    ("19.999", "outstanding: 0.00075 missing, 0.000015 allowed"),
+    ("20.001", "surplus: -0.00075 missing, 0 allowed"),
+  )
+  with_workshop(shop => {
+    id = hand_out(shop, shop.bo, "20")
+    _ = hand_back(shop, shop.bo, id, grams, kind: "unused")
+    expect verdict(id) == expected
+  })
+}
+
+test "unused stock of every alloy comes off the weight worked" {
+  with_workshop(shop => {
+    issued: Metal = [(gold_18k, "12"), (gold_14k, "4")]
+    id = ask_for_lots(shop.bo, issued).int_at("id")
+    _ = confirm_lots(shop.sam, "/issues/{id}", issued)
+    unused: Metal = [(gold_18k, "2"), (gold_14k, "1")]
+    path = "/returns/{declare_lots(shop.bo, id, unused, "unused").int_at("id")}"
+    _ = confirm_lots(shop.sam, path, unused)
+    expect verdict(id) == "outstanding: 9.255 missing, 0.1851 allowed"
+  })
+}
