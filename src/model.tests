@@ -33,6 +33,7 @@ table Job | id: Int {
   chain   | 2
 }
 
+type Kind = finished | filings | unused
 type Percent = Int where 0 <= it <= 3
 
 // These lie on both sides of 2% of the first.
@@ -57,7 +58,8 @@ type Action =
   | cancel_issue(Smith)
   | give_back(Back, Metal)
   | give_back_lots(Back, Lots)
-  | declare_only(Back)
+  | give_back_as(Kind, Back, Lots)
+  | declare_only(Back, Kind)
   | confirm_return(Back, Metal)
   | cancel_return(Back)
   | correct(Back, Metal)
@@ -103,6 +105,7 @@ fn Issue.move(edit self, shop: Shop, job: Job) {
 data Return {
   id: Int,
   issue_id: Int,
+  kind: Kind,
   lot_count: Int,
   is_confirmed: Bool = false,
   is_canceled: Bool = false,
@@ -116,7 +119,7 @@ fn Return.refusals(self) -> List<(Text, Bool)> {
 
 // Only the latest weighing of each lot of metal. Fine weights are in ten-millionths of a gram.
 data Weighing { id: Int, place: Place, alloy: Alloy, fine: Int }
-data Place { issue_id: Int, is_return: Bool, lot: Int }
+data Place { issue_id: Int, returned_as: Kind?, lot: Int }
 
 data Model {
   today: Int = 1,
@@ -131,7 +134,9 @@ data Model {
 }
 
 fn Model.weighed(self, issue: Issue, is_return: Bool) -> List<Weighing> {
-  @weighings.filter(each => each.place.issue_id == issue.id and each.place.is_return == is_return)
+  @weighings.filter(each => {
+    each.place.issue_id == issue.id and (each.place.returned_as is not none) == is_return
+  })
 }
 
 fn Model.total(self, issue: Issue, is_return: Bool) -> Int {
@@ -139,6 +144,11 @@ fn Model.total(self, issue: Issue, is_return: Bool) -> Int {
 }
 
 fn Model.missing(self, issue: Issue) -> Int { @total(issue, false) - @total(issue, true) }
+
+fn Model.worked(self, issue: Issue) -> Int {
+  unused = @weighed(issue, true).filter(each => each.place.returned_as == :unused)
+  max(@total(issue, false) - unused.sum(each => each.fine), 0)
+}
 
 fn Model.total_in(self, issue: Issue, is_return: Bool, alloy: Alloy) -> Int {
   @weighed(issue, is_return).filter(each => each.alloy == alloy).sum(each => each.fine)
@@ -171,7 +181,7 @@ fn Model.parts(self, issue: Issue) -> List<Part> {
 
 fn Model.standing(self, issue: Issue) -> Str {
   missing = @missing(issue)
-  if missing.abs() * 100 <= @total(issue, false) * issue.percent { return "matched" }
+  if missing.abs() * 100 <= @worked(issue) * issue.percent { return "matched" }
   is_smallest_yet =
     issue.since_settled.all(past => past.sign() == missing.sign() and missing.abs() <= past.abs())
   if not issue.since_settled.is_empty() and is_smallest_yet { return "settled" }
@@ -220,9 +230,9 @@ fn Model.note_difference(edit self, issue_id: Int) {
   if not @issues[at].since_settled.is_empty() { @issues[at].since_settled.push(missing) }
 }
 
-fn Model.weigh_lots(edit self, reply: Reply, issue_id: Int, is_return: Bool, lots: [Metal]) {
+fn Model.weigh_lots(edit self, reply: Reply, issue_id: Int, returned_as: Kind?, lots: [Metal]) {
   for at, metal in lots {
-    place = Place { issue_id, is_return, lot: at + 1 }
+    place = Place { issue_id, returned_as, lot: at + 1 }
     @weigh(reply, "weighings.{at}", place, metal.alloy, metal.amount.milligrams)
   }
 
@@ -267,14 +277,14 @@ fn Model.confirm_issue(edit self, shop: Shop, smith: Smith, lots: [Metal]) {
     ("metal_withheld", not @is_clear(smith)),
   ]) {
     @issues.push(Issue { ..@requests.remove(at), day_weighed: @today })
-    @weigh_lots(reply, id, false, lots)
+    @weigh_lots(reply, id, none, lots)
   }
 }
 
-fn Model.declare(edit self, shop: Shop, back: Back, lot_count: Int) {
+fn Model.declare(edit self, shop: Shop, back: Back, kind: Kind, lot_count: Int) {
   issue = @issues[position(@issues.size, back) else return]
-  id = declare_lots(client(shop, issue.smith), issue.id, some_lots(lot_count)).int_at("id")
-  @returns.push(Return { id, issue_id: issue.id, lot_count })
+  reply = declare_lots(client(shop, issue.smith), issue.id, some_lots(lot_count), kind.name)
+  @returns.push(Return { id: reply.int_at("id"), issue_id: issue.id, kind, lot_count })
 }
 
 fn Model.confirm_return(edit self, shop: Shop, back: Back, lots: [Metal]) {
@@ -283,7 +293,7 @@ fn Model.confirm_return(edit self, shop: Shop, back: Back, lots: [Metal]) {
   refusals = @returns[at].refusals() + [("lots_differ", lots.size != @returns[at].lot_count)]
   if is_accepted(reply, 201, refusals) {
     @returns[at].is_confirmed = true
-    @weigh_lots(reply, @returns[at].issue_id, true, lots)
+    @weigh_lots(reply, @returns[at].issue_id, @returns[at].kind, lots)
   }
 }
 
@@ -308,11 +318,12 @@ fn Model.act(edit self, shop: Shop, action: Action) {
       _ = is_accepted(reply, 200, [("already_confirmed", at is none)])
     }
     :give_back(back, metal) => @act(shop, :give_back_lots(back, [metal]))
-    :give_back_lots(back, lots) => {
-      @declare(shop, back, lots.size)
+    :give_back_lots(back, lots) => @act(shop, :give_back_as(:finished, back, lots))
+    :give_back_as(kind, back, lots) => {
+      @declare(shop, back, kind, lots.size)
       @confirm_return(shop, 0, lots)
     }
-    :declare_only(back) => @declare(shop, back, 1)
+    :declare_only(back, kind) => @declare(shop, back, kind, 1)
     :confirm_return(back, metal) => @confirm_return(shop, back, [metal])
     :cancel_return(back) => {
       edit declared = @returns[position(@returns.size, back) else return]
@@ -365,6 +376,8 @@ fn Model.expect_same_issues(self) {
   for at, issue in @issues.sorted_by(issue => -issue.id) {
     expect listed.json_at("items.{at}.allowed_loss_percent") == "{issue.percent}.00"
     expect listed.json_at("items.{at}.balance.missing_fine") == decimal(@missing(issue), 7)
+    allowance = @worked(issue) * issue.percent / 100
+    expect listed.json_at("items.{at}.balance.allowance_fine") == decimal(allowance, 7)
     expect listed.text_at("items.{at}.balance.standing") == @standing(issue)
     jobs = issue.earlier_jobs + [issue.job]
     expect listed.int_at("items.{at}.job_id") == issue.job.id
@@ -544,12 +557,12 @@ fn poor(amount: Amount) -> Metal { Metal { alloy: :poor, amount } }
 fn solder(amount: Amount) -> Metal { Metal { alloy: :solder, amount } }
 
 // What can move an issue's difference, or settle it.
-type Turn = give_back(Lots) | correct(Back, Metal) | void(Back) | settle
+type Turn = give_back(Kind, Lots) | correct(Back, Metal) | void(Back) | settle
 type Turns = List<Turn> where it.size <= 12
 
 fn Turn.action(self) -> Action {
   match self {
-    :give_back(lots) => :give_back_lots(0, lots)
+    :give_back(kind, lots) => :give_back_as(kind, 0, lots)
     :correct(back, metal) => :correct(back, metal)
     :void(back) => :void(back)
     :settle => :settle(0)
@@ -572,6 +585,15 @@ test "the server agrees with the model about all that follows an issue of severa
 ) {
   set_time_limit(5m)
   start: List<Action> = [:cancel_issue(:bo), :take_out_lots(:bo, :ring, lots)]
+  compare(start + turns.map(turn => turn.action()))
+}
+
+test "the server agrees with the model about all that follows a return of unused stock" (
+  unused: Metal,
+  turns: Turns,
+) {
+  set_time_limit(5m)
+  start: List<Action> = [:give_back_as(:unused, 0, [unused, poor(:scraps)])]
   compare(start + turns.map(turn => turn.action()))
 }
 
@@ -627,7 +649,7 @@ test "the server agrees with the model when terms change and records are cancele
     :confirm_issue(:bo, poor(:whole)),
     :give_back(0, poor(:just_enough)),
     :cancel_issue(:bo),
-    :declare_only(1),
+    :declare_only(1, :unused),
     :settle(1),
     :settle(0),  // Ann's pending return doesn't hold up Bo's settlement.
     :cancel_return(0),

@@ -68,3 +68,33 @@ test "unused stock of every alloy comes off the weight worked" {
     expect verdict(id) == "outstanding: 9.255 missing, 0.1851 allowed"
   })
 }
+
+// ## Any amount of extra metal
+
+type Grams = Decimal(3)
+type Amount = Grams where 0.001 <= it <= 1000
+
+test "extra metal that comes back unused leaves an issue as it would be without it" (
+  needed: Amount,
+  finished: Amount,
+  extra: Amount,
+  is_extra_white: Bool,
+  is_extra_back_first: Bool,
+) {
+  set_time_limit(2m)
+  with_workshop(shop => {
+    plain = hand_out(shop, shop.ann, "{needed}")
+    _ = hand_back(shop, shop.ann, plain, "{finished}")
+
+    alloy_id = if is_extra_white { gold_14k } else { gold_18k }
+    metal: Metal = [(gold_18k, "{needed}"), (alloy_id, "{extra}")]
+    padded = ask_for_lots(shop.bo, metal).int_at("id")
+    _ = confirm_lots(shop.sam, "/issues/{padded}", metal)
+    if not is_extra_back_first { _ = hand_back(shop, shop.bo, padded, "{finished}") }
+    _ = hand_back(shop, shop.bo, padded, "{extra}", alloy_id, "unused")
+    if is_extra_back_first { _ = hand_back(shop, shop.bo, padded, "{finished}") }
+
+    expect verdict(padded) == verdict(plain)
+    expect ask_for(shop.bo, "1").status() == ask_for(shop.ann, "1").status()
+  })
+}
