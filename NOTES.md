@@ -36,6 +36,8 @@
 13. An issue counts under just one job, and a move never changes how much was issued or returned.
 14. Every move stays on record, and each starts from the job where the one before it ended, even if
     two arrive together.
+15. On a new issue, drawing extra metal and handing it back unused never raises how much may be
+    missing.
 
 ## Other rules that a user would notice
 - A person has one role, for good. The program can't tell that two accounts are one human, so the
@@ -48,8 +50,9 @@
   setting MANAGER_TOKEN.
 - Ids count everyone's records, so the gaps in a goldsmith's own tell them roughly how many the
   others have, though nothing of what's in them.
-- The allowance is set by job, as a percentage of the fine weight issued. It applies to each issue
-  by itself, covers stock that comes back unused too, and doesn't carry over.
+- The allowance is set by job, as a percentage of the fine weight worked. It applies to each issue
+  by itself, and doesn't carry over.
+- Unused stock comes off the weight worked by its fine weight, even in an alloy that wasn't issued.
 - A goldsmith picks their job, and so their allowance. Any job is open to anyone, for good, and the
   storekeeper's only check on the allowance is to cancel the issue.
 - An issue has one balance over all its lots. The allowance, the standing and settlements apply to

@@ -9,6 +9,15 @@ once its issue is confirmed. An issue is `matched` when the fine weight returned
 allowance of the fine weight issued. While it's `outstanding` or in `surplus`, that goldsmith gets
 no more.
 
+The allowance is the job's percentage of the fine weight worked. That's the fine weight issued less
+that of the issue's confirmed `unused` returns, after corrections, over all alloys, and never below
+0. `allowance_fine` shows it, rounded down, and it holds for a surplus too. An issue that was signed
+for under a build without this rule keeps, for good, an allowance on the whole weight issued.
+
+A scale can't tell unused stock from filings, so a return's `kind` is taken as declared. **The
+storekeeper must check it** before confirming. To put a wrong one right, cancel the return, or if
+it's confirmed, void its weighings by correcting each to 0 g. Then declare it again.
+
 An issue or a return has 1 to 10 lots, each a weight of one alloy, and the storekeeper gives a
 reading for each. The issue still has one balance, whose `by_alloy` divides the difference between
 the alloys that were issued. An alloy's shortage is its fine weight issued less its fine weight
@@ -32,8 +41,7 @@ It keeps the allowance that it was signed with, so a move never releases or with
 ## Running it
 It needs Postgres 14 or later and an empty database, where it makes its own tables. It listens on
 127.0.0.1:8080, unless you set HOST and PORT. Several copies can share the database.
-To upgrade, stop every copy of the older build first. One from before lots won't start on that
-database again. A later one will, but shows no moves.
+To upgrade, stop every copy of the older build first. It won't start on that database again.
 
     stet build
     export DATABASE_URL=postgres://localhost/gold

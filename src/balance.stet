@@ -13,6 +13,9 @@ pub type Balance {
   pub readonly issued_fine: FineWeight = 0,
   pub readonly returned_fine: FineWeight = 0,
   pub readonly settled_fine: Difference = 0,  // What the manager's latest settlement still covers.
+  // The part of returned_fine that's unused stock. An issue from a build that didn't count it has
+  // none, for good, and so keeps an allowance on the whole weight issued.
+  pub readonly unused_fine: FineWeight? = 0,
 }
   // A settlement never covers gold that's accounted for, so none is left over to excuse a later
   // loss.
@@ -28,12 +31,18 @@ pub Standing is Row
 
 pub fn Balance.missing(self) -> Difference { @issued_fine - @returned_fine }
 
-pub fn Balance.allowance(self) -> FineWeight { gold.allowance(@issued_fine, @allowed_loss_percent) }
+fn Balance.worked(self) -> FineWeight {
+  unused = @unused_fine else return @issued_fine
+  max(@issued_fine - unused, 0)
+}
+
+pub fn Balance.allowance(self) -> FineWeight { gold.allowance(@worked(), @allowed_loss_percent) }
 
 // The rule in exact arithmetic, with no division.
 spec fn is_within_allowance(balance: Balance) -> Bool {
   gap = (balance.issued_fine.units - balance.returned_fine.units).abs()
-  gap * 10_000 <= balance.issued_fine.units * balance.allowed_loss_percent.units
+  worked = balance.issued_fine.units - (balance.unused_fine?.units else 0)
+  gap == 0 or gap * 10_000 <= worked * balance.allowed_loss_percent.units
 }
 
 // An amount covers itself, and anything less on the same side.
@@ -67,23 +76,34 @@ pub fn Balance.standing(self) -> Standing {
   if missing > 0 { :outstanding } else { :surplus }
 }
 
-pub type Side = issued | returned
+// Unused stock counts as returned too.
+pub type Side = issued | returned | unused
 
 // Counts a weighing of `added` in place of one of `removed`, which is 0 unless this is a
-// correction. Returns none if the total would be out of range.
+// correction. Returns none if a total would be out of range.
 pub fn Balance.with_weighing(self, side: Side, added: FineWeight, removed: FineWeight) -> Balance? {
   spec total = if side is :issued { @issued_fine } else { @returned_fine }
-  claim (result is not none) == (0 <= total + added - removed <= 1_000_000)
+  spec unused = if side is :unused {
+    @unused_fine.map(fine => fine + added - removed)
+  } else {
+    @unused_fine
+  }
+
+  claim (result is not none)
+    == (0 <= total + added - removed <= 1_000_000 and 0 <= (unused else 0) <= 1_000_000)
 
   // That side moves by exactly the change in weight, and the other side and the allowed loss stay.
   claim if result is some(after) {
     after.allowed_loss_percent == @allowed_loss_percent and match side {
       :issued =>
         after.issued_fine == total + added - removed and after.returned_fine == @returned_fine
-      :returned =>
+      :returned | :unused =>
         after.returned_fine == total + added - removed and after.issued_fine == @issued_fine
     }
   }
+
+  // Only unused stock moves its own total, and only in an issue that has one.
+  claim if result is some(after) { after.unused_fine == unused }
 
   // The settlement goes on covering just what it covered before and is still unaccounted for.
   claim if result is some(after) {
@@ -93,15 +113,28 @@ pub fn Balance.with_weighing(self, side: Side, added: FineWeight, removed: FineW
     }
   }
 
-  var issued_fine = @issued_fine, returned_fine = @returned_fine
+  var issued_fine = @issued_fine, returned_fine = @returned_fine, unused_fine = @unused_fine
   change = added - removed
   match side {
     :issued => issued_fine = try FineWeight.of(issued_fine + change)
-    :returned => returned_fine = try FineWeight.of(returned_fine + change)
+    :returned | :unused => returned_fine = try FineWeight.of(returned_fine + change)
+  }
+
+  if side is :unused and @unused_fine is some(before) {
+    unused_fine = try FineWeight.of(before + change)
   }
 
   settled_fine = @covered_part(issued_fine - returned_fine)
-  Balance { ..self, issued_fine, returned_fine, settled_fine }
+  Balance { ..self, issued_fine, returned_fine, settled_fine, unused_fine }
+}
+
+// Drawing extra metal and handing it back unused gains nothing, whatever else has been weighed.
+pub proof fn extra_metal_gains_nothing(plain: Balance, extra: FineWeight) {
+  require plain.unused_fine is not none
+  claim if plain.with_weighing(:issued, extra, 0)?.with_weighing(:unused, extra, 0)
+      is some(padded) {
+    padded.allowance() == plain.allowance() and padded.missing() == plain.missing()
+  }
 }
 
 pub type SettlementRefusal = nothing_to_settle | wrong_amount

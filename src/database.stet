@@ -534,5 +534,43 @@ pub Migrations is db.Schema {
         """,
     ),
     db_rules.drop("issue_keeps_its_terms"),
+
+    // An issue totals its unused stock, which earns no allowance. The issues that are here already
+    // have null for good, so theirs stays on the whole weight. An older build wouldn't keep the
+    // total.
+    db.step(
+      "add_unused_to_issue",
+      """
+        alter table issue add unused_fine numeric(14, 7);
+        alter table issue
+          alter unused_fine set default 0,
+          drop constraint standing_is_right,
+          add constraint standing_is_right check (standing is not distinct from case
+            when stage <> 'confirmed' then null
+            when abs(issued_fine - returned_fine) * 100
+              <= greatest(issued_fine - coalesce(unused_fine, 0), 0) * allowed_loss_percent
+              then 'matched'
+            when issued_fine - returned_fine between symmetric 0 and settled_fine then 'settled'
+            when returned_fine < issued_fine then 'outstanding'
+            else 'surplus' end)
+        """,
+    ).block_rollback(),
+    db_rules.on_insert("new_issue_counts_unused", "issue", "new.unused_fine is not null"),
+    db_rules.on_update(
+      "issue_keeps_allowance_basis",
+      "issue",
+      "(new.unused_fine is null) = (old.unused_fine is null)",
+    ),
+    db_rules.always(
+      "unused_adds_up",
+      "issue",
+      """
+        unused_fine is null or unused_fine = (
+          select coalesce(sum(w.fine_grams), 0)
+          from weighing w join metal_return back on back.id = w.return_id
+          where w.issue_id = issue.id and back.issue_id = issue.id and back.kind = 'unused'
+            and not exists (select 1 from weighing later where later.corrects_id = w.id))
+        """,
+    ),
   ]
 }

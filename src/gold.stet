@@ -15,7 +15,7 @@ pub type Share = Fraction where 0 < it <= 1
 
 pub type FineWeight = FineGrams where 0 <= it <= 1_000_000
 
-// The part of the fine weight issued that may be lost. At 100, nothing would have to come back.
+// The part of the fine weight worked that may be lost. At 100, nothing would have to come back.
 pub type AllowedLoss = Percent where 0 <= it < 100
 
 pub fn fine_weight(weight: Weight, share: Share) -> FineWeight {
@@ -32,10 +32,10 @@ pub proof fn lots_add_up(whole: Weight, first: Weight, second: Weight, share: Sh
 
 // The largest loss that's allowed. Cutting off the last places decides no case differently, since
 // a loss is itself a whole number of FineGrams' units.
-pub fn allowance(issued: FineWeight, allowed: AllowedLoss) -> FineWeight {
+pub fn allowance(worked: FineWeight, allowed: AllowedLoss) -> FineWeight {
   claim every loss: Int {
-    (loss <= result.units) == (loss * 10_000 <= issued.units * allowed.units)
+    (loss <= result.units) == (loss * 10_000 <= worked.units * allowed.units)
   }
 
-  FineGrams.units(issued.units * allowed.units / 10_000)
+  FineGrams.units(worked.units * allowed.units / 10_000)
 }

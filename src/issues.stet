@@ -155,7 +155,7 @@ pub fn save_balance(edit tx: Tx, staff: Staff, id: Int, balance: Balance) -> Iss
     update {access.issues_of(staff.worker)}
     set stage = 'confirmed', issued_fine = {balance.issued_fine},
       returned_fine = {balance.returned_fine}, settled_fine = {balance.settled_fine},
-      standing = {balance.standing()}
+      unused_fine = {balance.unused_fine}, standing = {balance.standing()}
     where id = {id}
     """)
   find(edit tx, staff.worker, id).view()

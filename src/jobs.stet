@@ -1,4 +1,4 @@
-// The manager opens jobs, and says how much of the fine gold issued for each may be lost.
+// The manager opens jobs, and says how much of the fine gold worked on each may be lost.
 import error
 import json { Json }
 import sql { Row }

@@ -78,9 +78,13 @@ fn Return.view(self) -> ReturnView {
   }
 }
 
+pub fn find(edit tx: Tx, worker: Worker, id: Int) -> Return {
+  error.found(tx.find<Return>(returns_seen_by(worker), id))
+}
+
 // Fails with 409 if it's no longer pending.
 fn find_pending(edit tx: Tx, worker: Worker, id: Int) -> Return {
-  found = error.found(tx.find<Return>(returns_seen_by(worker), id))
+  found = find(edit tx, worker, id)
   found.stage.must_be_pending()
   found
 }

@@ -2,9 +2,9 @@
 import keys
 import server/scenarios
 import ./workshop {
-  Metal, ask_for, ask_for_lots, confirm, confirm_lots, conflict, correct_to, declare, declare_lots,
-  gold_14k, gold_18k, hand_back, hand_out, manager, reported, settle, standing, verdict,
-  with_workshop,
+  Metal, ask_for, ask_for_lots, confirm, confirm_lots, conflict, correct_to, database_refuses,
+  declare, declare_lots, gold_14k, gold_18k, hand_back, hand_out, manager, reported, settle,
+  standing, verdict, with_workshop,
 }
 
 with scenarios, Keys, keys.KeyChecks = workshop.test_keys()
@@ -66,6 +66,34 @@ test "unused stock of every alloy comes off the weight worked" {
     path = "/returns/{declare_lots(shop.bo, id, unused, "unused").int_at("id")}"
     _ = confirm_lots(shop.sam, path, unused)
     expect verdict(id) == "outstanding: 9.255 missing, 0.1851 allowed"
+  })
+}
+
+test "the database keeps an issue's unused total, and its standing by the weight worked" {
+  with_workshop(shop => {
+    id = hand_out(shop, shop.bo, "1000")
+    _ = hand_back(shop, shop.bo, id, "970", kind: "unused")
+    _ = hand_back(shop, shop.bo, id, "10")
+
+    expect database_refuses("standing_is_right", "update issue set standing = 'matched'")
+    expect database_refuses(
+      "unused_adds_up",
+      "update issue set unused_fine = 0, standing = 'matched'",
+    )
+    expect database_refuses(
+      "issue_keeps_allowance_basis",
+      "update issue set unused_fine = null, standing = 'matched'",
+    )
+    expect database_refuses(
+      "new_issue_counts_unused",
+      """
+        with signed as (
+          insert into issue (goldsmith_id, job_id, allowed_loss_percent, unused_fine)
+          values (2, 1, 2, null) returning id)
+        insert into lot (issue_id, goldsmith_id, number, alloy_id, grams)
+        select id, 2, 1, 1, 20 from signed
+        """,
+    )
   })
 }
 

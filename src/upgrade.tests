@@ -3,14 +3,14 @@
 import keys
 import sql
 import server/db { Schema }
-import server/scenarios
+import server/scenarios { TestClient }
 import server/test_db
 import ./database
 import ./gold { Weight }
 import ./main
 import ./workshop {
-  by_alloy, confirm, correct_to, hire, manager, move_to, moves, outcome, reported, token_changes,
-  with_token,
+  Shop, by_alloy, confirm, correct_to, database_refuses, hand_back, hand_out, hire, manager,
+  move_to, moves, outcome, reported, token_changes, verdict, with_token,
 }
 
 with scenarios, Keys, keys.KeyChecks = workshop.test_keys()
@@ -26,19 +26,20 @@ const old_shop: Sql = """
   insert into job (name, allowed_loss_percent) values ('ring', 2)
   """
 
-fn issue_40_grams() -> Sql {
+fn issue_grams(grams: Weight) -> Sql {
   """
     with smith as (insert into person (name, role) values ('smith', 'goldsmith') returning id),
       issued as (
         insert into issue (goldsmith_id, job_id, signed_alloy_id, signed_grams,
           allowed_loss_percent, stage, issued_fine, standing)
-        select id, 1, 1, 40, 2, 'confirmed', 30, 'outstanding' from smith returning *)
+        select id, 1, 1, {grams}, 2, 'confirmed', {grams} * 0.75, 'outstanding' from smith
+        returning *)
     insert into weighing (issue_id, goldsmith_id, alloy_id, share, grams, fine_grams, weighed_by)
-    select id, goldsmith_id, 1, 0.75, 40, 30, 2 from issued
+    select id, goldsmith_id, 1, 0.75, signed_grams, issued_fine, 2 from issued
     """
 }
 
-fn take_back(id: Int, grams: Weight, standing: Str) -> Sql {
+fn take_back(id: Int, grams: Weight, standing: Str, kind: Str = "finished") -> Sql {
   """
     with counted as (
         update issue set returned_fine = returned_fine + {grams} * 0.75, standing = {standing}
@@ -46,7 +47,7 @@ fn take_back(id: Int, grams: Weight, standing: Str) -> Sql {
       back as (
         insert into metal_return
           (issue_id, goldsmith_id, kind, declared_alloy_id, declared_grams, declared_by, stage)
-        select id, goldsmith_id, 'finished', 1, {grams}, 2, 'confirmed' from counted returning *)
+        select id, goldsmith_id, {kind}, 1, {grams}, 2, 'confirmed' from counted returning *)
     insert into weighing
       (issue_id, goldsmith_id, return_id, alloy_id, share, grams, fine_grams, weighed_by)
     select issue_id, goldsmith_id, id, 1, 0.75, declared_grams, declared_grams * 0.75, 2 from back
@@ -76,12 +77,12 @@ fn correct_issued(id: Int, grams: Weight, standing: Str) -> Sql {
 
 // 7.5 g of fine gold is missing, and settled.
 fn settled_shortfall(id: Int) -> List<Sql> {
-  [issue_40_grams(), take_back(id, 30, "outstanding"), settle(id)]
+  [issue_grams(40), take_back(id, 30, "outstanding"), settle(id)]
 }
 
 // 3 g too much has come back, and is settled.
 fn settled_surplus(id: Int) -> List<Sql> {
-  [issue_40_grams(), take_back(id, 44, "surplus"), settle(id)]
+  [issue_grams(40), take_back(id, 44, "surplus"), settle(id)]
 }
 
 fn with_old_database(step_count: Int, rows: List<Sql>, scene: fn()) {
@@ -143,7 +144,7 @@ test "an old token still works, and has no entry until it's changed" {
 
 test "an old issue or return opens as one lot, whatever its stage" {
   rows: List<Sql> = [
-    issue_40_grams(),
+    issue_grams(40),
     take_back(1, 30, "outstanding"),
     """
       insert into metal_return
@@ -176,14 +177,14 @@ test "an old issue or return opens as one lot, whatever its stage" {
 test "an old issue is all one part, under its corrected alloy" {
   rows: List<Sql> = [
     "insert into alloy (name, share) values ('yellow', 0.75)",
-    issue_40_grams(),
+    issue_grams(40),
     take_back(1, 44, "surplus"),
     """
       insert into weighing (issue_id, goldsmith_id, alloy_id, share, grams, fine_grams, weighed_by,
         corrects_id, reason)
       values (1, 3, 2, 0.75, 40, 30, 2, 1, 'misread')
       """,
-    issue_40_grams(),
+    issue_grams(40),
     correct_issued(2, 0, "matched"),
   ]
   with_old_database(before_lots, rows, () => {
@@ -194,7 +195,7 @@ test "an old issue is all one part, under its corrected alloy" {
 test "an old issue that came back as another alloy has the figures that it had" {
   rows: List<Sql> = [
     "insert into alloy (name, share) values ('white', 0.585)",
-    issue_40_grams(),
+    issue_grams(40),
     """
       with counted as (update issue set returned_fine = 17.55),
         back as (
@@ -226,5 +227,56 @@ test "an old issue opens with no moves, and can be moved" {
     expect move_to(manager(), 1, 2).text_at("balance.standing") == "settled"
     expect moves(1) == ["1 to 2 by 1"]
     expect reported("job_id=2")[0] == "18k: issues 1, issued 30, returned 22.5, lost 7.5"
+  })
+}
+
+// The first goldsmith of an old database is person 3, and any second is person 4.
+fn old_goldsmith(id: Int) -> TestClient {
+  with_token("smith {id}", manager().post("/people/{id}/token", "").text_at("token"))
+}
+
+test "an old issue keeps its allowance on the whole weight, and the next has it on what's worked" {
+  rows: List<Sql> = [
+    issue_grams(1000),
+    take_back(1, 970, "outstanding", "unused"),
+    take_back(1, 10, "matched"),
+    issue_grams(50),
+  ]
+  with_old_database(before_lots, rows, () => {
+    expect verdict(1) == "matched: 15 missing, 15 allowed"
+    _ = correct_to(manager(), 2, "971")
+    expect verdict(1) == "matched: 14.25 missing, 15 allowed"
+
+    cy = old_goldsmith(4)
+    shop = Shop { ann: cy, bo: cy, sam: hire("sue", :storekeeper) }
+    _ = hand_back(shop, cy, 2, "40", kind: "unused")
+    _ = hand_back(shop, cy, 2, "9")
+    expect verdict(2) == "matched: 0.75 missing, 0.75 allowed"
+    expect database_refuses(
+      "issue_keeps_allowance_basis",
+      "update issue set unused_fine = 30, standing = 'outstanding' where id = 2",
+    )
+
+    next = hand_out(shop, cy, "50")
+    _ = hand_back(shop, cy, next, "40", kind: "unused")
+    _ = hand_back(shop, cy, next, "9")
+    expect verdict(next) == "outstanding: 0.75 missing, 0.15 allowed"
+  })
+}
+
+test "an old issue that's still pending has its allowance on the whole weight too" {
+  rows: List<Sql> = [
+    "insert into person (name, role) values ('smith', 'goldsmith')",
+    """
+      insert into issue (goldsmith_id, job_id, signed_alloy_id, signed_grams, allowed_loss_percent)
+      values (3, 1, 1, 50, 2)
+      """,
+  ]
+  with_old_database(before_lots, rows, () => {
+    cy = old_goldsmith(3)
+    shop = Shop { ann: cy, bo: cy, sam: hire("sue", :storekeeper) }
+    _ = confirm(shop.sam, "/issues/1", "50")
+    _ = hand_back(shop, cy, 1, "40", kind: "unused")
+    expect verdict(1) == "outstanding: 7.5 missing, 0.75 allowed"
   })
 }

@@ -17,7 +17,7 @@ import ./inputs { LotWeight, Paging, Reason }
 import ./issues { Issue, IssueView }
 import ./lots { Given, Lot }
 import ./parts { AlloyTotals, Part }
-import ./returns
+import ./returns { Return }
 
 pub fn add_routes(edit router: http.Router<Bearer>) {
   router.read("GET /weighings", list_weighings)
@@ -69,7 +69,7 @@ fn confirm_return(keeper: Storekeeper, edit tx: Tx, id: Int, given: Given) -> Cr
   must_weigh_each(confirmed.declared_lots.value, count)
   issue = issues.find(edit tx, keeper.staff.worker, confirmed.issue_id)
   entries = entries_for(edit tx, given)
-  Created(record(edit tx, keeper.staff, issue, id, entries))
+  Created(record(edit tx, keeper.staff, issue, confirmed, entries))
 }
 
 fn must_weigh_each(waiting: [Lot], reading_count: Int) {
@@ -107,15 +107,22 @@ fn correct(staff: Staff, edit tx: Tx, id: Int, new: Correction) -> Created<Recor
     replaces: Replaced { id, fine_grams: wrong.fine_grams, reason: new.reason },
   }
 
-  Created(record(edit tx, staff, issue, wrong.return_id, [entry]))
+  back = wrong.return_id.map(return_id => returns.find(edit tx, staff.worker, return_id))
+  Created(record(edit tx, staff, issue, back, [entry]))
 }
 
 data Entry { lot: Int, alloy: Alloy, grams: Weight, replaces: Replaced? = none }
 data Replaced { id: Int, fine_grams: FineWeight, reason: Text }
 
-// Adds a weighing for each entry, and counts them in their issue's balance.
-fn record(edit tx: Tx, staff: Staff, issue: Issue, return_id: Int?, entries: [Entry]) -> Recorded {
-  side: Side = if return_id is none { :issued } else { :returned }
+// Adds a weighing for each entry, and counts them in their issue's balance. With no return, they're
+// of the metal issued.
+fn record(edit tx: Tx, staff: Staff, issue: Issue, back: Return?, entries: [Entry]) -> Recorded {
+  side: Side = match back?.kind {
+    none => :issued
+    some(:finished | :filings) => :returned
+    some(:unused) => :unused
+  }
+
   var balance = issue.balance, weighings = List<Weighing>()
   for entry in entries {
     fine = gold.fine_weight(entry.grams, entry.alloy.share)
@@ -127,7 +134,7 @@ fn record(edit tx: Tx, staff: Staff, issue: Issue, return_id: Int?, entries: [En
         (issue_id, goldsmith_id, return_id, lot, alloy_id, share, grams, fine_grams, weighed_by,
          corrects_id, reason)
       values
-        ({issue.id}, {issue.goldsmith_id}, {return_id}, {entry.lot}, {entry.alloy.id},
+        ({issue.id}, {issue.goldsmith_id}, {back?.id}, {entry.lot}, {entry.alloy.id},
          {entry.alloy.share}, {entry.grams}, {fine}, {staff.worker.id}, {entry.replaces?.id},
          {entry.replaces?.reason})
       returning *

@@ -108,12 +108,13 @@ test "the database withholds metal by itself" {
   })
 }
 
+// 65 g is worked, so 1.3 g may be missing.
 test "metal is released at the very milligram that brings the loss within the allowance" {
   with_workshop(shop => {
     id = hand_out(shop, shop.ann, "100")
     expect standing(hand_back(shop, shop.ann, id, "60")) == "outstanding"
     expect standing(hand_back(shop, shop.ann, id, "35", kind: "unused")) == "outstanding"
-    expect standing(hand_back(shop, shop.ann, id, "2.999", kind: "filings")) == "outstanding"
+    expect standing(hand_back(shop, shop.ann, id, "3.699", kind: "filings")) == "outstanding"
     expect conflict(ask_for(shop.ann, "1")) == "metal_withheld"
     expect standing(hand_back(shop, shop.ann, id, "0.001", kind: "filings")) == "matched"
     expect ask_for(shop.ann, "1").status() == 201

@@ -129,7 +129,12 @@ pub fn ask_for_lots(goldsmith: TestClient, metal: Metal, job_id: Int = ring) -> 
   goldsmith.post("/issues", "\{\"job_id\":{job_id},{lots_json(metal)}}")
 }
 
-pub fn declare_lots(client: TestClient, issue_id: Int, metal: Metal, kind: Str = "finished") -> Reply {
+pub fn declare_lots(
+  client: TestClient,
+  issue_id: Int,
+  metal: Metal,
+  kind: Str = "finished",
+) -> Reply {
   client.post("/issues/{issue_id}/returns", "\{\"kind\":\"{kind}\",{lots_json(metal)}}")
 }
 
