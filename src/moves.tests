@@ -4,7 +4,7 @@ import sql
 import server/scenarios { move_clock }
 import ./workshop {
   Metal, Shop, ask_for, ask_for_lots, chain, confirm, confirm_lots, conflict, database_refuses,
-  gold_14k, gold_18k, hand_back, hand_out, manager, move_to, moves, reported, ring, settle,
+  gold_14k, gold_18k, hand_back, hand_out, manager, move_to, moves, reported, ring, settle, verdict,
   with_workshop, write_directly,
 }
 
@@ -135,12 +135,42 @@ test "a refused move leaves the issue where it was, with no move" {
   })
 }
 
-// ## What a move leaves alone
+// ## A pending issue's allowance
 
 fn allow(job_id: Int, percent: Int) {
   body = "\{\"name\":\"job {job_id}\",\"allowed_loss_percent\":{percent}}"
   expect manager().put("/jobs/{job_id}", body).status() == 200
 }
+
+test "an issue that's moved before it's confirmed is judged by its new job's allowance, for good" {
+  with_three_jobs(shop => {
+    allow(brooch, 10)
+    id = ask_for(shop.bo, "20", job_id: brooch).int_at("id")
+    expect move_to(shop.sam, id, ring).json_at("allowed_loss_percent") == "2.00"
+    _ = confirm(shop.sam, "/issues/{id}", "20")
+    _ = hand_back(shop, shop.bo, id, "18")
+    expect verdict(id) == "outstanding: 1.5 missing, 0.3 allowed"
+    expect conflict(ask_for(shop.bo, "1")) == "metal_withheld"
+
+    expect move_to(manager(), id, brooch).json_at("allowed_loss_percent") == "2.00"
+    expect verdict(id) == "outstanding: 1.5 missing, 0.3 allowed"
+  })
+}
+
+test "a pending issue takes the allowance that its new job has at the move, whoever moves it" {
+  is_by_manager = each(false, true)
+  with_three_jobs(shop => {
+    allow(brooch, 10)
+    id = ask_for(shop.ann, "20").int_at("id")
+    _ = move_to(if is_by_manager { manager() } else { shop.sam }, id, brooch)
+    allow(brooch, 1)
+    _ = confirm(shop.sam, "/issues/{id}", "20")
+    expect hand_back(shop, shop.ann, id, "19").json_at("issue.allowed_loss_percent") == "10.00"
+    expect verdict(id) == "matched: 0.75 missing, 1.5 allowed"
+  })
+}
+
+// ## What a move leaves alone
 
 test "no move clears a shortfall, whether to a job that allows more or back to a new allowance" {
   is_by_manager = each(false, true)

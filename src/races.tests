@@ -7,7 +7,8 @@ import server/scenarios { Reply, wait }
 import server/test_db
 import ./workshop {
   Shop, ask_for, chain, conflict, confirm, correct_to, declare, hand_back, hand_out, hire, manager,
-  move_to, moves, reported, settle, standing, token_changes, with_server, with_token, with_workshop,
+  move_to, moves, reported, ring, settle, standing, token_changes, with_server, with_token,
+  with_workshop,
 }
 
 with scenarios, Keys, keys.KeyChecks = workshop.test_keys()
@@ -334,6 +335,39 @@ test "a weighing that a move overtakes counts under the new job" {
     expect moved.status() == 200 and confirmed.int_at("issue.job_id") == chain
     rest = if is_return { "returned" } else { "outstanding" }
     expect reported("job_id={chain}")[0] == "18k: issues 1, issued 7.5, {rest} 7.5"
+  })
+}
+
+// Bo has signed for 20 g under job 3, which allows 10%.
+fn sign_for_casting(shop: Shop) {
+  _ = manager().post("/jobs", `{"name":"casting","allowed_loss_percent":10}`)
+  expect ask_for(shop.bo, "20", job_id: 3).int_at("id") == 1
+}
+
+test "a move that arrives together with a confirmation sets the allowance only if it comes first" {
+  with_workshop(shop => {
+    sign_for_casting(shop)
+    (moved, confirmed) =
+      together(() => move_to(manager(), 1, ring), () => confirm(shop.sam, "/issues/1", "20"))
+
+    expect moved.status() == 200 and confirmed.status() == 201
+    percent = if moved.text_at("stage") == "pending" { "2.00" } else { "10.00" }
+    expect confirmed.json_at("issue.allowed_loss_percent") == percent
+    expect shop.bo.get("/issues/1").json_at("allowed_loss_percent") == percent
+  })
+}
+
+test "a confirmation that a move overtakes has the new job's allowance" {
+  with_workshop(shop => {
+    sign_for_casting(shop)
+    (confirmed, moved) = overtake(
+      "lock table weighing in share mode",
+      () => confirm(shop.sam, "/issues/1", "20"),
+      () => move_to(manager(), 1, ring),
+    )
+
+    expect moved.text_at("stage") == "pending"
+    expect confirmed.json_at("issue.balance.allowance_fine") == "0.3000000"
   })
 }
 
