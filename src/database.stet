@@ -572,5 +572,27 @@ pub Migrations is db.Schema {
             and not exists (select 1 from weighing later where later.corrects_id = w.id))
         """,
     ),
+
+    // A pending issue that's moved takes its new job's percentage, and nothing else changes that.
+    db_rules.on_update(
+      "allowance_follows_a_pending_move",
+      "issue",
+      """
+        new.allowed_loss_percent = case
+          when old.stage = 'pending' and new.job_id <> old.job_id
+            then (select allowed_loss_percent from job where id = new.job_id)
+          else old.allowed_loss_percent end
+        """,
+    ),
+    db_rules.on_update(
+      "issue_keeps_what_was_signed",
+      "issue",
+      """
+        (new.goldsmith_id, new.lot_count, new.signed_at)
+          = (old.goldsmith_id, old.lot_count, old.signed_at)
+        and (old.stage = 'pending' or new.stage = old.stage)
+        """,
+    ),
+    db_rules.drop("issue_keeps_other_terms"),
   ]
 }

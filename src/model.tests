@@ -94,11 +94,12 @@ data Issue {
   earlier_jobs: List<Job> = [],
 }
 
-// It keeps its percent, and all else but its job.
-fn Issue.move(edit self, shop: Shop, job: Job) {
+// It keeps all but its job and its percent, which becomes this one.
+fn Issue.move(edit self, shop: Shop, job: Job, percent: Int) {
   if is_accepted(move_to(shop.sam, @id, job.id), 200, [("same_job", job == @job)]) {
     @earlier_jobs.push(@job)
     @job = job
+    @percent = percent
   }
 }
 
@@ -343,10 +344,13 @@ fn Model.act(edit self, shop: Shop, action: Action) {
         @issues[at].since_settled = [missing]
       }
     }
-    :move_issue(back, job) => @issues[position(@issues.size, back) else return].move(shop, job)
+    :move_issue(back, job) => {
+      edit issue = @issues[position(@issues.size, back) else return]
+      issue.move(shop, job, issue.percent)
+    }
     :move_request(smith, job) => {
       at = @requests.find_where(request => request.smith == smith) else return
-      @requests[at].move(shop, job)
+      @requests[at].move(shop, job, @percents[job])
     }
     :set_share(alloy, share) => {
       body = "\{\"name\":\"{alloy.title}\",\"share\":{decimal(share.ten_thousandths, 4)}}"
@@ -597,6 +601,29 @@ test "the server agrees with the model about all that follows a return of unused
   compare(start + turns.map(turn => turn.action()))
 }
 
+// What might change the allowance of Bo's issue, before it's confirmed or after.
+type Terms = move_to(Job) | set_allowance(Job, Percent)
+type TermsChanges = List<Terms> where it.size <= 6
+
+fn Terms.action(self, is_pending: Bool) -> Action {
+  match self {
+    :move_to(job) => if is_pending { :move_request(:bo, job) } else { :move_issue(0, job) }
+    :set_allowance(job, percent) => :set_allowance(job, percent)
+  }
+}
+
+test "the server agrees with the model about any moves and new allowances around a confirmation" (
+  before: TermsChanges,
+  after: TermsChanges,
+) {
+  set_time_limit(5m)
+  moved: List<Action> = [:move_request(:bo, :ring)]
+  weighed: List<Action> = [:confirm_issue(:bo, rich(:whole)), :give_back(0, rich(:just_enough))]
+  compare(
+    moved + before.map(each => each.action(true)) + weighed + after.map(each => each.action(false))
+  )
+}
+
 test "the report agrees with the model when a goldsmith's issues share only some of their lines" {
   compare([
     :give_back(0, rich(:just_enough)),
@@ -670,7 +697,7 @@ test "the server agrees with the model when terms change and records are cancele
 test "the server agrees with the model when issues move between jobs with different allowances" {
   compare([
     :move_request(:bo, :chain),  // He has signed for that job,
-    :move_request(:bo, :ring),   // and keeps its 0%.
+    :move_request(:bo, :ring),   // and now takes this one's 2%.
     :give_back(0, rich(:just_enough)),
     :next_day,
     :confirm_issue(:bo, poor(:whole)),

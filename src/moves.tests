@@ -290,6 +290,40 @@ test "the database changes an issue's job only by a move from where it is" {
   })
 }
 
+// Moves Ann's issue 1 from the ring to the chain, and gives it this percentage.
+fn moved_with(percent: Int) -> Sql {
+  """
+    with moved as (
+      update issue set job_id = {chain}, move_count = 1, allowed_loss_percent = {percent})
+    insert into issue_move
+      (issue_id, goldsmith_id, number, from_job_id, to_job_id, reason, moved_by)
+    values (1, 2, 1, {ring}, {chain}, 'wrong job', 4)
+    """
+}
+
+test "the database gives a moved issue its new job's percentage exactly if it's pending" {
+  is_pending = each(true, false)
+  with_three_jobs(shop => {
+    allow(chain, 10)
+    _ = ask_for(shop.ann, "20")
+    if not is_pending { _ = confirm(shop.sam, "/issues/1", "20") }
+    allow(ring, 5)
+
+    (right, wrong) = if is_pending { (10, 2) } else { (2, 10) }
+    wrongs: List<Sql> = [
+      moved_with(wrong),
+      moved_with(5),
+      "update issue set allowed_loss_percent = 5",
+    ]
+    for statement in wrongs {
+      expect database_refuses("allowance_follows_a_pending_move", statement)
+    }
+
+    write_directly(moved_with(right))
+    expect database_refuses("issue_keeps_what_was_signed", "update issue set signed_at = 'epoch'")
+  })
+}
+
 test "the database doesn't let a canceled issue move, or a new one begin with moves" {
   with_three_jobs(shop => {
     _ = shop.ann.post("/issues/{ask_for(shop.ann, "20").int_at("id")}/cancel", "")
