@@ -1,14 +1,7 @@
 # Notes
 
 ## Open questions for the owner
-- **Should a moved issue take its new job's allowance?** The ticket on moves says that the issue
-  belongs to the new job "just as if it had been signed for under that job", and its cases all allow
-  2%. Where the allowances differ, that clashes with rules 1 and 5. The storekeeper could clear a
-  shortfall that only the manager may settle, by moving it to a job that allows more. A move there
-  and back would also put a newer allowance on an old issue. So the move goes through, but the issue
-  keeps the allowance that it was signed with, and so its standing. If the new job allows more, the
-  manager can settle the difference. If it allows less, nothing more is withheld. To give a pending
-  issue the new job's allowance, cancel it and sign again.
+None.
 
 ## Rules that must always hold
 1. Nobody gets new metal until what they've handed back matches the fine weight issued, within the
@@ -20,7 +13,8 @@
    why.
 4. Rounding never makes gold appear or vanish.
 5. Only the manager sets shares and allowances, or settles a difference. A new share or allowance
-   never changes what's already on record.
+   never changes what's already on record. An issue's percentage is on record once the issue is
+   confirmed.
 6. Every gram issued shows in the loss report, as returned, lost or still outstanding. Settling a
    shortfall doesn't hide it.
 7. A goldsmith sees and changes only their own issues and returns.
@@ -38,6 +32,7 @@
     two arrive together.
 15. On a new issue, drawing extra metal and handing it back unused never raises how much may be
     missing.
+16. No move, change to a job or upgrade alters a confirmed issue's allowance or standing.
 
 ## Other rules that a user would notice
 - A person has one role, for good. The program can't tell that two accounts are one human, so the
@@ -53,8 +48,8 @@
 - The allowance is set by job, as a percentage of the fine weight worked. It applies to each issue
   by itself, and doesn't carry over.
 - Unused stock comes off the weight worked by its fine weight, even in an alloy that wasn't issued.
-- A goldsmith picks their job, and so their allowance. Any job is open to anyone, for good, and the
-  storekeeper's only check on the allowance is to cancel the issue.
+- A goldsmith picks their job, and so their allowance. Any job is open to anyone, for good, so the
+  storekeeper has to move or cancel an issue under the wrong one before confirming it.
 - An issue has one balance over all its lots. The allowance, the standing and settlements apply to
   that whole, so one alloy may be short by more than the allowance in a matched issue.
 - There are no top-ups. More metal needs a new issue, which is withheld until the last is accounted
@@ -67,7 +62,8 @@
   an alloy is wrong.
 - A goldsmith has at most one pending issue. Whether they're clear is checked when they sign, and
   again when the storekeeper confirms.
-- An issue keeps the allowance that its first job had when it was signed, wherever it's moved.
+- A pending issue that's moved away and back takes the percentage that its job has by then. A move
+  that an older build made changed no percentage, even if its issue is still pending.
 - A move's refusals go in this order: 403 for a goldsmith, 400 for a body that doesn't fit, as with a
   blank reason, 404, `canceled`, 400 for an unknown job, and `same_job`.
 - A goldsmith sees the moves of their own issues, with the reasons.

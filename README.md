@@ -36,7 +36,8 @@ and never grows again. NOTES.md has the finer rules.
 
 The storekeeper or the manager can move an issue that was signed under the wrong job, unless it's
 canceled. The list and the report then have it only under the new job, on the same day as before.
-It keeps the allowance that it was signed with, so a move never releases or withholds metal.
+An issue takes its job's percentage when it's signed for, and its new job's if it's moved while
+pending. Nothing else changes that percentage, so a move never releases or withholds metal.
 
 ## Running it
 It needs Postgres 14 or later and an empty database, where it makes its own tables. It listens on

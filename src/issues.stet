@@ -179,7 +179,7 @@ fn show_issue(worker: Worker, id: Int) -> IssueView {
 
 data NewIssue is Json { job_id: Int, metal: Flat<lots.Given> }
 
-// The issue keeps the job's allowance as it is now, which is what the goldsmith signs for.
+// The issue takes the job's percentage as it is now, which is what the goldsmith signs for.
 fn sign_out(goldsmith: Goldsmith, edit tx: Tx, new: NewIssue) -> Created<IssueView> {
   signed = new.metal.value.list()
   job = jobs.named_by(edit tx, new.job_id)
@@ -208,8 +208,8 @@ fn cancel(worker: Worker, edit tx: Tx, id: Int) -> IssueView {
 
 data NewMove is Json { job_id: Int, reason: Reason }
 
-// The issue keeps its allowance, and so its standing. With the new job's, a move could clear a
-// shortfall that only the manager may settle, or put a new allowance on an old record.
+// A pending issue takes the new job's percentage. A confirmed one keeps its own, or a move could
+// clear a shortfall that only the manager may settle.
 fn move_to_job(staff: Staff, edit tx: Tx, id: Int, new: NewMove) -> IssueView {
   worker = staff.worker
   issue = find(edit tx, worker, id)
@@ -222,10 +222,18 @@ fn move_to_job(staff: Staff, edit tx: Tx, id: Int, new: NewMove) -> IssueView {
     fail error.conflict("It's on that job already.", code: "same_job")
   }
 
+  percent = if issue.stage is :pending {
+    job.allowed_loss_percent
+  } else {
+    issue.balance.allowed_loss_percent
+  }
+
   // If two moves arrive together, the second waits at this update, and is then run again.
   number = issue.moves.value.size + 1
   tx.must_change("""
-    update {access.issues_of(worker)} set job_id = {job.id}, move_count = {number} where id = {id}
+    update {access.issues_of(worker)}
+    set job_id = {job.id}, move_count = {number}, allowed_loss_percent = {percent}
+    where id = {id}
     """)
   tx.execute("""
     insert into {access.moves_to_add(staff)}

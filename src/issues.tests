@@ -56,7 +56,10 @@ test "a new allowance applies only to later issues" {
     expect manager().put("/jobs/1", `{"name":"ring","allowed_loss_percent":5}`).status() == 200
     expect shop.ann.get("/issues/{id}").json_at("allowed_loss_percent") == "2.00"
     expect ask_for(shop.bo, "10").json_at("allowed_loss_percent") == "5.00"
-    expect database_refuses("allowance_follows_a_pending_move", "update issue set allowed_loss_percent = 9")
+    expect database_refuses(
+      "allowance_follows_a_pending_move",
+      "update issue set allowed_loss_percent = 9",
+    )
   })
 }
 

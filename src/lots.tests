@@ -282,7 +282,7 @@ test "the database lets no lot be added to an issue or a return afterwards, or b
 
     _ = ask_for(shop.bo, "10")
     expect database_refuses(
-      "issue_keeps_other_terms",
+      "issue_keeps_what_was_signed",
       """
         with counted as (update issue set lot_count = 2 where id = 2)
         insert into lot (issue_id, goldsmith_id, number, alloy_id, grams) values (2, 3, 2, 1, 5)

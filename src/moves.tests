@@ -189,13 +189,12 @@ test "no move clears a shortfall, whether to a job that allows more or back to a
   })
 }
 
-test "an issue that's moved to a job which allows less is judged as it was signed" {
+test "a confirmed issue that's moved to a job which allows less is judged as before" {
   with_three_jobs(shop => {
     allow(chain, 0)
     allow(brooch, 0)
-    id = ask_for(shop.ann, "20").int_at("id")
+    id = hand_out(shop, shop.ann, "20")
     expect move_to(shop.sam, id, chain).json_at("allowed_loss_percent") == "2.00"
-    _ = confirm(shop.sam, "/issues/{id}", "20")
     _ = hand_back(shop, shop.ann, id, "19.8")
     expect move_to(shop.sam, id, brooch).text_at("balance.standing") == "matched"
   })

@@ -371,6 +371,41 @@ test "a confirmation that a move overtakes has the new job's allowance" {
   })
 }
 
+// Both find the issue pending, and then wait for its row, with the confirmation first in line.
+test "a move that queues behind a confirmation leaves the allowance alone" {
+  with_workshop(shop => {
+    sign_for_casting(shop)
+    (confirmed, moved, _) = tasks.all(
+      () => {
+        wait(500ms)
+        confirm(shop.sam, "/issues/1", "20")
+      },
+      () => {
+        wait(1s)
+        expect is_anyone_held_up()
+        move_to(manager(), 1, ring)
+      },
+      () => hold_for_2s("select id from issue for no key update"),
+    )
+
+    expect moved.int_at("job_id") == ring and moved.json_at("allowed_loss_percent") == "10.00"
+    expect moved.json_at("balance") == confirmed.json_at("issue.balance")
+  })
+}
+
+test "a move that arrives together with a new allowance for its job keeps the one that it shows" {
+  with_workshop(shop => {
+    sign_for_casting(shop)
+    (moved, changed) = together(
+      () => move_to(shop.sam, 1, ring),
+      () => manager().put("/jobs/{ring}", `{"name":"ring","allowed_loss_percent":1}`),
+    )
+
+    expect changed.status() == 200 and moved.json_at("allowed_loss_percent") is "2.00" | "1.00"
+    expect shop.bo.get("/issues/1").body == moved.body
+  })
+}
+
 test "a move that arrives together with a cancellation comes before it or is refused" {
   with_workshop(shop => {
     _ = ask_for(shop.ann, "10")
