@@ -1,7 +1,7 @@
 // The names that the report and the lists take in a query.
 import keys
-import server/scenarios { Reply, anonymous }
-import ./workshop { manager, with_workshop }
+import server/scenarios { Reply, anonymous, served_routes }
+import ./workshop { manager, with_server, with_workshop }
 
 with scenarios, Keys, keys.KeyChecks = workshop.test_keys()
 
@@ -43,6 +43,76 @@ test "a list takes its own names even if they're empty, and other routes take an
     expect manager().get("/issues?job_id=&limit=5").int_at("items.size") == 1
     for path in ["/me?x=1", "/issues/1?x=1", "/healthz?x=1"] {
       expect manager().get(path).status() == 200
+    }
+  })
+}
+
+// ## Every route that reads
+
+// The names that each takes, as README.md has them, or none if it isn't a list or the report. A
+// route that's missing here fails the tests.
+fn names_for(pattern: Str) -> List<Str>? {
+  filters: List<Str> = match pattern {
+    "/me" | "/issues/:id" | "/healthz" => return none
+    "/reports/losses" => return ["from", "to", "job_id", "alloy_id", "rank"]
+    "/issues" => ["goldsmith_id", "job_id", "standing", "stage"]
+    "/returns" => ["issue_id", "stage"]
+    "/weighings" | "/settlements" => ["issue_id"]
+    "/token-changes" => ["person_id"]
+    "/people" | "/alloys" | "/jobs" => []
+    else => panic("say here which names {pattern} takes")
+  }
+
+  filters + ["after", "limit"]
+}
+
+fn lists() -> List<Text> {
+  served_routes().filter_map(((method, pattern)) => {
+    if method == "GET" and names_for(pattern) is not none { pattern } else { none }
+  })
+}
+
+// The name is either taken or refused, and never ignored. No name has "?" as a good value, so one
+// that's read gets 400 for that too.
+fn expect_not_ignored(pattern: Str, name: Str) {
+  start = if pattern == "/reports/losses" { "{march}&" } else { "{pattern}?" }
+  asked = "{start}{name.percent_encode()}"
+  expect (asked, manager().get("{asked}=%3F").status()) == (asked, 400)
+  if names_for(pattern)?.has(name) == true { return }
+
+  for ending in ["", "=", "=1"] { expect refused_field(manager().get(asked + ending)) == name }
+}
+
+test "no list ignores one of its own names, or another list's" {
+  with_server(() => {
+    names = Set.of(lists().flat_map(pattern => names_for(pattern) else []))
+    for pattern in lists() {
+      for name in names { expect_not_ignored(pattern, name) }
+    }
+  })
+}
+
+type QueryName = Text where 1 <= it.size <= 100
+
+test "no list ignores any other name" (name: QueryName) {
+  set_time_limit(2m)
+  with_server(() => {
+    for pattern in lists() { expect_not_ignored(pattern, name) }
+  })
+}
+
+test "every list takes each of its own names" {
+  with_server(() => {
+    for pattern in lists() {
+      query = names_for(pattern)?.map(name => match name {
+        "from" | "to" => "{name}=2027-03-01"
+        "rank" => "rank=lost"
+        "limit" => "limit=5"
+        else => "{name}="
+      })
+
+      expect (pattern, manager().get("{pattern}?{query?.join("&") else ""}").status())
+        == (pattern, 200)
     }
   })
 }
