@@ -33,6 +33,7 @@ None.
 15. On a new issue, drawing extra metal and handing it back unused never raises how much may be
     missing.
 16. No move, change to a job or upgrade alters a confirmed issue's allowance or standing.
+17. The report and the lists never ignore a name in the query.
 
 ## Other rules that a user would notice
 - A person has one role, for good. The program can't tell that two accounts are one human, so the
@@ -91,6 +92,8 @@ None.
   too, and then by which job and alloy were added first.
 - With `rank=missing`, goldsmiths and their lines go by loss plus what's outstanding, and ties go as
   with `rank=lost`. No figure changes. Any other `rank` gets 400, even an empty one.
+- An unknown name in a query is refused ahead of any other fault in that query. A value with no name,
+  as in `?=2`, gets 400 with no `field`.
 - In `by_alloy` and the report, a corrected lot counts under its corrected alloy, and a voided one
   still gives its alloy an entry and counts among that line's `issues`.
 - A weight, and an issue's fine total on either side, is at most a tonne. The total is only checked

@@ -103,6 +103,8 @@ On a new database, this goes from an empty workshop to its first report:
 - Grams have up to 3 decimal places, a share 4 and a percentage 2. A number that would have to be
   rounded is refused. Fine weights are grams with 7 places. Enter a piece's metal without its stones.
 - A list has `items`, up to 100 or `limit`, and a `next` to pass as `after` if there are more.
+- The report and the lists answer 400 to a name in the query that they don't take, even with an empty
+  value, and give it in `field`. 401 and 403 come first. Other routes don't look at the query.
 - A refusal has an `error`, and for the workshop's rules a 409 and a `code`. To retry a write safely,
   send it with an `Idempotency-Key` header, which is remembered for a day. A retried
   `POST /people/:id/token` makes another token, whatever its key.

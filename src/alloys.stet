@@ -9,7 +9,7 @@ import server/row_ids { Id }
 import server/verbs { Verbs }
 import ./access { Alloys, Bearer, Manager, Worker }
 import ./gold { Share }
-import ./inputs { Name, Paging }
+import ./inputs { Name, OnlyNamesOf, Paging }
 
 pub fn add_routes(edit router: http.Router<Bearer>) {
   router.read("GET /alloys", list_alloys)
@@ -24,7 +24,7 @@ pub fn named_by(edit tx: Tx, alloy_id: Int, field: Str = "alloy_id") -> Alloy {
   error.check_field(field, tx.find<Alloy>(access.alloys(), alloy_id), "isn't an alloy")
 }
 
-fn list_alloys(_: Worker, paging: Paging) -> Page<Alloy> {
+fn list_alloys(_: Worker, _: OnlyNamesOf<Paging>, paging: Paging) -> Page<Alloy> {
   db.page<Alloy>(access.alloys(), "id", paging.page())
 }
 

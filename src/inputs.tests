@@ -1,7 +1,7 @@
 // The names that the report and the lists take in a query.
 import keys
 import server/scenarios { Reply, anonymous, served_routes }
-import ./workshop { manager, with_server, with_workshop }
+import ./workshop { ask_for, manager, with_server, with_workshop }
 
 with scenarios, Keys, keys.KeyChecks = workshop.test_keys()
 
@@ -26,6 +26,15 @@ test "a filter that's misspelled, or belongs to another list, is refused by name
       ("/jobs?Limit=1", "Limit"),
     ]
     for (path, name) in asked { expect refused_field(manager().get(path)) == name }
+  })
+}
+
+test "a name is judged as it's decoded, and a value with no name is refused" {
+  with_workshop(shop => {
+    _ = ask_for(shop.bo, "5")
+    expect manager().get("/issues?job%5Fid=2&&").json_at("items") == "[]"
+    expect refused_field(manager().get("/issues?limit=5&job+id=2")) == "job id"
+    expect manager().get("/issues?=2").status() == 400
   })
 }
 

@@ -11,7 +11,7 @@ import ./access { Bearer, Goldsmith, Issues, Staff, Worker }
 import ./alloys
 import ./balance { Balance, Difference, Standing }
 import ./gold { AllowedLoss, FineWeight, Weight }
-import ./inputs { LotWeight, Paging, Reason }
+import ./inputs { LotWeight, OnlyNamesOf, Paging, Reason }
 import ./jobs
 import ./lots { Lot }
 import ./parts { Part }
@@ -163,7 +163,12 @@ pub fn save_balance(edit tx: Tx, staff: Staff, id: Int, balance: Balance) -> Iss
 
 data Filter is http.Query { goldsmith_id: Int?, job_id: Int?, stage: Stage?, standing: Standing? }
 
-fn list_issues(worker: Worker, filter: Filter, paging: Paging) -> Page<IssueView> {
+fn list_issues(
+  worker: Worker,
+  _: OnlyNamesOf<Filter, Paging>,
+  filter: Filter,
+  paging: Paging,
+) -> Page<IssueView> {
   var rows = access.issues_of(worker)
   if filter.goldsmith_id is some(id) { rows = rows.where("goldsmith_id = {id}") }
   if filter.job_id is some(id) { rows = rows.where("job_id = {id}") }

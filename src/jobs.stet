@@ -9,7 +9,7 @@ import server/row_ids { Id }
 import server/verbs { Verbs }
 import ./access { Bearer, Jobs, Manager, Worker }
 import ./gold { AllowedLoss }
-import ./inputs { Name, Paging }
+import ./inputs { Name, OnlyNamesOf, Paging }
 
 pub fn add_routes(edit router: http.Router<Bearer>) {
   router.read("GET /jobs", list_jobs)
@@ -24,7 +24,7 @@ pub fn named_by(edit tx: Tx, job_id: Int) -> Job {
   error.check_field("job_id", tx.find<Job>(access.jobs(), job_id), "isn't a job")
 }
 
-fn list_jobs(_: Worker, paging: Paging) -> Page<Job> {
+fn list_jobs(_: Worker, _: OnlyNamesOf<Paging>, paging: Paging) -> Page<Job> {
   db.page<Job>(access.jobs(), "id desc", paging.page())
 }
 

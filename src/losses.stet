@@ -8,6 +8,7 @@ import server/http
 import server/verbs { Verbs }
 import ./access { Bearer, Manager }
 import ./gold { FineGrams }
+import ./inputs { OnlyNamesOf }
 
 pub fn add_routes(edit router: http.Router<Bearer>) {
   // 100,000 issues can make a million lines. That takes about 15 s, of which 2 are spent here, and
@@ -50,7 +51,7 @@ data Question is http.Query {
   rank: Ranking = :lost,
 }
 
-fn report(manager: Manager, question: Question) -> Report {
+fn report(manager: Manager, _: OnlyNamesOf<Question>, question: Question) -> Report {
   // The reply is made from all the lines that were found for this question.
   claim if succeeds {
     any find_lines(_, asked) returned lines {

@@ -10,7 +10,7 @@ import server/row
 import server/row_ids { Id }
 import server/verbs { Verbs }
 import ./access { Bearer, Manager, People, Role, Worker }
-import ./inputs { Name, Paging }
+import ./inputs { Name, OnlyNamesOf, Paging }
 
 pub fn add_routes(edit router: http.Router<Bearer>) {
   router.read("GET /me", show_me)
@@ -29,7 +29,7 @@ fn show_me(worker: Worker) -> Person {
   error.found(db.find<Person>(access.people_seen_by(worker), worker.id))
 }
 
-fn list_people(worker: Worker, paging: Paging) -> Page<Person> {
+fn list_people(worker: Worker, _: OnlyNamesOf<Paging>, paging: Paging) -> Page<Person> {
   db.page<Person>(access.people_seen_by(worker), "id", paging.page())
 }
 
@@ -87,7 +87,12 @@ data TokenChange is Json, Row {
 
 data Filter is http.Query { person_id: Int? }
 
-fn list_token_changes(manager: Manager, filter: Filter, paging: Paging) -> Page<TokenChange> {
+fn list_token_changes(
+  manager: Manager,
+  _: OnlyNamesOf<Filter, Paging>,
+  filter: Filter,
+  paging: Paging,
+) -> Page<TokenChange> {
   var rows = access.token_changes(manager)
   if filter.person_id is some(id) { rows = rows.where("person_id = {id}") }
   db.page<TokenChange>(rows, "id desc", paging.page())

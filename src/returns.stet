@@ -10,7 +10,7 @@ import server/verbs { Verbs }
 import ./access { Bearer, Storekeeper, Worker }
 import ./alloys
 import ./gold { Weight }
-import ./inputs { LotWeight, Paging }
+import ./inputs { LotWeight, OnlyNamesOf, Paging }
 import ./issues
 import ./lots { Lot }
 import ./stage { Stage }
@@ -107,7 +107,12 @@ pub fn has_pending(edit tx: Tx, worker: Worker, issue_id: Int) -> Bool {
 
 data Filter is http.Query { issue_id: Int?, stage: Stage? }
 
-fn list_returns(worker: Worker, filter: Filter, paging: Paging) -> Page<ReturnView> {
+fn list_returns(
+  worker: Worker,
+  _: OnlyNamesOf<Filter, Paging>,
+  filter: Filter,
+  paging: Paging,
+) -> Page<ReturnView> {
   var rows = returns_seen_by(worker)
   if filter.issue_id is some(id) { rows = rows.where("issue_id = {id}") }
   if filter.stage is some(wanted) { rows = rows.where("stage = {wanted}") }

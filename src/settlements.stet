@@ -10,7 +10,7 @@ import server/row_ids { Id }
 import server/verbs { Verbs }
 import ./access { Bearer, Manager, Settlements, Worker }
 import ./balance { Difference }
-import ./inputs { Paging, Reason }
+import ./inputs { OnlyNamesOf, Paging, Reason }
 import ./issues { IssueView }
 import ./returns
 
@@ -30,7 +30,12 @@ data Settlement is Json, Row {
 
 data Filter is http.Query { issue_id: Int? }
 
-fn list_settlements(worker: Worker, filter: Filter, paging: Paging) -> Page<Settlement> {
+fn list_settlements(
+  worker: Worker,
+  _: OnlyNamesOf<Filter, Paging>,
+  filter: Filter,
+  paging: Paging,
+) -> Page<Settlement> {
   var rows = access.settlements_seen_by(worker)
   if filter.issue_id is some(id) { rows = rows.where("issue_id = {id}") }
   db.page<Settlement>(rows, "id desc", paging.page())

@@ -13,7 +13,7 @@ import ./access { Bearer, Staff, Storekeeper, Weighings, Worker }
 import ./alloys { Alloy }
 import ./balance { Difference, Side }
 import ./gold { FineWeight, Share, Weight }
-import ./inputs { LotWeight, Paging, Reason }
+import ./inputs { LotWeight, OnlyNamesOf, Paging, Reason }
 import ./issues { Issue, IssueView }
 import ./lots { Given, Lot }
 import ./parts { AlloyTotals, Part }
@@ -43,7 +43,12 @@ data Weighing is Json, Row {
 
 data Filter is http.Query { issue_id: Int? }
 
-fn list_weighings(worker: Worker, filter: Filter, paging: Paging) -> Page<Weighing> {
+fn list_weighings(
+  worker: Worker,
+  _: OnlyNamesOf<Filter, Paging>,
+  filter: Filter,
+  paging: Paging,
+) -> Page<Weighing> {
   var rows = access.weighings_seen_by(worker)
   if filter.issue_id is some(id) { rows = rows.where("issue_id = {id}") }
   db.page<Weighing>(rows, "id desc", paging.page())
