@@ -4,8 +4,8 @@ import sql
 import server/scenarios { move_clock }
 import ./workshop {
   Metal, Shop, ask_for, ask_for_lots, chain, confirm, confirm_lots, conflict, database_refuses,
-  gold_14k, gold_18k, hand_back, hand_out, manager, move_to, moves, reported, ring, settle, verdict,
-  with_workshop, write_directly,
+  gold_14k, gold_18k, hand_back, hand_out, manager, move_to, move_to_and_fro, moves, reported, ring,
+  settle, verdict, with_workshop, write_directly,
 }
 
 with scenarios, Keys, keys.KeyChecks = workshop.test_keys()
@@ -132,6 +132,24 @@ test "a refused move leaves the issue where it was, with no move" {
     }
 
     expect moves(canceled).is_empty()
+  })
+}
+
+test "an issue takes 20 moves, and the refusal of one more comes after the others" {
+  with_three_jobs(shop => {
+    allow(brooch, 10)
+    id = ask_for(shop.ann, "20").int_at("id")
+    move_to_and_fro(shop, id, 20)
+    before = shop.ann.get("/issues/{id}").body
+    expect conflict(move_to(shop.sam, id, chain)) == "too_many_moves"
+    expect conflict(move_to(manager(), id, brooch)) == "too_many_moves"
+    expect shop.ann.get("/issues/{id}").body == before
+
+    expect conflict(move_to(shop.sam, id, ring)) == "same_job"
+    expect move_to(shop.sam, id, 99).status() == 400
+    expect move_to(shop.sam, ask_for(shop.bo, "20").int_at("id"), chain).status() == 200
+    _ = shop.ann.post("/issues/{id}/cancel", "")
+    expect conflict(move_to(shop.sam, id, chain)) == "canceled"
   })
 }
 

@@ -7,8 +7,8 @@ import server/scenarios { Reply, wait }
 import server/test_db
 import ./workshop {
   Shop, ask_for, chain, conflict, confirm, correct_to, declare, hand_back, hand_out, hire, manager,
-  move_to, moves, reported, ring, settle, standing, token_changes, with_server, with_token,
-  with_workshop,
+  move_to, move_to_and_fro, moves, reported, ring, settle, standing, token_changes, with_server,
+  with_token, with_workshop,
 }
 
 with scenarios, Keys, keys.KeyChecks = workshop.test_keys()
@@ -314,6 +314,19 @@ test "two moves that arrive together follow one another, unless they're to the s
     expect by_sam.status() == 200 and by_manager.status() == 200
     expect (job_id, moves(id)) == (3, ["1 to 2 by 4", "2 to 3 by 1"])
       or (job_id, moves(id)) == (2, ["1 to 3 by 1", "3 to 2 by 4"])
+  })
+}
+
+test "of two moves that arrive together at an issue with 19, one is too many" {
+  with_workshop(shop => {
+    _ = manager().post("/jobs", `{"name":"brooch","allowed_loss_percent":2}`)
+    id = hand_out(shop, shop.ann, "20")
+    move_to_and_fro(shop, id, 19)
+    (a, b) = together(() => move_to(shop.sam, id, ring), () => move_to(manager(), id, 3))
+
+    (taken, refused) = if a.status() == 200 { (a, b) } else { (b, a) }
+    expect conflict(refused) == "too_many_moves"
+    expect shop.ann.get("/issues/{id}").body == taken.body and moves(id).size == 20
   })
 }
 
