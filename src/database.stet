@@ -594,5 +594,9 @@ pub Migrations is db.Schema {
         """,
     ),
     db_rules.drop("issue_keeps_other_terms"),
+
+    // An issue is shown with all its moves. This only sees new ones, so an issue keeps any more
+    // that it has already.
+    db_rules.on_insert("at_most_20_moves", "issue_move", "new.number <= 20"),
   ]
 }

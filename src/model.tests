@@ -96,7 +96,10 @@ data Issue {
 
 // It keeps all but its job and its percent, which becomes this one.
 fn Issue.move(edit self, shop: Shop, job: Job, percent: Int) {
-  if is_accepted(move_to(shop.sam, @id, job.id), 200, [("same_job", job == @job)]) {
+  if is_accepted(move_to(shop.sam, @id, job.id), 200, [
+    ("same_job", job == @job),
+    ("too_many_moves", @earlier_jobs.size >= 20),
+  ]) {
     @earlier_jobs.push(@job)
     @job = job
     @percent = percent
@@ -713,4 +716,15 @@ test "the server agrees with the model when issues move between jobs with differ
     :move_issue(1, :chain),
     :correct(0, poor(:whole)),
   ])
+}
+
+// Generated days are too short to reach the limit.
+test "the server agrees with the model when an issue's moves run out after it's confirmed" {
+  jobs: List<Job> = List.filled_by(12, at => if at % 2 == 0 { :ring } else { :chain })
+  weighed: List<Action> = [:confirm_issue(:bo, rich(:whole))]
+  compare(
+    jobs.map(job => Action.move_request(:bo, job))
+      + weighed
+      + jobs.map(job => Action.move_issue(0, job))
+  )
 }

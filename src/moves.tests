@@ -307,6 +307,14 @@ test "the database changes an issue's job only by a move from where it is" {
   })
 }
 
+test "the database takes an issue's 20th move, and not its 21st" {
+  with_three_jobs(shop => {
+    move_to_and_fro(shop, hand_out(shop, shop.ann, "20"), 19)
+    write_directly(written(20, chain, ring, job_id: ring, count: 20))
+    expect database_refuses("at_most_20_moves", written(21, ring, chain, job_id: chain, count: 21))
+  })
+}
+
 // Moves Ann's issue 1 from the ring to the chain, and gives it this percentage.
 fn moved_with(percent: Int) -> Sql {
   """
