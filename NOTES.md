@@ -66,7 +66,7 @@ None.
 - A pending issue that's moved away and back takes the percentage that its job has by then. A move
   that an older build made changed no percentage, even if its issue is still pending.
 - A move's refusals go in this order: 403 for a goldsmith, 400 for a body that doesn't fit, as with a
-  blank reason, 404, `canceled`, 400 for an unknown job, and `same_job`.
+  blank reason, 404, `canceled`, 400 for an unknown job, `same_job`, and `too_many_moves`.
 - A goldsmith sees the moves of their own issues, with the reasons.
 - The storekeeper and the manager may declare a return for a goldsmith, as when clearing a bench.
 - A pending return neither releases nor withholds metal.

@@ -97,9 +97,10 @@ On a new database, this goes from an empty workshop to its first report:
   its `weighings`, each with its `lot`, from 1. Only if there's just one do they also show
   `signed_alloy_id` and `signed_grams`, `declared_alloy_id` and `declared_grams`, or `weighing`.
 - An issue shows its `moves`, oldest first, each with `from_job_id`, `to_job_id`, `reason`,
-  `moved_by` and `moved_at`. A move to the job that it's on gets 409 `same_job`. Moves have no cap,
-  but a reply has to fit in a request's 256 MB. One with 100,000 short moves, or 4,000 with the
-  longest reasons, takes under a second, and one with 10,000 of those fails.
+  `moved_by` and `moved_at`. A move to the job that it's on gets 409 `same_job`.
+- An issue may have 20 moves, and one more gets 409 `too_many_moves`. One that has more from an older
+  build keeps them, and takes no more. A reply has to fit in a request's 1 GB. One with 10,000 of the
+  longest reasons does, and takes 1 to 3 s.
 - Grams have up to 3 decimal places, a share 4 and a percentage 2. A number that would have to be
   rounded is refused. Fine weights are grams with 7 places. Enter a piece's metal without its stones.
 - A list has `items`, up to 100 or `limit`, and a `next` to pass as `after` if there are more.

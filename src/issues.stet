@@ -211,6 +211,8 @@ fn cancel(worker: Worker, edit tx: Tx, id: Int) -> IssueView {
   Issue { ..issue, stage: :canceled, canceled_by: worker.id }.view()
 }
 
+const max_moves = 20
+
 data NewMove is Json { job_id: Int, reason: Reason }
 
 // A pending issue takes the new job's percentage. A confirmed one keeps its own, or a move could
@@ -225,6 +227,10 @@ fn move_to_job(staff: Staff, edit tx: Tx, id: Int, new: NewMove) -> IssueView {
   job = jobs.named_by(edit tx, new.job_id)
   if job.id.value == issue.job_id {
     fail error.conflict("It's on that job already.", code: "same_job")
+  }
+
+  if issue.moves.value.size >= max_moves {
+    fail error.conflict("It can't be moved any more times.", code: "too_many_moves")
   }
 
   percent = if issue.stage is :pending {

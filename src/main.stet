@@ -24,10 +24,16 @@ fn add_routes(edit router: http.Router<Bearer>) {
   people.add_routes(edit router)
   alloys.add_routes(edit router)
   jobs.add_routes(edit router)
-  issues.add_routes(edit router)
-  weighings.add_routes(edit router)
-  returns.add_routes(edit router)
-  settlements.add_routes(edit router)
+
+  // These read an issue with all its moves. A full page can have 24 MB of them, which is near the
+  // usual limits, and an issue from a build that didn't limit its moves can have far more.
+  router.with(http.Options { cpu: 5s, memory: 1 << 30 }, group => {
+    issues.add_routes(edit group)
+    weighings.add_routes(edit group)
+    returns.add_routes(edit group)
+    settlements.add_routes(edit group)
+  })
+
   losses.add_routes(edit router)
   router.health("/healthz", () => true)
 }

@@ -3,14 +3,14 @@
 import keys
 import sql
 import server/db { Schema }
-import server/scenarios { TestClient }
+import server/scenarios { TestClient, anonymous, becomes_true, start }
 import server/test_db
 import ./database
 import ./gold { Weight }
 import ./main
 import ./workshop {
-  Shop, by_alloy, confirm, correct_to, database_refuses, hand_back, hand_out, hire, manager,
-  move_to, moves, outcome, reported, token_changes, verdict, with_token,
+  Shop, by_alloy, confirm, conflict, correct_to, database_refuses, hand_back, hand_out, hire,
+  manager, move_to, moves, outcome, reported, token_changes, verdict, with_token,
 }
 
 with scenarios, Keys, keys.KeyChecks = workshop.test_keys()
@@ -18,6 +18,7 @@ with scenarios, Keys, keys.KeyChecks = workshop.test_keys()
 // How many migrations each older build had.
 const before_settlements_shrank = 32
 const before_lots = 43
+const before_moves_were_limited = 68
 
 // Person 2 is the storekeeper.
 const old_shop: Sql = """
@@ -85,9 +86,15 @@ fn settled_surplus(id: Int) -> List<Sql> {
   [issue_grams(40), take_back(id, 44, "surplus"), settle(id)]
 }
 
+// A migration takes about 0.2 s on the simulated network, so the oldest database needs more than
+// the 10 s that `run` would wait for the server.
 fn with_old_database(step_count: Int, rows: List<Sql>, scene: fn()) {
   steps = database.Migrations.steps[..step_count]
-  test_db.run(main.main, steps, inserts: [old_shop] + rows, scene)
+  test_db.run(main.main, steps, autostart: false, inserts: [old_shop] + rows, () => {
+    start([])
+    expect becomes_true(30s, () => anonymous().get("/healthz").end is :status(200))
+    scene()
+  })
 }
 
 fn standing_of(id: Int) -> Text { manager().get("/issues/{id}").text_at("balance.standing") }
@@ -279,4 +286,44 @@ test "an old issue that's still pending has its allowance on the whole weight to
     _ = hand_back(shop, cy, 1, "40", kind: "unused")
     expect verdict(1) == "outstanding: 7.5 missing, 0.75 allowed"
   })
+}
+
+// Moves issue 1 between jobs 1 and 2, and leaves its percentage alone.
+fn old_move() -> Sql {
+  """
+    with moved as (update issue set job_id = 3 - job_id, move_count = move_count + 1 returning *)
+    insert into issue_move
+      (issue_id, goldsmith_id, number, from_job_id, to_job_id, reason, moved_by)
+    select id, goldsmith_id, move_count, 3 - job_id, job_id, 'wrong job', 2 from moved
+    """
+}
+
+test "an old issue keeps its moves and the percentage that they left, and takes no more than 20" {
+  count = each(19, 21)
+  signed: List<Sql> = [
+    "insert into person (name, role) values ('smith', 'goldsmith')",
+    "insert into job (name, allowed_loss_percent) values ('casting', 10), ('chain', 1)",
+    """
+      with signed as (
+        insert into issue (goldsmith_id, job_id, allowed_loss_percent) values (3, 1, 2) returning id)
+      insert into lot (issue_id, goldsmith_id, number, alloy_id, grams)
+      select id, 3, 1, 1, 20 from signed
+      """,
+  ]
+  with_old_database(
+    before_moves_were_limited,
+    signed + List.filled_by(count, _ => old_move()),
+    () => {
+      issue = manager().get("/issues/1")
+      expect issue.int_at("job_id") == 2 and issue.json_at("allowed_loss_percent") == "2.00"
+      if count == 19 {
+        expect move_to(manager(), 1, 3).json_at("allowed_loss_percent") == "1.00"
+      }
+
+      expect conflict(move_to(manager(), 1, 1)) == "too_many_moves"
+
+      confirmed = confirm(hire("sue", :storekeeper), "/issues/1", "20")
+      expect confirmed.int_at("issue.moves.size") == max(count, 20)
+    },
+  )
 }

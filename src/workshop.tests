@@ -162,7 +162,8 @@ pub fn move_to(client: TestClient, issue_id: Int, job_id: Int, reason: Str = "wr
   client.post("/issues/{issue_id}/move", body)
 }
 
-// Moves an issue that's on the ring to the chain, and back, and so on, until it has this many moves.
+// Moves an issue that's on the ring to the chain, and back, and so on, until it has this many
+// moves.
 pub fn move_to_and_fro(shop: Shop, issue_id: Int, count: Int) {
   for number in 1..=count {
     expect move_to(shop.sam, issue_id, if number % 2 == 1 { chain } else { ring }).status() == 200
