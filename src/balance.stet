@@ -133,7 +133,9 @@ pub proof fn extra_metal_gains_nothing(plain: Balance, extra: FineWeight) {
   require plain.unused_fine is not none
   claim if plain.with_weighing(:issued, extra, 0)?.with_weighing(:unused, extra, 0)
       is some(padded) {
-    padded.allowance() == plain.allowance() and padded.missing() == plain.missing()
+    padded.allowance() == plain.allowance()
+      and padded.missing() == plain.missing()
+      and (padded.standing() is :matched) == (plain.standing() is :matched)
   }
 }
 
