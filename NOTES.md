@@ -65,10 +65,12 @@ None.
   again when the storekeeper confirms.
 - A pending issue that's moved away and back takes the percentage that its job has by then. A move
   that an older build made changed no percentage, even if its issue is still pending.
-- A move's refusals go in this order: 403 for a goldsmith, 400 for a body that doesn't fit, as with a
-  blank reason, 404, `canceled`, 400 for an unknown job, `same_job`, and `too_many_moves`.
+- A move's refusals go in this order: 403 for a goldsmith, 400 for a body that doesn't fit, as with
+  a blank reason, 404, `canceled`, 400 for an unknown job, `same_job`, and `too_many_moves`.
 - A goldsmith sees the moves of their own issues, with the reasons.
 - The storekeeper and the manager may declare a return for a goldsmith, as when clearing a bench.
+- The storekeeper is trusted to correct a weight, and to declare a return and confirm it, so either
+  can end a shortfall with nobody else taking part.
 - A pending return neither releases nor withholds metal.
 - Pending returns have no cap. Each has to be confirmed or canceled before its issue can be settled,
   so a goldsmith can put off a settlement until their token is revoked.
@@ -92,8 +94,8 @@ None.
   too, and then by which job and alloy were added first.
 - With `rank=missing`, goldsmiths and their lines go by loss plus what's outstanding, and ties go as
   with `rank=lost`. No figure changes. Any other `rank` gets 400, even an empty one.
-- An unknown name in a query is refused ahead of any other fault in that query. A value with no name,
-  as in `?=2`, gets 400 with no `field`.
+- An unknown name in a query is refused ahead of any other fault in that query. A value with no
+  name, as in `?=2`, gets 400 with no `field`.
 - In `by_alloy` and the report, a corrected lot counts under its corrected alloy, and a voided one
   still gives its alloy an entry and counts among that line's `issues`.
 - A weight, and an issue's fine total on either side, is at most a tonne. The total is only checked

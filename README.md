@@ -98,17 +98,18 @@ On a new database, this goes from an empty workshop to its first report:
   `signed_alloy_id` and `signed_grams`, `declared_alloy_id` and `declared_grams`, or `weighing`.
 - An issue shows its `moves`, oldest first, each with `from_job_id`, `to_job_id`, `reason`,
   `moved_by` and `moved_at`. A move to the job that it's on gets 409 `same_job`.
-- An issue may have 20 moves, and one more gets 409 `too_many_moves`. One that has more from an older
-  build keeps them, and takes no more. A reply has to fit in a request's 1 GB. One with 10,000 of the
-  longest reasons does, and takes 1 to 3 s.
+- An issue may have 20 moves, and one more gets 409 `too_many_moves`. One that has more from an
+  older build keeps them, and takes no more. A reply has to fit in a request's 1 GB. One with 10,000
+  of the longest reasons does, and takes 1 to 3 s.
 - Grams have up to 3 decimal places, a share 4 and a percentage 2. A number that would have to be
-  rounded is refused. Fine weights are grams with 7 places. Enter a piece's metal without its stones.
+  rounded is refused. Fine weights are grams with 7 places. Enter a piece's metal without its
+  stones.
 - A list has `items`, up to 100 or `limit`, and a `next` to pass as `after` if there are more.
-- The report and the lists answer 400 to a name in the query that they don't take, even with an empty
-  value, and give it in `field`. 401 and 403 come first. Other routes don't look at the query.
-- A refusal has an `error`, and for the workshop's rules a 409 and a `code`. To retry a write safely,
-  send it with an `Idempotency-Key` header, which is remembered for a day. A retried
-  `POST /people/:id/token` makes another token, whatever its key.
+- The report and the lists answer 400 to a name in the query that they don't take, even with an
+  empty value, and give it in `field`. 401 and 403 come first. Other routes don't look at the query.
+- A refusal has an `error`, and for the workshop's rules a 409 and a `code`. To retry a write
+  safely, send it with an `Idempotency-Key` header, which is remembered for a day. A retried `POST
+  /people/:id/token` makes another token, whatever its key.
 - Each token that's made or revoked leaves an entry in `/token-changes`, newest first. It has `id`,
   `person_id`, `change`, which is `made` or `revoked`, `changed_by` and `changed_at`.
 - The report ranks goldsmiths by `lost_fine`, which is what's missing from their matched and settled
@@ -126,19 +127,23 @@ On a new database, this goes from an empty workshop to its first report:
 **Proved,** for every weight, share and allowance:
 - A fine weight is exactly the weight times the share, so weighing metal in lots changes no total.
 - An issue is `matched` exactly when the fine weights issued and returned differ by no more than its
-  allowance. Otherwise it's `settled` exactly when its settlement covers the difference. Someone who
-  hands back everything is matched, and someone who had some gold and hands back none isn't.
+  percentage of the fine weight worked, or for an older issue, of that issued. Otherwise it's
+  `settled` exactly when its settlement covers the difference. Someone who hands back everything is
+  matched, and someone who had some gold and hands back none isn't.
+- On a new issue, drawing extra metal and handing it back unused changes neither the allowance, nor
+  what's missing, nor whether it's `matched`.
 - A weighing adds exactly its fine weight to the total issued or the total returned, and leaves the
-  other alone. A correction also takes off the fine weight that it replaces.
+  other alone. A correction also takes off the fine weight that it replaces. A new issue's total of
+  unused stock moves in the same way with a weighing of that, and with no other.
 - Only an issue that's `outstanding` or in `surplus` can be settled, and only for its exact
   difference. Settling changes neither total.
 - A settlement never covers more than the issue's difference. After a weighing, it covers just what
   it covered before and is still unaccounted for. So one for a shortfall never covers a surplus, or
   the other way round.
 - An issue's parts by alloy add up exactly to its difference. A shortfall goes to the greatest
-  shortage first, and a surplus to the alloy with the most issued. No alloy is charged with more than
-  its shortage, and none shows a loss while another shows a surplus. That ties go to the alloy which
-  was added first is only tested.
+  shortage first, and a surplus to the alloy with the most issued. No alloy is charged with more
+  than its shortage, and none shows a loss while another shows a surplus. That ties go to the alloy
+  which was added first is only tested.
 - The report lists each goldsmith who has a line, once, and nobody else. Each has exactly their own
   lines, and weights that are the sums of those. So no loss that was found is dropped or counted
   twice.
@@ -149,10 +154,10 @@ On a new database, this goes from an empty workshop to its first report:
 
 These proofs are about calculations on the figures that they're given. They don't cover reading a
 request, finding the right figures in the database, or saving and sending the answer. So which
-allowance an issue has, each alloy's totals and the report's lines aren't proved. Nor are
-withholding metal, who may confirm a weight, keeping records or moving an issue. Those are checked
-or tested, as below. The report's proofs also assume that its sums don't overflow, which would take
-900,000 tonnes and fail the request.
+percentage an issue has, which weighings are of unused stock, each alloy's totals and the report's
+lines aren't proved. Nor are withholding metal, who may confirm a weight, keeping records or moving
+an issue. Those are checked or tested, as below. The report's proofs also assume that its sums don't
+overflow, which would take 900,000 tonnes and fail the request.
 
 **Checked on every report:** in each line, issued less returned is lost plus outstanding less
 surplus, and none of those three is negative. Otherwise the report fails with a 500. This shows that
@@ -167,17 +172,21 @@ That doesn't bind someone who changes the schema or turns its triggers off.
 - No token is made or revoked without an entry that says so, and names the person and a manager.
 - No person, issue, return, lot, weighing, settlement, move or token's entry is renumbered or
   deleted, even by truncating its table. No lot, weighing, settlement, move or entry is updated. No
-  share that has been used is changed, and nor is an issue's allowance or a person's role.
+  share that has been used is changed, and nor is a person's role.
+- An issue's percentage changes only when it's moved while pending, and then becomes its new job's.
+  A new issue's allowance is on the weight worked, an older one's is on the weight issued, and
+  neither becomes the other.
 - An issue has one job, which changes only with a move that names the old job and the new. Each move
-  starts where the one before it ended, and a canceled issue doesn't move.
+  starts where the one before it ended, and a canceled issue doesn't move. Nor does one that has
+  20 moves.
 - An issue or a return keeps the lots that it began with. Each has one first weighing if it's
   confirmed, and otherwise none has. A correction keeps its lot.
 - An issue has a part for each alloy that its lots have after corrections, with the fine weight
   issued in it. The parts' charges add up to the issue's difference, and none is more than its
   alloy's shortage.
-- An issue's totals agree with its weighings, and its standing with those and with what's covered.
-  That starts at a new settlement's amount, and each time the totals are saved it shrinks by just
-  what they account for. Only another settlement raises it.
+- An issue's totals, including a new one's unused stock, agree with its weighings, and its standing
+  with those and with what's covered. That starts at a new settlement's amount, and each time the
+  totals are saved it shrinks by just what they account for. Only another settlement raises it.
 
 **Only tested:**
 - Sign-in, who may call each route, and that a record names its real caller (src/access.tests and
@@ -188,11 +197,14 @@ That doesn't bind someone who changes the schema or turns its triggers off.
   a refused request leaves none.
 - Which issues the report finds for a period and its filters, each line's figures, the order of the
   lines, and a goldsmith's count of issues. Also finding each alloy's totals for `by_alloy`, that an
-  issue takes its job's allowance, and that a pending return holds up a settlement. Generated days
-  in the workshop are compared with a plain model (src/model.tests), and a period's ends are tried
-  at midnight itself, on databases in three time zones.
-- That a move leaves an issue's balance, its records and its day as they were, and that a refused
-  one leaves nothing (src/moves.tests).
+  issue takes its job's percentage when it's signed for, and that a pending return holds up a
+  settlement. Generated days in the workshop are compared with a plain model (src/model.tests), and
+  a period's ends are tried at midnight itself, on databases in three time zones.
+- That a move leaves a confirmed issue's balance, its records and its day as they were, and that a
+  refused one leaves nothing (src/moves.tests).
+- That a page of 100 issues with 20 of the longest moves each can be shown, and that an older issue
+  with 10,000 can be shown, returned and settled (test/many_moves.py).
+- That the report and every list refuse each name that they don't take (src/inputs.tests).
 - That the report answers for 100,000 issues, of three alloys each (test/large_report.py) or ten
   (slow/largest_report.sh, which the gate doesn't run).
 - That requests which arrive together end as if one came first (src/races.tests). A lock forces one

@@ -44,7 +44,7 @@ def hire(role):
 
 
 def write_moves(issues, count, reason):
-    """Moves each issue from job 1 to job 2 and back, without the rules, which would take minutes."""
+    """Moves each issue between jobs 1 and 2, without the rules, which would refuse a 21st move."""
     rows = f"""
       begin;
       alter table issue disable trigger user;
@@ -52,7 +52,8 @@ def write_moves(issues, count, reason):
       update issue set move_count = {count} where id = any(array{issues});
       insert into issue_move
           (issue_id, goldsmith_id, number, from_job_id, to_job_id, reason, moved_by)
-        select id, goldsmith_id, n, 2 - n % 2, 1 + n % 2, repeat(chr({ord(reason[0])}), {len(reason)}), 1
+        select id, goldsmith_id, n, 2 - n % 2, 1 + n % 2,
+          repeat(chr({ord(reason[0])}), {len(reason)}), 1
         from issue, generate_series(1, {count}) n where id = any(array{issues});
       alter table issue enable trigger user;
       alter table issue_move enable trigger user;
