@@ -64,8 +64,8 @@ table OneOff | path: Str                    | body: Str {
 // Gives Ann a record that the route would change, and returns its id.
 fn OneOff.prepare(self, shop: Shop) -> Int {
   if self is :issue { return ask_for(shop.ann, "5").int_at("id") }
-  id = hand_out(shop, shop.ann, "10")
-  weighing_id = hand_back(shop, shop.ann, id, "8").int_at("weighing.id")
+  id = hand_out(shop.sam, shop.ann, "10")
+  weighing_id = hand_back(shop.sam, shop.ann, id, "8").int_at("weighing.id")
   match self {
     :returned => declare(shop.ann, id, "1").int_at("id")
     :correction => weighing_id
@@ -141,8 +141,8 @@ test "no route lets in a token that has ended since the request began" {
 // Leaves the goldsmith one more issue, return and settlement, and two weighings. They're then
 // clear.
 fn lose_a_little(shop: Shop, goldsmith: TestClient) {
-  id = hand_out(shop, goldsmith, "10")
-  _ = hand_back(shop, goldsmith, id, "8")
+  id = hand_out(shop.sam, goldsmith, "10")
+  _ = hand_back(shop.sam, goldsmith, id, "8")
   expect settle(manager(), id, "1.5").status() == 201
 }
 
@@ -222,8 +222,8 @@ test "nothing that Bo is sent, even a refusal, depends on what's in Ann's record
       owner: shop.ann,
       outsiders: [shop.bo, anonymous()],
       () => {
-        id = hand_out(shop, shop.ann, "10")
-        _ = hand_back(shop, shop.ann, id, "8")
+        id = hand_out(shop.sam, shop.ann, "10")
+        _ = hand_back(shop.sam, shop.ann, id, "8")
         _ = settle(manager(), id, "1.5")
         next = ask_for(shop.ann, "5")
         _ = declare(shop.ann, id, "1")
@@ -232,8 +232,8 @@ test "nothing that Bo is sent, even a refusal, depends on what's in Ann's record
         next
       },
       () => {
-        id = hand_out(shop, shop.ann, "20", workshop.gold_14k, workshop.chain)
-        _ = hand_back(shop, shop.ann, id, "30", workshop.gold_14k)
+        id = hand_out(shop.sam, shop.ann, "20", workshop.gold_14k, workshop.chain)
+        _ = hand_back(shop.sam, shop.ann, id, "30", workshop.gold_14k)
         _ = settle(manager(), id, "-5.85")
         next = shop.ann.post("/issues/{ask_for(shop.ann, "7").int_at("id")}/cancel", "")
         _ = shop.ann.post("/returns/{declare(shop.ann, id, "2").int_at("id")}/cancel", "")

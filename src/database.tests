@@ -13,8 +13,8 @@ with scenarios, Keys, keys.KeyChecks = workshop.test_keys()
 fn fill_tables(shop: Shop) {
   _ = hire("newcomer", :goldsmith)
   _ = manager().post("/jobs", `{"name":"unused","allowed_loss_percent":2}`)
-  id = hand_out(shop, shop.ann, "10")
-  _ = correct_to(shop.sam, hand_back(shop, shop.ann, id, "7").int_at("weighing.id"), "8")
+  id = hand_out(shop.sam, shop.ann, "10")
+  _ = correct_to(shop.sam, hand_back(shop.sam, shop.ann, id, "7").int_at("weighing.id"), "8")
   expect settle(manager(), id, "1.5").status() == 201
   expect move_to(shop.sam, id, workshop.chain).status() == 200
   _ = shop.ann.post("/returns/{declare(shop.ann, id, "1").int_at("id")}/cancel", "")

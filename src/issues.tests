@@ -65,7 +65,7 @@ test "a new allowance applies only to later issues" {
 
 test "the database doesn't let an issue be put back with a larger allowance" {
   with_workshop(shop => {
-    _ = hand_back(shop, shop.ann, hand_out(shop, shop.ann, "10"), "1")
+    _ = hand_back(shop.sam, shop.ann, hand_out(shop.sam, shop.ann, "10"), "1")
     is_refused = database_refuses(
       "issue_stays",
       """

@@ -15,10 +15,10 @@ fn losses(query: Str = "from=2027-03-01&to=2027-03-31") -> Reply {
 test "goldsmiths are ranked by the fine gold they lost, with a line for each job and alloy" {
   with_workshop(shop => {
     // Ann loses more on the scale, but Bo loses more gold.
-    _ = hand_back(shop, shop.ann, hand_out(shop, shop.ann, "100", gold_14k), "98", gold_14k)
-    _ = hand_back(shop, shop.bo, hand_out(shop, shop.bo, "50"), "49.5")
-    short = hand_out(shop, shop.bo, "10", job_id: chain)
-    _ = hand_back(shop, shop.bo, short, "8.7")
+    _ = hand_back(shop.sam, shop.ann, hand_out(shop.sam, shop.ann, "100", gold_14k), "98", gold_14k)
+    _ = hand_back(shop.sam, shop.bo, hand_out(shop.sam, shop.bo, "50"), "49.5")
+    short = hand_out(shop.sam, shop.bo, "10", job_id: chain)
+    _ = hand_back(shop.sam, shop.bo, short, "8.7")
     _ = settle(manager(), short, "0.975")
 
     all = losses()
@@ -44,9 +44,9 @@ fn ranked(rank: Str, path: Str = "goldsmiths") -> List<Text> {
 test "the manager can rank by what's missing, which counts a shortfall before it's settled" {
   with_workshop(shop => {
     (cy, di) = (hire("cy", :goldsmith), hire("di", :goldsmith))
-    _ = hand_back(shop, shop.bo, hand_out(shop, shop.bo, "40"), "10")
-    _ = hand_back(shop, cy, hand_out(shop, cy, "20"), "19.8")
-    short = hand_back(shop, di, hand_out(shop, di, "40"), "10").int_at("issue.id")
+    _ = hand_back(shop.sam, shop.bo, hand_out(shop.sam, shop.bo, "40"), "10")
+    _ = hand_back(shop.sam, cy, hand_out(shop.sam, cy, "20"), "19.8")
+    short = hand_back(shop.sam, di, hand_out(shop.sam, di, "40"), "10").int_at("issue.id")
     expect settle(manager(), short, "22.5").status() == 201
 
     usual = losses()
@@ -64,13 +64,13 @@ test "a goldsmith's lines go by what's missing too, which a surplus doesn't offs
   with_workshop(shop => {
     // 0.75 g is lost on a ring, and another comes back with as much too much.
     for returned in ["99", "101"] {
-      _ = hand_back(shop, shop.ann, hand_out(shop, shop.ann, "100"), returned)
+      _ = hand_back(shop.sam, shop.ann, hand_out(shop.sam, shop.ann, "100"), returned)
     }
 
     // 0.585 g is lost on a 14k ring, and a chain's metal is still at the bench.
-    _ = hand_back(shop, shop.ann, hand_out(shop, shop.ann, "100", gold_14k), "99", gold_14k)
+    _ = hand_back(shop.sam, shop.ann, hand_out(shop.sam, shop.ann, "100", gold_14k), "99", gold_14k)
     at_bench = each("1", "1.001")
-    _ = hand_out(shop, shop.ann, at_bench, job_id: chain)
+    _ = hand_out(shop.sam, shop.ann, at_bench, job_id: chain)
 
     path = "goldsmiths.0.by_job_and_alloy"
     [rich_ring, poor_ring, open_chain] = ranked("lost", path) else panic("Ann has three lines")
@@ -87,10 +87,10 @@ test "a goldsmith's lines go by what's missing too, which a surplus doesn't offs
 test "a surplus doesn't hide a loss, and metal at the bench isn't one" {
   with_workshop(shop => {
     for returned in ["99", "101"] {
-      _ = hand_back(shop, shop.ann, hand_out(shop, shop.ann, "100"), returned)
+      _ = hand_back(shop.sam, shop.ann, hand_out(shop.sam, shop.ann, "100"), returned)
     }
 
-    _ = hand_out(shop, shop.ann, "4")
+    _ = hand_out(shop.sam, shop.ann, "4")
     _ = ask_for(shop.bo, "500")
     expect losses().int_at("goldsmiths.size") == 1
     expect losses().json_at("goldsmiths.0.totals") == json.encode(Totals {
@@ -106,7 +106,7 @@ test "a surplus doesn't hide a loss, and metal at the bench isn't one" {
 
 test "a report whose lines would hide some gold is never sent" {
   with_workshop(shop => {
-    _ = hand_out(shop, shop.ann, "10")
+    _ = hand_out(shop.sam, shop.ann, "10")
     expect losses().status() == 200
 
     // With this standing, the 7.5 g at Ann's bench would be neither lost nor outstanding.
@@ -127,7 +127,7 @@ test "an issue counts on the day it left the safe, under its corrected alloy" {
   with_workshop(shop => {
     signed = ask_for(shop.bo, "10").int_at("id")
     skip(14h + 50m)
-    _ = hand_out(shop, shop.ann, "10")
+    _ = hand_out(shop.sam, shop.ann, "10")
     skip(20m)
     _ = confirm(shop.sam, "/issues/{signed}", "10")
     _ = correct_to(shop.sam, 1, "10", gold_14k)
@@ -185,7 +185,7 @@ test "a move is timed in UTC, whatever the database's time zone" {
   zone = each("Asia/Kathmandu", "America/Los_Angeles")
   with_workshop(shop => {
     set_database_zone(zone)
-    moved = workshop.move_to(shop.sam, hand_out(shop, shop.ann, "10"), chain)
+    moved = workshop.move_to(shop.sam, hand_out(shop.sam, shop.ann, "10"), chain)
     expect moved.text_at("moves.0.moved_at").starts_with("2027-03-01T09:0")
     expect moved.text_at("moves.0.moved_at").ends_with("Z")
   })
@@ -211,7 +211,7 @@ test "midnight in UTC belongs to the day that it begins, whatever the database's
     expect names_between("2027-03-14", "9999-12-31") == moments[1..]
 
     // The server's own weighings are dated in UTC too.
-    id = hand_out(shop, shop.ann, "10")
+    id = hand_out(shop.sam, shop.ann, "10")
     weighed_at = shop.ann.get("/weighings?issue_id={id}").text_at("items.0.weighed_at")
     expect weighed_at.starts_with("2027-03-01T09:0")
     expect names_between("2027-03-01", "2027-03-01") == ["ann"]

@@ -16,7 +16,7 @@ test "an alloy and a weight are one lot, which is also shown by itself" {
     expect signed.json_at("signed_lots") == `[{"alloy_id":2,"grams":12.500}]`
     expect signed.int_at("signed_alloy_id") == 2 and signed.json_at("signed_grams") == "12.500"
 
-    declared = declare(shop.ann, hand_out(shop, shop.ann, "10"), "3", gold_14k)
+    declared = declare(shop.ann, hand_out(shop.sam, shop.ann, "10"), "3", gold_14k)
     expect declared.json_at("declared_lots") == `[{"alloy_id":2,"grams":3.000}]`
     expect declared.int_at("declared_alloy_id") == 2
     expect declared.json_at("declared_grams") == "3.000"
@@ -99,7 +99,7 @@ test "a request has 1 to 10 lots, in just one of the two forms" {
   )
   with_workshop(shop => {
     ten: Metal = List.filled(10, (yellow, "1"))
-    _ = declare_lots(shop.ann, hand_out(shop, shop.ann, "10"), ten)
+    _ = declare_lots(shop.ann, hand_out(shop.sam, shop.ann, "10"), ten)
     _ = ask_for_lots(hire("cy", :goldsmith), ten)
     client = if path.ends_with("confirm") {
       shop.sam
@@ -135,7 +135,7 @@ test "a confirmation that's refused leaves every lot unweighed" {
   is_return = each(false, true)
   with_three_alloys(shop => {
     if is_return {
-      _ = declare_lots(shop.ann, hand_out(shop, shop.ann, "10"), the_ring)
+      _ = declare_lots(shop.ann, hand_out(shop.sam, shop.ann, "10"), the_ring)
     } else {
       _ = ask_for_lots(shop.ann, the_ring)
     }
@@ -275,7 +275,7 @@ fn second_lot(return_id: Int?) -> Sql {
 
 test "the database lets no lot be added to an issue or a return afterwards, or be changed" {
   with_workshop(shop => {
-    _ = declare(shop.ann, hand_out(shop, shop.ann, "10"), "3")
+    _ = declare(shop.ann, hand_out(shop.sam, shop.ann, "10"), "3")
     expect database_refuses("issue_has_its_lots", second_lot(none))
     expect database_refuses("return_has_its_lots", second_lot(1))
     expect database_refuses("lot_is_final", "update lot set grams = 11")

@@ -7,8 +7,8 @@ import server/request_search
 import server/scenarios { Reply }
 import server/test_db
 import ./workshop {
-  Metal, Shop, ask_for, ask_for_lots, confirm, correct_to, declare, declare_lots, gold_14k,
-  gold_18k, hand_back, hand_out, hire, manager, move_to, settle, with_server, with_workshop,
+  Metal, ask_for, ask_for_lots, confirm, correct_to, declare, declare_lots, gold_14k, gold_18k,
+  hand_back, hand_out, hire, manager, move_to, settle, with_server, with_workshop,
 }
 
 with scenarios, Keys, keys.KeyChecks = workshop.test_keys()
@@ -25,12 +25,11 @@ fn set_up_goldsmith(name: Str) -> Customer {
 
   (goldsmith, keeper) = (hire(name, :goldsmith), hire("keeper", :storekeeper))
   expect keeper.get("/me").text_at("role") == "storekeeper"
-  shop = Shop { ann: goldsmith, bo: goldsmith, sam: keeper }
   alloy = "\{\"name\":\"{name} gold\",\"share\":0.5}"
   _ = manager().put("/alloys/{manager().post("/alloys", alloy).int_at("id")}", alloy)
 
-  id = hand_out(shop, goldsmith, "10")
-  _ = correct_to(keeper, hand_back(shop, goldsmith, id, "7").int_at("weighing.id"), "8")
+  id = hand_out(keeper, goldsmith, "10")
+  _ = correct_to(keeper, hand_back(keeper, goldsmith, id, "7").int_at("weighing.id"), "8")
   _ = settle(manager(), id, "1.5")
   _ = move_to(keeper, id, workshop.chain)
   _ = goldsmith.post("/returns/{declare(goldsmith, id, "1").int_at("id")}/cancel", "")
@@ -86,7 +85,7 @@ test "no request breaks one of the database's rules, or gets a 500" (seed: sim.S
 test "whatever fails, a return that's confirmed again counts once" {
   set_time_limit(5m)
   with_workshop(shop => {
-    id = hand_out(shop, shop.ann, "10")
+    id = hand_out(shop.sam, shop.ann, "10")
     path = "/returns/{declare(shop.ann, id, "10").int_at("id")}"
     sam = shop.sam.with_header("idempotency-key", "k")
     _ = simulate(() => confirm(sam, path, "10"))
@@ -100,7 +99,7 @@ test "whatever fails, a return that's confirmed again counts once" {
 test "whatever fails, a move that's sent again is made once" {
   set_time_limit(5m)
   with_workshop(shop => {
-    id = hand_out(shop, shop.ann, "10")
+    id = hand_out(shop.sam, shop.ann, "10")
     sam = shop.sam.with_header("idempotency-key", "k")
     _ = simulate(() => move_to(sam, id, workshop.chain))
 

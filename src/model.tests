@@ -4,7 +4,7 @@ import json { Json }
 import keys
 import server/scenarios { Reply, TestClient, move_clock }
 import ./workshop {
-  Shop, ask_for_lots, conflict, confirm, confirm_lots, correct_to, declare_lots, manager, move_to,
+  Shop, ask_for_lots, confirm, confirm_lots, conflict, correct_to, declare_lots, manager, move_to,
   settle, with_workshop,
 }
 

@@ -34,8 +34,8 @@ fn reported_for(job_id: Int) -> Int {
 
 test "a moved issue is listed and reported only under its new job" {
   with_three_jobs(shop => {
-    id = hand_out(shop, shop.ann, "20")
-    expect hand_back(shop, shop.ann, id, "19.8").json_at("issue.moves") == "[]"
+    id = hand_out(shop.sam, shop.ann, "20")
+    expect hand_back(shop.sam, shop.ann, id, "19.8").json_at("issue.moves") == "[]"
 
     moved = move_to(shop.sam, id, chain)
     expect moved.status() == 200 and moved.int_at("job_id") == chain
@@ -72,7 +72,7 @@ test "all of an issue's parts move, and its metal is still withheld" {
 test "a moved issue joins the line that its new job already has" {
   with_three_jobs(shop => {
     for job_id in [ring, chain] {
-      _ = hand_back(shop, shop.ann, hand_out(shop, shop.ann, "20", job_id: job_id), "19.8")
+      _ = hand_back(shop.sam, shop.ann, hand_out(shop.sam, shop.ann, "20", job_id: job_id), "19.8")
     }
 
     expect move_to(manager(), 1, chain).status() == 200
@@ -96,8 +96,8 @@ test "a pending issue can be moved, and counts under its new job once it's confi
 
 test "a settled issue that's moved there and back keeps both moves and its settlement" {
   with_three_jobs(shop => {
-    id = hand_out(shop, shop.ann, "40")
-    _ = hand_back(shop, shop.ann, id, "30")
+    id = hand_out(shop.sam, shop.ann, "40")
+    _ = hand_back(shop.sam, shop.ann, id, "30")
     _ = settle(manager(), id, "7.5")
     _ = move_to(shop.sam, id, chain)
 
@@ -111,7 +111,7 @@ test "a settled issue that's moved there and back keeps both moves and its settl
 
 test "a refused move leaves the issue where it was, with no move" {
   with_three_jobs(shop => {
-    id = hand_out(shop, shop.ann, "20")
+    id = hand_out(shop.sam, shop.ann, "20")
     expect move_to(shop.ann, id, chain).status() == 403
     expect conflict(move_to(shop.sam, id, ring)) == "same_job"
     for (field, refusal) in [
@@ -139,7 +139,7 @@ test "an issue takes 20 moves, and the refusal of one more comes after the other
   with_three_jobs(shop => {
     allow(brooch, 10)
     id = ask_for(shop.ann, "20").int_at("id")
-    move_to_and_fro(shop, id, 20)
+    move_to_and_fro(shop.sam, id, 20)
     before = shop.ann.get("/issues/{id}").body
     expect conflict(move_to(shop.sam, id, chain)) == "too_many_moves"
     expect conflict(move_to(manager(), id, brooch)) == "too_many_moves"
@@ -166,7 +166,7 @@ test "an issue that's moved before it's confirmed is judged by its new job's all
     id = ask_for(shop.bo, "20", job_id: brooch).int_at("id")
     expect move_to(shop.sam, id, ring).json_at("allowed_loss_percent") == "2.00"
     _ = confirm(shop.sam, "/issues/{id}", "20")
-    _ = hand_back(shop, shop.bo, id, "18")
+    _ = hand_back(shop.sam, shop.bo, id, "18")
     expect verdict(id) == "outstanding: 1.5 missing, 0.3 allowed"
     expect conflict(ask_for(shop.bo, "1")) == "metal_withheld"
 
@@ -183,7 +183,7 @@ test "a pending issue takes the allowance that its new job has at the move, whoe
     _ = move_to(if is_by_manager { manager() } else { shop.sam }, id, brooch)
     allow(brooch, 1)
     _ = confirm(shop.sam, "/issues/{id}", "20")
-    expect hand_back(shop, shop.ann, id, "19").json_at("issue.allowed_loss_percent") == "10.00"
+    expect hand_back(shop.sam, shop.ann, id, "19").json_at("issue.allowed_loss_percent") == "10.00"
     expect verdict(id) == "matched: 0.75 missing, 1.5 allowed"
   })
 }
@@ -195,8 +195,8 @@ test "no move clears a shortfall, whether to a job that allows more or back to a
   with_three_jobs(shop => {
     mover = if is_by_manager { manager() } else { shop.sam }
     allow(chain, 50)
-    id = hand_out(shop, shop.ann, "40")
-    balance = hand_back(shop, shop.ann, id, "30").json_at("issue.balance")
+    id = hand_out(shop.sam, shop.ann, "40")
+    balance = hand_back(shop.sam, shop.ann, id, "30").json_at("issue.balance")
     allow(ring, 50)
 
     for job_id in [chain, ring] {
@@ -211,17 +211,17 @@ test "a confirmed issue that's moved to a job which allows less is judged as bef
   with_three_jobs(shop => {
     allow(chain, 0)
     allow(brooch, 0)
-    id = hand_out(shop, shop.ann, "20")
+    id = hand_out(shop.sam, shop.ann, "20")
     expect move_to(shop.sam, id, chain).json_at("allowed_loss_percent") == "2.00"
-    _ = hand_back(shop, shop.ann, id, "19.8")
+    _ = hand_back(shop.sam, shop.ann, id, "19.8")
     expect move_to(shop.sam, id, brooch).text_at("balance.standing") == "matched"
   })
 }
 
 test "a move a year later keeps the issue's records, and the day on which it's reported" {
   with_three_jobs(shop => {
-    id = hand_out(shop, shop.ann, "40")
-    _ = hand_back(shop, shop.ann, id, "30")
+    id = hand_out(shop.sam, shop.ann, "40")
+    _ = hand_back(shop.sam, shop.ann, id, "30")
     before = settle(manager(), id, "7.5")
     lists = ["/returns", "/weighings", "/settlements"]
     (records, lines) = (lists.map(path => manager().get(path).body), reported())
@@ -275,7 +275,7 @@ test "an issue shows its own moves, oldest first" {
 test "the database changes an issue's job only by a move from where it is" {
   has_moved = each(false, true)
   with_three_jobs(shop => {
-    _ = hand_out(shop, shop.ann, "20", job_id: if has_moved { chain } else { ring })
+    _ = hand_out(shop.sam, shop.ann, "20", job_id: if has_moved { chain } else { ring })
     if has_moved {
       write_directly(written(1, chain, ring, job_id: ring, count: 1))
     }
@@ -309,7 +309,7 @@ test "the database changes an issue's job only by a move from where it is" {
 
 test "the database takes an issue's 20th move, and not its 21st" {
   with_three_jobs(shop => {
-    move_to_and_fro(shop, hand_out(shop, shop.ann, "20"), 19)
+    move_to_and_fro(shop.sam, hand_out(shop.sam, shop.ann, "20"), 19)
     write_directly(written(20, chain, ring, job_id: ring, count: 20))
     expect database_refuses("at_most_20_moves", written(21, ring, chain, job_id: chain, count: 21))
   })

@@ -6,7 +6,7 @@ import server/db
 import server/scenarios { Reply, wait }
 import server/test_db
 import ./workshop {
-  Shop, ask_for, chain, conflict, confirm, correct_to, declare, hand_back, hand_out, hire, manager,
+  Shop, ask_for, chain, confirm, conflict, correct_to, declare, hand_back, hand_out, hire, manager,
   move_to, move_to_and_fro, moves, reported, ring, settle, standing, token_changes, with_server,
   with_token, with_workshop,
 }
@@ -59,7 +59,8 @@ fn together(first: fn() -> Reply, second: concurrent fn() -> Reply) -> (Reply, R
 
 // Ann's first issue is matched, by weighing 2, and her second is pending.
 fn clear_and_waiting(shop: Shop) {
-  expect standing(hand_back(shop, shop.ann, hand_out(shop, shop.ann, "10"), "10")) == "matched"
+  expect standing(hand_back(shop.sam, shop.ann, hand_out(shop.sam, shop.ann, "10"), "10"))
+    == "matched"
   expect ask_for(shop.ann, "5").int_at("id") == 2
 }
 
@@ -73,7 +74,7 @@ test "no metal leaves once a weighing that reopens an old issue has been answere
       () => if is_correction {
         correct_to(manager(), 2, "1")
       } else {
-        hand_back(shop, shop.ann, 1, "1")
+        hand_back(shop.sam, shop.ann, 1, "1")
       },
     )
 
@@ -93,7 +94,7 @@ test "a correction still reopens an old issue if new metal leaves just before it
     )
 
     expect confirmed.status() == 201 and standing(corrected) == "outstanding"
-    expect standing(hand_back(shop, shop.ann, confirmed.int_at("issue.id"), "5")) == "matched"
+    expect standing(hand_back(shop.sam, shop.ann, confirmed.int_at("issue.id"), "5")) == "matched"
     expect conflict(ask_for(shop.ann, "1")) == "metal_withheld"
   })
 }
@@ -120,7 +121,7 @@ test "when a correction and a confirmation arrive together, the record agrees wi
 
 // Ann's issue has 1.5 g of fine gold missing. Its return is weighing 2.
 fn leave_short(shop: Shop) {
-  _ = hand_back(shop, shop.ann, hand_out(shop, shop.ann, "10"), "8")
+  _ = hand_back(shop.sam, shop.ann, hand_out(shop.sam, shop.ann, "10"), "8")
 }
 
 // What can happen to that issue, and how a settlement of 1.5 g ends if it comes after or before.
@@ -134,7 +135,7 @@ table Rival      | refusal: Str        | missing: Str | standing_if_settled: Str
 fn Rival.send(self, shop: Shop) -> Reply {
   match self {
     :declared => declare(shop.ann, 1, "1")
-    :handed_back => hand_back(shop, shop.ann, 1, "1")
+    :handed_back => hand_back(shop.sam, shop.ann, 1, "1")
     :corrected_up => correct_to(shop.sam, 2, "10")
     :corrected_down => correct_to(shop.sam, 2, "7")
   }
@@ -249,7 +250,7 @@ test "metal is either confirmed or canceled, and never both" {
   is_return = each(false, true)
   with_workshop(shop => {
     if is_return {
-      _ = declare(shop.ann, hand_out(shop, shop.ann, "10"), "10")
+      _ = declare(shop.ann, hand_out(shop.sam, shop.ann, "10"), "10")
     } else {
       _ = ask_for(shop.ann, "10")
     }
@@ -294,7 +295,7 @@ test "two moves that arrive together follow one another, unless they're to the s
   other_job = each(3, chain)
   with_workshop(shop => {
     _ = manager().post("/jobs", `{"name":"brooch","allowed_loss_percent":2}`)
-    id = hand_out(shop, shop.ann, "20")
+    id = hand_out(shop.sam, shop.ann, "20")
     (by_sam, by_manager) =
       together(() => move_to(shop.sam, id, chain), () => move_to(manager(), id, other_job))
 
@@ -320,8 +321,8 @@ test "two moves that arrive together follow one another, unless they're to the s
 test "of two moves that arrive together at an issue with 19, one is too many" {
   with_workshop(shop => {
     _ = manager().post("/jobs", `{"name":"brooch","allowed_loss_percent":2}`)
-    id = hand_out(shop, shop.ann, "20")
-    move_to_and_fro(shop, id, 19)
+    id = hand_out(shop.sam, shop.ann, "20")
+    move_to_and_fro(shop.sam, id, 19)
     (a, b) = together(() => move_to(shop.sam, id, ring), () => move_to(manager(), id, 3))
 
     (taken, refused) = if a.status() == 200 { (a, b) } else { (b, a) }
@@ -334,7 +335,7 @@ test "a weighing that a move overtakes counts under the new job" {
   is_return = each(false, true)
   with_workshop(shop => {
     if is_return {
-      _ = declare(shop.ann, hand_out(shop, shop.ann, "10"), "10")
+      _ = declare(shop.ann, hand_out(shop.sam, shop.ann, "10"), "10")
     } else {
       _ = ask_for(shop.ann, "10")
     }

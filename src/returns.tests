@@ -6,7 +6,7 @@ with scenarios, Keys, keys.KeyChecks = workshop.test_keys()
 
 test "a declared return counts for nothing by itself" {
   with_workshop(shop => {
-    id = hand_out(shop, shop.ann, "10")
+    id = hand_out(shop.sam, shop.ann, "10")
     expect declare(shop.ann, id, "10").text_at("stage") == "pending"
     expect shop.ann.get("/issues/{id}").json_at("balance.returned_fine") == "0.0000000"
     expect conflict(ask_for(shop.ann, "1")) == "metal_withheld"
@@ -24,7 +24,7 @@ test "a return is for metal that has left the safe" {
 
 test "the storekeeper may declare or cancel a goldsmith's return, and another goldsmith may not" {
   with_workshop(shop => {
-    id = hand_out(shop, shop.ann, "10")
+    id = hand_out(shop.sam, shop.ann, "10")
     expect declare(shop.bo, id, "1").status() == 404
     declared = declare(shop.sam, id, "1")
     expect declared.int_at("goldsmith_id") == 2 and declared.int_at("declared_by") == 4
@@ -40,7 +40,7 @@ test "the storekeeper may declare or cancel a goldsmith's return, and another go
 
 test "the database never lets a canceled return be revived, or one be put on another's issue" {
   with_workshop(shop => {
-    _ = declare(shop.ann, hand_out(shop, shop.ann, "10"), "1")
+    _ = declare(shop.ann, hand_out(shop.sam, shop.ann, "10"), "1")
     expect database_refuses(
       "metal_return_issue_id_goldsmith_id_fkey",
       "update metal_return set goldsmith_id = 3",
@@ -55,7 +55,7 @@ test "the database never lets a canceled return be revived, or one be put on ano
 
 test "a retry doesn't declare a return twice, even if a reply is lost" {
   with_workshop(shop => {
-    id = hand_out(shop, shop.ann, "10")
+    id = hand_out(shop.sam, shop.ann, "10")
     ann = shop.ann.with_header("idempotency-key", "k")
     _ = simulate(only: [:lost_reply], () => declare(ann, id, "5"))
     expect declare(ann, id, "5").status() == 201

@@ -10,7 +10,7 @@ with scenarios, Keys, keys.KeyChecks = workshop.test_keys()
 
 // Ann has 1.5 g of fine gold missing. The return is weighing 2.
 fn short_issue(shop: Shop) -> Int {
-  hand_back(shop, shop.ann, hand_out(shop, shop.ann, "10"), "8").int_at("issue.id")
+  hand_back(shop.sam, shop.ann, hand_out(shop.sam, shop.ann, "10"), "8").int_at("issue.id")
 }
 
 test "settling a shortfall releases metal, and leaves the shortfall on record" {
@@ -32,7 +32,7 @@ test "settling a shortfall releases metal, and leaves the shortfall on record" {
 
 test "a surplus is settled by its negative amount" {
   with_workshop(shop => {
-    id = hand_back(shop, shop.ann, hand_out(shop, shop.ann, "10"), "12").int_at("issue.id")
+    id = hand_back(shop.sam, shop.ann, hand_out(shop.sam, shop.ann, "10"), "12").int_at("issue.id")
     expect conflict(settle(manager(), id, "1.5")) == "wrong_amount"
     expect standing(settle(manager(), id, "-1.5")) == "settled"
   })
@@ -53,7 +53,7 @@ test "a settlement still holds if gold turns up, but not if more is found missin
   with_workshop(shop => {
     id = short_issue(shop)
     _ = settle(manager(), id, "1.5")
-    expect standing(hand_back(shop, shop.ann, id, "1", kind: "filings")) == "settled"
+    expect standing(hand_back(shop.sam, shop.ann, id, "1", kind: "filings")) == "settled"
     expect standing(correct_to(shop.sam, 2, "6.999")) == "outstanding"
     expect conflict(ask_for(shop.ann, "1")) == "metal_withheld"
     expect standing(settle(manager(), id, "1.50075")) == "settled"
@@ -63,7 +63,7 @@ test "a settlement still holds if gold turns up, but not if more is found missin
 
 // Ann is issued 40 g, which is weighing 1, and returns 30 g. The 7.5 g of fine gold is settled.
 fn settled_issue(shop: Shop) -> Int {
-  id = hand_back(shop, shop.ann, hand_out(shop, shop.ann, "40"), "30").int_at("issue.id")
+  id = hand_back(shop.sam, shop.ann, hand_out(shop.sam, shop.ann, "40"), "30").int_at("issue.id")
   expect standing(settle(manager(), id, "7.5")) == "settled"
   id
 }
@@ -71,7 +71,7 @@ fn settled_issue(shop: Shop) -> Int {
 test "a settlement whose gold has turned up doesn't excuse a later shortfall" {
   with_workshop(shop => {
     id = settled_issue(shop)
-    expect standing(hand_back(shop, shop.ann, id, "10")) == "matched"
+    expect standing(hand_back(shop.sam, shop.ann, id, "10")) == "matched"
     expect outcome(correct_to(shop.sam, 1, "48")) == "outstanding 6.0000000"
     expect conflict(ask_for(shop.ann, "1")) == "metal_withheld"
     report = manager().get("/reports/losses?from=2027-03-01&to=2027-03-01")
@@ -88,7 +88,7 @@ test "a settlement whose gold has turned up doesn't excuse a later shortfall" {
 
 test "a difference that widens is settled again once it's back to what's still covered" {
   with_workshop(shop => {
-    found = hand_back(shop, shop.ann, settled_issue(shop), "4")
+    found = hand_back(shop.sam, shop.ann, settled_issue(shop), "4")
     expect outcome(found) == "settled 4.5000000"
     wider = correct_to(shop.sam, found.int_at("weighing.id"), "3.999")
     expect outcome(wider) == "outstanding 4.5007500"
@@ -99,7 +99,7 @@ test "a difference that widens is settled again once it's back to what's still c
 
 test "a settlement covers nothing once the difference has changed side" {
   with_workshop(shop => {
-    misread = hand_back(shop, shop.ann, settled_issue(shop), "20")
+    misread = hand_back(shop.sam, shop.ann, settled_issue(shop), "20")
     expect outcome(misread) == "surplus -7.5000000"
     corrected = correct_to(shop.sam, misread.int_at("weighing.id"), "2")
     expect outcome(corrected) == "outstanding 6.0000000"
@@ -108,7 +108,7 @@ test "a settlement covers nothing once the difference has changed side" {
 
 test "a settled surplus shrinks too" {
   with_workshop(shop => {
-    id = hand_back(shop, shop.ann, hand_out(shop, shop.ann, "40"), "44").int_at("issue.id")
+    id = hand_back(shop.sam, shop.ann, hand_out(shop.sam, shop.ann, "40"), "44").int_at("issue.id")
     expect standing(settle(manager(), id, "-3")) == "settled"
     expect outcome(correct_to(shop.sam, 2, "42")) == "settled -1.5000000"
     expect outcome(correct_to(shop.sam, 3, "43")) == "surplus -2.2500000"
@@ -162,7 +162,7 @@ fn correction(grams: Weight, covered: Difference, standing: Str) -> Sql {
 
 test "the database has a settlement shrink by just what's accounted for, and never grow" {
   with_workshop(shop => {
-    _ = hand_back(shop, shop.ann, settled_issue(shop), "4")  // 4.5 g is still covered.
+    _ = hand_back(shop.sam, shop.ann, settled_issue(shop), "4")  // 4.5 g is still covered.
     for wrong in [
       correction(38, 4.5, "settled"),
       correction(38, 0, "outstanding"),

@@ -11,9 +11,9 @@ with scenarios, Keys, keys.KeyChecks = workshop.test_keys()
 
 test "extra metal that comes back unused doesn't hide a shortfall" {
   with_workshop(shop => {
-    id = hand_out(shop, shop.bo, "1000")
-    _ = hand_back(shop, shop.bo, id, "970", kind: "unused")
-    _ = hand_back(shop, shop.bo, id, "10")
+    id = hand_out(shop.sam, shop.bo, "1000")
+    _ = hand_back(shop.sam, shop.bo, id, "970", kind: "unused")
+    _ = hand_back(shop.sam, shop.bo, id, "10")
 
     expect verdict(id) == "outstanding: 15 missing, 0.45 allowed"
     expect conflict(ask_for(shop.bo, "1")) == "metal_withheld"
@@ -24,13 +24,13 @@ test "extra metal that comes back unused doesn't hide a shortfall" {
 
 test "the allowance follows the unused stock that's confirmed, after corrections" {
   with_workshop(shop => {
-    id = hand_out(shop, shop.bo, "50")
+    id = hand_out(shop.sam, shop.bo, "50")
     path = "/returns/{declare(shop.bo, id, "40", kind: "unused").int_at("id")}"
     expect verdict(id) == "outstanding: 37.5 missing, 0.75 allowed"
     unused = confirm(shop.sam, path, "40").int_at("weighing.id")
     expect verdict(id) == "outstanding: 7.5 missing, 0.15 allowed"
 
-    finished = hand_back(shop, shop.bo, id, "9.8").int_at("weighing.id")
+    finished = hand_back(shop.sam, shop.bo, id, "9.8").int_at("weighing.id")
     expect verdict(id) == "matched: 0.15 missing, 0.15 allowed"
     _ = correct_to(shop.sam, finished, "9.799")
     expect verdict(id) == "outstanding: 0.15075 missing, 0.15 allowed"
@@ -39,7 +39,7 @@ test "the allowance follows the unused stock that's confirmed, after corrections
     expect verdict(id) == "matched: 0.07575 missing, 0.1485 allowed"
     _ = correct_to(shop.sam, corrected, "0")
     expect verdict(id) == "outstanding: 30.15075 missing, 0.75 allowed"
-    _ = hand_back(shop, shop.bo, id, "40", kind: "filings")
+    _ = hand_back(shop.sam, shop.bo, id, "40", kind: "filings")
     expect verdict(id) == "matched: 0.15075 missing, 0.75 allowed"
   })
 }
@@ -51,8 +51,8 @@ test "an issue that comes back only as unused stock has to come back exactly" {
     ("20.001", "surplus: -0.00075 missing, 0 allowed"),
   )
   with_workshop(shop => {
-    id = hand_out(shop, shop.bo, "20")
-    _ = hand_back(shop, shop.bo, id, grams, kind: "unused")
+    id = hand_out(shop.sam, shop.bo, "20")
+    _ = hand_back(shop.sam, shop.bo, id, grams, kind: "unused")
     expect verdict(id) == expected
   })
 }
@@ -71,9 +71,9 @@ test "unused stock of every alloy comes off the weight worked" {
 
 test "the database keeps an issue's unused total, and its standing by the weight worked" {
   with_workshop(shop => {
-    id = hand_out(shop, shop.bo, "1000")
-    _ = hand_back(shop, shop.bo, id, "970", kind: "unused")
-    _ = hand_back(shop, shop.bo, id, "10")
+    id = hand_out(shop.sam, shop.bo, "1000")
+    _ = hand_back(shop.sam, shop.bo, id, "970", kind: "unused")
+    _ = hand_back(shop.sam, shop.bo, id, "10")
 
     expect database_refuses("standing_is_right", "update issue set standing = 'matched'")
     expect database_refuses(
@@ -111,16 +111,16 @@ test "extra metal that comes back unused leaves an issue as it would be without 
 ) {
   set_time_limit(2m)
   with_workshop(shop => {
-    plain = hand_out(shop, shop.ann, "{needed}")
-    _ = hand_back(shop, shop.ann, plain, "{finished}")
+    plain = hand_out(shop.sam, shop.ann, "{needed}")
+    _ = hand_back(shop.sam, shop.ann, plain, "{finished}")
 
     alloy_id = if is_extra_white { gold_14k } else { gold_18k }
     metal: Metal = [(gold_18k, "{needed}"), (alloy_id, "{extra}")]
     padded = ask_for_lots(shop.bo, metal).int_at("id")
     _ = confirm_lots(shop.sam, "/issues/{padded}", metal)
-    if not is_extra_back_first { _ = hand_back(shop, shop.bo, padded, "{finished}") }
-    _ = hand_back(shop, shop.bo, padded, "{extra}", alloy_id, "unused")
-    if is_extra_back_first { _ = hand_back(shop, shop.bo, padded, "{finished}") }
+    if not is_extra_back_first { _ = hand_back(shop.sam, shop.bo, padded, "{finished}") }
+    _ = hand_back(shop.sam, shop.bo, padded, "{extra}", alloy_id, "unused")
+    if is_extra_back_first { _ = hand_back(shop.sam, shop.bo, padded, "{finished}") }
 
     expect verdict(padded) == verdict(plain)
     expect ask_for(shop.bo, "1").status() == ask_for(shop.ann, "1").status()

@@ -9,8 +9,8 @@ import ./database
 import ./gold { Weight }
 import ./main
 import ./workshop {
-  Shop, by_alloy, confirm, conflict, correct_to, database_refuses, hand_back, hand_out, hire,
-  manager, move_to, moves, outcome, reported, token_changes, verdict, with_token,
+  by_alloy, confirm, conflict, correct_to, database_refuses, hand_back, hand_out, hire, manager,
+  move_to, moves, outcome, reported, token_changes, verdict, with_token,
 }
 
 with scenarios, Keys, keys.KeyChecks = workshop.test_keys()
@@ -254,19 +254,18 @@ test "an old issue keeps its allowance on the whole weight, and the next has it 
     _ = correct_to(manager(), 2, "971")
     expect verdict(1) == "matched: 14.25 missing, 15 allowed"
 
-    cy = old_goldsmith(4)
-    shop = Shop { ann: cy, bo: cy, sam: hire("sue", :storekeeper) }
-    _ = hand_back(shop, cy, 2, "40", kind: "unused")
-    _ = hand_back(shop, cy, 2, "9")
+    (cy, sue) = (old_goldsmith(4), hire("sue", :storekeeper))
+    _ = hand_back(sue, cy, 2, "40", kind: "unused")
+    _ = hand_back(sue, cy, 2, "9")
     expect verdict(2) == "matched: 0.75 missing, 0.75 allowed"
     expect database_refuses(
       "issue_keeps_allowance_basis",
       "update issue set unused_fine = 30, standing = 'outstanding' where id = 2",
     )
 
-    next = hand_out(shop, cy, "50")
-    _ = hand_back(shop, cy, next, "40", kind: "unused")
-    _ = hand_back(shop, cy, next, "9")
+    next = hand_out(sue, cy, "50")
+    _ = hand_back(sue, cy, next, "40", kind: "unused")
+    _ = hand_back(sue, cy, next, "9")
     expect verdict(next) == "outstanding: 0.75 missing, 0.15 allowed"
   })
 }
@@ -280,10 +279,9 @@ test "an old issue that's still pending has its allowance on the whole weight to
       """,
   ]
   with_old_database(before_lots, rows, () => {
-    cy = old_goldsmith(3)
-    shop = Shop { ann: cy, bo: cy, sam: hire("sue", :storekeeper) }
-    _ = confirm(shop.sam, "/issues/1", "50")
-    _ = hand_back(shop, cy, 1, "40", kind: "unused")
+    (cy, sue) = (old_goldsmith(3), hire("sue", :storekeeper))
+    _ = confirm(sue, "/issues/1", "50")
+    _ = hand_back(sue, cy, 1, "40", kind: "unused")
     expect verdict(1) == "outstanding: 7.5 missing, 0.75 allowed"
   })
 }

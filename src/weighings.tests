@@ -2,7 +2,7 @@ import keys
 import tasks
 import server/scenarios
 import ./workshop {
-  ask_for, by_alloy, chain, conflict, confirm, correct_to, database_refuses, declare, gold_14k,
+  ask_for, by_alloy, chain, confirm, conflict, correct_to, database_refuses, declare, gold_14k,
   hand_back, hand_out, hire, manager, standing, with_workshop, write_directly,
 }
 
@@ -31,7 +31,7 @@ test "only the storekeeper confirms an issue, and only while it's pending" {
     expect shop.ann.post("{path}/cancel", "").status() == 200
     expect conflict(confirm(shop.sam, path, "10")) == "canceled"
 
-    id = hand_out(shop, shop.ann, "10")
+    id = hand_out(shop.sam, shop.ann, "10")
     expect conflict(confirm(shop.sam, "/issues/{id}", "9")) == "already_confirmed"
     expect conflict(shop.ann.post("/issues/{id}/cancel", "")) == "already_confirmed"
   })
@@ -39,7 +39,7 @@ test "only the storekeeper confirms an issue, and only while it's pending" {
 
 test "metal is withheld from a goldsmith who has some outstanding, and from nobody else" {
   with_workshop(shop => {
-    id = hand_out(shop, shop.ann, "10")
+    id = hand_out(shop.sam, shop.ann, "10")
     refusal = ask_for(shop.ann, "1")
     expect conflict(refusal) == "metal_withheld" and refusal.contains("Issue {id} ")
     expect ask_for(shop.bo, "1").status() == 201
@@ -63,7 +63,7 @@ test "two storekeepers and a second request, all at once, make one issue" {
 
 test "an alloy's share is fixed once some of it has been weighed" {
   with_workshop(shop => {
-    _ = hand_out(shop, shop.ann, "10")
+    _ = hand_out(shop.sam, shop.ann, "10")
     expect conflict(manager().put("/alloys/1", `{"name":"18k","share":0.76}`)) == "share_in_use"
     expect database_refuses("weighing_alloy_id_share_fkey", "update alloy set share = 0.76")
     expect manager().put("/alloys/1", `{"name":"18k yellow","share":0.75}`).status() == 200
@@ -73,7 +73,7 @@ test "an alloy's share is fixed once some of it has been weighed" {
 
 test "the database keeps a confirmed weight, and a balance that agrees with it" {
   with_workshop(shop => {
-    _ = hand_out(shop, shop.ann, "10")
+    _ = hand_out(shop.sam, shop.ann, "10")
     expect database_refuses("weighing_is_final", "update weighing set weighed_at = now()")
     expect database_refuses(
       "weighing_stays",
@@ -90,7 +90,7 @@ test "the database keeps a confirmed weight, and a balance that agrees with it" 
 
 test "the database withholds metal by itself" {
   with_workshop(shop => {
-    _ = hand_out(shop, shop.ann, "10")
+    _ = hand_out(shop.sam, shop.ann, "10")
     expect database_refuses(
       "metal_is_withheld",
       """
@@ -111,12 +111,12 @@ test "the database withholds metal by itself" {
 // 65 g is worked, so 1.3 g may be missing.
 test "metal is released at the very milligram that brings the loss within the allowance" {
   with_workshop(shop => {
-    id = hand_out(shop, shop.ann, "100")
-    expect standing(hand_back(shop, shop.ann, id, "60")) == "outstanding"
-    expect standing(hand_back(shop, shop.ann, id, "35", kind: "unused")) == "outstanding"
-    expect standing(hand_back(shop, shop.ann, id, "3.699", kind: "filings")) == "outstanding"
+    id = hand_out(shop.sam, shop.ann, "100")
+    expect standing(hand_back(shop.sam, shop.ann, id, "60")) == "outstanding"
+    expect standing(hand_back(shop.sam, shop.ann, id, "35", kind: "unused")) == "outstanding"
+    expect standing(hand_back(shop.sam, shop.ann, id, "3.699", kind: "filings")) == "outstanding"
     expect conflict(ask_for(shop.ann, "1")) == "metal_withheld"
-    expect standing(hand_back(shop, shop.ann, id, "0.001", kind: "filings")) == "matched"
+    expect standing(hand_back(shop.sam, shop.ann, id, "0.001", kind: "filings")) == "matched"
     expect ask_for(shop.ann, "1").status() == 201
   })
 }
@@ -124,43 +124,44 @@ test "metal is released at the very milligram that brings the loss within the al
 // The database works out each standing again, so if it disagreed, one of these would get a 500.
 test "a surplus withholds metal from the very milligram that takes it over the allowance" {
   with_workshop(shop => {
-    id = hand_out(shop, shop.ann, "100")
-    expect standing(hand_back(shop, shop.ann, id, "102")) == "matched"
-    expect standing(hand_back(shop, shop.ann, id, "0.001", kind: "filings")) == "surplus"
+    id = hand_out(shop.sam, shop.ann, "100")
+    expect standing(hand_back(shop.sam, shop.ann, id, "102")) == "matched"
+    expect standing(hand_back(shop.sam, shop.ann, id, "0.001", kind: "filings")) == "surplus"
     expect conflict(ask_for(shop.ann, "1")) == "metal_withheld"
   })
 }
 
 test "returns are compared by fine weight, and not by the scale" {
   with_workshop(shop => {
-    id = hand_out(shop, shop.ann, "58.5", job_id: chain)
-    expect standing(hand_back(shop, shop.ann, id, "58.5", gold_14k)) == "outstanding"
-    last = hand_back(shop, shop.ann, id, "16.5", gold_14k)
+    id = hand_out(shop.sam, shop.ann, "58.5", job_id: chain)
+    expect standing(hand_back(shop.sam, shop.ann, id, "58.5", gold_14k)) == "outstanding"
+    last = hand_back(shop.sam, shop.ann, id, "16.5", gold_14k)
     expect standing(last) == "matched" and last.json_at("issue.balance.missing_fine") == "0.0000000"
   })
 }
 
 test "metal that comes back in crumbs adds up to exactly what went out" {
   with_workshop(shop => {
-    id = hand_out(shop, shop.ann, "0.007", gold_14k, chain)
-    standings = List.filled_by(8, _ => standing(hand_back(shop, shop.ann, id, "0.001", gold_14k)))
+    id = hand_out(shop.sam, shop.ann, "0.007", gold_14k, chain)
+    standings =
+      List.filled_by(8, _ => standing(hand_back(shop.sam, shop.ann, id, "0.001", gold_14k)))
     expect standings[5..] == ["outstanding", "matched", "surplus"]
   })
 }
 
 test "a surplus withholds metal, even if it comes after the request" {
   with_workshop(shop => {
-    first = hand_out(shop, shop.ann, "10")
-    _ = hand_back(shop, shop.ann, first, "10")
+    first = hand_out(shop.sam, shop.ann, "10")
+    _ = hand_back(shop.sam, shop.ann, first, "10")
     second = ask_for(shop.ann, "10").int_at("id")
-    expect standing(hand_back(shop, shop.ann, first, "1")) == "surplus"
+    expect standing(hand_back(shop.sam, shop.ann, first, "1")) == "surplus"
     expect conflict(confirm(shop.sam, "/issues/{second}", "10")) == "metal_withheld"
   })
 }
 
 test "only the storekeeper confirms a return, and their reading counts" {
   with_workshop(shop => {
-    path = "/returns/{declare(shop.ann, hand_out(shop, shop.ann, "10"), "10").int_at("id")}"
+    path = "/returns/{declare(shop.ann, hand_out(shop.sam, shop.ann, "10"), "10").int_at("id")}"
     for other in [shop.ann, shop.bo, manager()] {
       expect confirm(other, path, "10").status() == 403
     }
@@ -174,7 +175,7 @@ test "only the storekeeper confirms a return, and their reading counts" {
 
 test "returns that are confirmed together each count once" {
   with_workshop(shop => {
-    id = hand_out(shop, shop.ann, "10")
+    id = hand_out(shop.sam, shop.ann, "10")
     paths = List.filled_by(2, _ => "/returns/{declare(shop.ann, id, "4").int_at("id")}")
     statuses = simulate(only: [], () => {
       tasks.map_index(4, i => confirm(shop.sam, paths[i % 2], "4").status())
@@ -187,9 +188,9 @@ test "returns that are confirmed together each count once" {
 
 test "an issue's returns can't total more than a tonne of fine gold" {
   with_workshop(shop => {
-    id = hand_out(shop, shop.ann, "1000000")
-    expect standing(hand_back(shop, shop.ann, id, "1000000")) == "matched"
-    expect conflict(hand_back(shop, shop.ann, id, "1000000")) == "too_heavy"
+    id = hand_out(shop.sam, shop.ann, "1000000")
+    expect standing(hand_back(shop.sam, shop.ann, id, "1000000")) == "matched"
+    expect conflict(hand_back(shop.sam, shop.ann, id, "1000000")) == "too_heavy"
     expect shop.sam.get("/returns?stage=pending").int_at("items.size") == 1
   })
 }
@@ -208,7 +209,7 @@ fn confirmation(fine: FineWeight, person_id: Int) -> Sql {
 
 test "the database takes a return's weight only from a storekeeper, and only unrounded" {
   with_workshop(shop => {
-    _ = declare(shop.ann, hand_out(shop, shop.ann, "10"), "4")
+    _ = declare(shop.ann, hand_out(shop.sam, shop.ann, "10"), "4")
     expect database_refuses("never_their_own", confirmation(3, 2))
     expect database_refuses("storekeeper_confirms", confirmation(3, 3))
     expect database_refuses("storekeeper_confirms", confirmation(3, 1))
@@ -220,8 +221,8 @@ test "the database takes a return's weight only from a storekeeper, and only unr
 
 test "a correction counts in place of the confirmed weight, which stays on record" {
   with_workshop(shop => {
-    id = hand_out(shop, shop.ann, "10")
-    wrong = hand_back(shop, shop.ann, id, "1")
+    id = hand_out(shop.sam, shop.ann, "10")
+    wrong = hand_back(shop.sam, shop.ann, id, "1")
     correction = correct_to(shop.sam, wrong.int_at("weighing.id"), "10")
     expect correction.json_at("issue.balance.returned_fine") == "7.5000000"
     expect ask_for(shop.ann, "1").status() == 201
@@ -235,18 +236,18 @@ test "a correction counts in place of the confirmed weight, which stays on recor
 
 test "a correction to an old issue withholds metal again" {
   with_workshop(shop => {
-    first = hand_out(shop, shop.ann, "10")
-    weighing_id = hand_back(shop, shop.ann, first, "10").int_at("weighing.id")
-    second = hand_out(shop, shop.ann, "5")
+    first = hand_out(shop.sam, shop.ann, "10")
+    weighing_id = hand_back(shop.sam, shop.ann, first, "10").int_at("weighing.id")
+    second = hand_out(shop.sam, shop.ann, "5")
     expect standing(correct_to(manager(), weighing_id, "10", gold_14k)) == "outstanding"
-    expect standing(hand_back(shop, shop.ann, second, "5")) == "matched"
+    expect standing(hand_back(shop.sam, shop.ann, second, "5")) == "matched"
     expect conflict(ask_for(shop.ann, "1")) == "metal_withheld"
   })
 }
 
 test "the weight issued can be corrected, and so can a correction" {
   with_workshop(shop => {
-    _ = hand_out(shop, shop.ann, "10")
+    _ = hand_out(shop.sam, shop.ann, "10")
     expect correct_to(shop.sam, 1, "12").json_at("issue.balance.issued_fine") == "9.0000000"
     expect conflict(correct_to(shop.sam, 1, "11")) == "already_corrected"
     expect standing(correct_to(shop.sam, 2, "0")) == "matched"
@@ -255,7 +256,7 @@ test "the weight issued can be corrected, and so can a correction" {
 
 test "a correction needs a reason, and never comes from a goldsmith" {
   with_workshop(shop => {
-    _ = hand_out(shop, shop.ann, "10")
+    _ = hand_out(shop.sam, shop.ann, "10")
     expect correct_to(shop.ann, 1, "1").status() == 403
       and correct_to(shop.bo, 1, "1").status() == 403
     blank = shop.sam.post("/weighings/1/corrections", `{"alloy_id":1,"grams":1,"reason":" "}`)
@@ -266,7 +267,7 @@ test "a correction needs a reason, and never comes from a goldsmith" {
 
 test "of two corrections that arrive together, one is refused" {
   with_workshop(shop => {
-    id = hand_out(shop, shop.ann, "10")
+    id = hand_out(shop.sam, shop.ann, "10")
     statuses =
       simulate(only: [], () => tasks.map_index(2, _ => correct_to(shop.sam, 1, "12").status()))
     expect statuses.sorted() == [201, 409]
@@ -276,7 +277,7 @@ test "of two corrections that arrive together, one is refused" {
 
 test "the database doesn't let a return stand as a correction of the weight issued" {
   with_workshop(shop => {
-    _ = hand_back(shop, shop.ann, hand_out(shop, shop.ann, "10"), "1")
+    _ = hand_back(shop.sam, shop.ann, hand_out(shop.sam, shop.ann, "10"), "1")
     expect database_refuses(
       "correction_is_of_the_same_metal",
       """
@@ -298,7 +299,7 @@ fn correction(corrects_id: Int, person_id: Int, reason: Text?) -> Sql {
 
 test "the database takes a correction only from staff, with a reason, and only one of a weighing" {
   with_workshop(shop => {
-    _ = hand_out(shop, shop.ann, "10")
+    _ = hand_out(shop.sam, shop.ann, "10")
     expect database_refuses("never_their_own", correction(1, 2, "misread"))
     expect database_refuses("storekeeper_confirms", correction(1, 3, "misread"))
     expect database_refuses("weighing_check", correction(1, 4, none))
@@ -309,7 +310,7 @@ test "the database takes a correction only from staff, with a reason, and only o
 
 test "a correction says who made it, and leaves who confirmed the weight on record" {
   with_workshop(shop => {
-    _ = hand_out(shop, shop.ann, "10")
+    _ = hand_out(shop.sam, shop.ann, "10")
     _ = correct_to(manager(), 1, "12")
     record = shop.ann.get("/weighings")
     expect record.int_at("items.0.weighed_by") == 1 and record.int_at("items.1.weighed_by") == 4
@@ -318,9 +319,9 @@ test "a correction says who made it, and leaves who confirmed the weight on reco
 
 test "a balance's by_alloy follows the alloy that was weighed out, and not those that came back" {
   with_workshop(shop => {
-    id = hand_out(shop, shop.ann, "40")
+    id = hand_out(shop.sam, shop.ann, "40")
     expect by_alloy(id) == ["alloy 1: 30 of 30"]
-    back = hand_back(shop, shop.ann, id, "30", gold_14k)
+    back = hand_back(shop.sam, shop.ann, id, "30", gold_14k)
     expect back.json_at("issue.balance.by_alloy")
       == `[{"alloy_id":1,"issued_fine":30.0000000,"missing_fine":12.4500000}]`
     expect shop.ann.get("/issues").json_at("items.0") == back.json_at("issue")
@@ -331,7 +332,7 @@ test "a balance's by_alloy follows the alloy that was weighed out, and not those
 
 test "the database keeps an issue's parts equal to the issue" {
   with_workshop(shop => {
-    _ = hand_back(shop, shop.ann, hand_out(shop, shop.ann, "10"), "4")
+    _ = hand_back(shop.sam, shop.ann, hand_out(shop.sam, shop.ann, "10"), "4")
     wrongs: List<Sql> = [
       "update issue_part set missing_fine = missing_fine - 0.0000001",
       "update issue_part set issued_fine = issued_fine + 0.0000001",

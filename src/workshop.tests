@@ -82,14 +82,14 @@ pub fn confirm(client: TestClient, path: Str, grams: Str, alloy_id: Int = gold_1
 
 // Signs metal out and has it confirmed. Returns the issue's id.
 pub fn hand_out(
-  shop: Shop,
+  keeper: TestClient,
   goldsmith: TestClient,
   grams: Str,
   alloy_id: Int = gold_18k,
   job_id: Int = ring,
 ) -> Int {
   id = ask_for(goldsmith, grams, alloy_id, job_id).int_at("id")
-  confirm(shop.sam, "/issues/{id}", grams, alloy_id).int_at("issue.id")
+  confirm(keeper, "/issues/{id}", grams, alloy_id).int_at("issue.id")
 }
 
 pub fn declare(
@@ -105,7 +105,7 @@ pub fn declare(
 
 // Declares a return and has it confirmed. The reply has its `weighing` and its `issue`.
 pub fn hand_back(
-  shop: Shop,
+  keeper: TestClient,
   goldsmith: TestClient,
   issue_id: Int,
   grams: Str,
@@ -113,7 +113,7 @@ pub fn hand_back(
   kind: Str = "finished",
 ) -> Reply {
   id = declare(goldsmith, issue_id, grams, alloy_id, kind).int_at("id")
-  confirm(shop.sam, "/returns/{id}", grams, alloy_id)
+  confirm(keeper, "/returns/{id}", grams, alloy_id)
 }
 
 // Some lots, each as its alloy's id and its grams.
@@ -164,9 +164,9 @@ pub fn move_to(client: TestClient, issue_id: Int, job_id: Int, reason: Str = "wr
 
 // Moves an issue that's on the ring to the chain, and back, and so on, until it has this many
 // moves.
-pub fn move_to_and_fro(shop: Shop, issue_id: Int, count: Int) {
+pub fn move_to_and_fro(keeper: TestClient, issue_id: Int, count: Int) {
   for number in 1..=count {
-    expect move_to(shop.sam, issue_id, if number % 2 == 1 { chain } else { ring }).status() == 200
+    expect move_to(keeper, issue_id, if number % 2 == 1 { chain } else { ring }).status() == 200
   }
 }
 
