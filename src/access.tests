@@ -4,8 +4,8 @@ import server/scenarios { Reply, TestClient, anonymous, served_routes, wait }
 import server/test_db
 import server/two_worlds
 import ./workshop {
-  Shop, ask_for, correct_to, declare, hand_back, hand_out, hire, manager, move_to, open_shop,
-  settle, with_server, with_token, with_workshop,
+  Shop, ask_for, correct_to, declare, hand_back, hand_out, hire, leave_short, manager, move_to,
+  open_shop, settle, with_server, with_token, with_workshop,
 }
 
 with scenarios, Keys, keys.KeyChecks = workshop.test_keys()
@@ -64,11 +64,10 @@ table OneOff | path: Str                    | body: Str {
 // Gives Ann a record that the route would change, and returns its id.
 fn OneOff.prepare(self, shop: Shop) -> Int {
   if self is :issue { return ask_for(shop.ann, "5").int_at("id") }
-  id = hand_out(shop.sam, shop.ann, "10")
-  weighing_id = hand_back(shop.sam, shop.ann, id, "8").int_at("weighing.id")
+  id = leave_short(shop.sam, shop.ann)
   match self {
     :returned => declare(shop.ann, id, "1").int_at("id")
-    :correction => weighing_id
+    :correction => 2  // The return's weighing.
     else => id
   }
 }
@@ -138,14 +137,6 @@ test "no route lets in a token that has ended since the request began" {
   })
 }
 
-// Leaves the goldsmith one more issue, return and settlement, and two weighings. They're then
-// clear.
-fn lose_a_little(shop: Shop, goldsmith: TestClient) {
-  id = hand_out(shop.sam, goldsmith, "10")
-  _ = hand_back(shop.sam, goldsmith, id, "8")
-  expect settle(manager(), id, "1.5").status() == 201
-}
-
 fn ids_in(page: Reply) -> List<Int> {
   List.filled_by(page.int_at("items.size"), at => page.int_at("items.{at}.id"))
 }
@@ -164,7 +155,7 @@ fn ids_by_pages(client: TestClient, path: Str, filter: Str = "") -> List<Int> {
 test "every page of a list has only the goldsmith's own records, and none is skipped" {
   with_workshop(shop => {
     for goldsmith in [shop.bo, shop.ann, shop.bo, shop.ann, shop.bo] {
-      lose_a_little(shop, goldsmith)
+      expect settle(manager(), leave_short(shop.sam, goldsmith), "1.5").status() == 201
     }
 
     lists: List<(Text, List<Int>, List<Int>)> = [
@@ -217,13 +208,12 @@ test "nothing that Bo is sent, even a refusal, depends on what's in Ann's record
   set_time_limit(5m)
   two_worlds.run(with_server, worlds => {
     shop = open_shop()
-    lose_a_little(shop, shop.bo)
+    expect settle(manager(), leave_short(shop.sam, shop.bo), "1.5").status() == 201
     _ = worlds.secretly_either(
       owner: shop.ann,
       outsiders: [shop.bo, anonymous()],
       () => {
-        id = hand_out(shop.sam, shop.ann, "10")
-        _ = hand_back(shop.sam, shop.ann, id, "8")
+        id = leave_short(shop.sam, shop.ann)
         _ = settle(manager(), id, "1.5")
         next = ask_for(shop.ann, "5")
         _ = declare(shop.ann, id, "1")

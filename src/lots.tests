@@ -4,8 +4,9 @@ import server/scenarios { Reply }
 import ./gold { FineGrams }
 import ./workshop {
   Metal, Shop, ask_for, ask_for_lots, by_alloy, confirm, confirm_lots, conflict, correct_to,
-  database_refuses, declare, declare_lots, fine_at, gold_14k, hand_out, hire, lots_json, manager,
-  outcome, reported, settle, standing, with_workshop, write_directly,
+  database_refuses, declare, declare_lots, fine_at, gold_14k, hand_back_lots, hand_out,
+  hand_out_lots, hire, lots_json, manager, outcome, reported, settle, standing, with_workshop,
+  write_directly,
 }
 
 with scenarios, Keys, keys.KeyChecks = workshop.test_keys()
@@ -36,12 +37,6 @@ fn with_three_alloys(scene: fn(Shop)) {
     expect manager().post("/alloys", `{"name":"solder","share":0.375}`).int_at("id") == solder
     scene(shop)
   })
-}
-
-// Ann's first issue.
-fn issue_lots(shop: Shop, metal: Metal) -> Reply {
-  expect ask_for_lots(shop.ann, metal).int_at("id") == 1
-  confirm_lots(shop.sam, "/issues/1", metal)
 }
 
 // Each new weighing's lot and fine weight.
@@ -159,7 +154,7 @@ test "a confirmation that's refused leaves every lot unweighed" {
 
 test "a correction is of one lot, and keeps its number" {
   with_three_alloys(shop => {
-    _ = issue_lots(shop, the_ring)
+    _ = hand_out_lots(shop.sam, shop.ann, the_ring)
     first = correct_to(shop.sam, 2, "5", white)
     expect weighed(first) == [(2, "2.925")]
     second = correct_to(shop.sam, first.int_at("weighing.id"), "1", solder)
@@ -168,13 +163,9 @@ test "a correction is of one lot, and keeps its number" {
   })
 }
 
-fn return_lots(shop: Shop, metal: Metal) -> Reply {
-  confirm_lots(shop.sam, "/returns/{declare_lots(shop.ann, 1, metal).int_at("id")}", metal)
-}
-
 test "an issue of three alloys has one balance, and three lines in the report" {
   with_three_alloys(shop => {
-    issued = issue_lots(shop, the_ring)
+    issued = hand_out_lots(shop.sam, shop.ann, the_ring)
     expect weighed(issued) == [(1, "9"), (2, "2.34"), (3, "0.15")]
     expect fine_at(issued, "issue.balance.allowance_fine") == "0.2298"
     expect fine_at(issued, "issue.balance.issued_fine") == "11.49"
@@ -191,8 +182,9 @@ test "an issue of three alloys has one balance, and three lines in the report" {
 
 test "the allowance is for the whole issue, though one alloy is short by more" {
   with_three_alloys(shop => {
-    _ = issue_lots(shop, the_ring)
-    back = return_lots(shop, [(yellow, "11.8"), (white, "3.9"), (solder, "0.4")])
+    _ = hand_out_lots(shop.sam, shop.ann, the_ring)
+    back =
+      hand_back_lots(shop.sam, shop.ann, 1, [(yellow, "11.8"), (white, "3.9"), (solder, "0.4")])
     expect outcome(back) == "matched 0.2085000"
     expect by_alloy(1) == ["alloy 1: 0.15 of 9", "alloy 2: 0.0585 of 2.34", "alloy 3: 0 of 0.15"]
     expect reported("alloy_id={white}") == [
@@ -204,8 +196,8 @@ test "the allowance is for the whole issue, though one alloy is short by more" {
 
 test "metal that comes back as one alloy makes up for the smallest shortage, or is its surplus" {
   with_three_alloys(shop => {
-    _ = issue_lots(shop, the_ring)
-    back = return_lots(shop, [(yellow, "12.1")])
+    _ = hand_out_lots(shop.sam, shop.ann, the_ring)
+    back = hand_back_lots(shop.sam, shop.ann, 1, [(yellow, "12.1")])
     expect outcome(back) == "outstanding 2.4150000"
     expect by_alloy(1) == ["alloy 1: 0 of 9", "alloy 2: 2.34 of 2.34", "alloy 3: 0.075 of 0.15"]
     expect reported() == [
@@ -223,8 +215,8 @@ test "metal that comes back as one alloy makes up for the smallest shortage, or 
 
 test "each alloy's charge is lost or outstanding by the whole issue's standing" {
   with_three_alloys(shop => {
-    _ = issue_lots(shop, the_ring)
-    _ = return_lots(shop, [(yellow, "10"), (white, "4"), (solder, "0.4")])
+    _ = hand_out_lots(shop.sam, shop.ann, the_ring)
+    _ = hand_back_lots(shop.sam, shop.ann, 1, [(yellow, "10"), (white, "4"), (solder, "0.4")])
     expect standing(settle(manager(), 1, "1.5")) == "settled"
     expect reported()[0] == "yellow: issues 1, issued 9, returned 7.5, lost 1.5"
 
@@ -241,7 +233,7 @@ test "each alloy's charge is lost or outstanding by the whole issue's standing" 
 
 test "an alloy that's corrected away loses its entry, and one that's voided keeps it" {
   with_three_alloys(shop => {
-    _ = issue_lots(shop, the_ring)
+    _ = hand_out_lots(shop.sam, shop.ann, the_ring)
     _ = correct_to(shop.sam, 2, "4", yellow)
     _ = correct_to(shop.sam, 3, "0", solder)
     expect by_alloy(1) == ["alloy 1: 12 of 12", "alloy 3: 0 of 0"]
@@ -255,8 +247,8 @@ test "an alloy that's corrected away loses its entry, and one that's voided keep
 
 test "a tie goes to the alloy that was added first, and one that wasn't issued has no line" {
   with_three_alloys(shop => {
-    _ = issue_lots(shop, [(solder, "10"), (yellow, "5")])
-    expect outcome(return_lots(shop, [(white, "2")])) == "outstanding 6.3300000"
+    _ = hand_out_lots(shop.sam, shop.ann, [(solder, "10"), (yellow, "5")])
+    expect outcome(hand_back_lots(shop.sam, shop.ann, 1, [(white, "2")])) == "outstanding 6.3300000"
     expect by_alloy(1) == ["alloy 1: 3.75 of 3.75", "alloy 3: 2.58 of 3.75"]
     expect reported() == [
       "yellow: issues 1, issued 3.75, outstanding 3.75",
@@ -346,7 +338,7 @@ test "the database has lots weighed all together, and once each" {
 
 test "the database doesn't let a correction move to another lot" {
   with_three_alloys(shop => {
-    _ = issue_lots(shop, the_ring)
+    _ = hand_out_lots(shop.sam, shop.ann, the_ring)
     expect database_refuses(
       "correction_keeps_its_lot",
       """
@@ -367,8 +359,8 @@ fn charge(to_yellow: FineGrams) -> Sql {
 
 test "the database charges no alloy with more than its shortage" {
   with_three_alloys(shop => {
-    _ = issue_lots(shop, [(yellow, "4"), (solder, "4")])
-    _ = return_lots(shop, [(yellow, "4")])
+    _ = hand_out_lots(shop.sam, shop.ann, [(yellow, "4"), (solder, "4")])
+    _ = hand_back_lots(shop.sam, shop.ann, 1, [(yellow, "4")])
     expect database_refuses("only_a_shortage_is_charged", charge(0.0000001))
     expect database_refuses("only_a_shortage_is_charged", charge(-0.0000001))
     write_directly(charge(0))
@@ -396,8 +388,8 @@ test "of two storekeepers who confirm at once, all the readings are one's" {
 
 test "corrections of different lots that arrive together both count, in every part" {
   with_three_alloys(shop => {
-    _ = issue_lots(shop, the_ring)
-    _ = return_lots(shop, [(yellow, "12.1")])
+    _ = hand_out_lots(shop.sam, shop.ann, the_ring)
+    _ = hand_back_lots(shop.sam, shop.ann, 1, [(yellow, "12.1")])
     (first, second) = simulate(only: [], () => {
       tasks.all(
         () => correct_to(shop.sam, 2, "4", yellow),
@@ -413,7 +405,7 @@ test "corrections of different lots that arrive together both count, in every pa
 test "whatever fails, a return's lots are all weighed or none is" {
   set_time_limit(5m)
   with_three_alloys(shop => {
-    _ = issue_lots(shop, the_ring)
+    _ = hand_out_lots(shop.sam, shop.ann, the_ring)
     _ = declare_lots(shop.ann, 1, the_ring)
     reply = simulate(() => confirm_lots(shop.sam, "/returns/1", the_ring))
 

@@ -3,9 +3,9 @@ import keys
 import sql
 import server/scenarios { move_clock }
 import ./workshop {
-  Metal, Shop, ask_for, ask_for_lots, chain, confirm, confirm_lots, conflict, database_refuses,
-  gold_14k, gold_18k, hand_back, hand_out, manager, move_to, move_to_and_fro, moves, reported, ring,
-  settle, verdict, with_workshop, write_directly,
+  Metal, Shop, ask_for, chain, confirm, conflict, database_refuses, gold_14k, gold_18k, hand_back,
+  hand_out, hand_out_lots, manager, move_to, move_to_and_fro, moves, reported, ring, settle,
+  verdict, with_workshop, write_directly,
 }
 
 with scenarios, Keys, keys.KeyChecks = workshop.test_keys()
@@ -55,8 +55,7 @@ test "a moved issue is listed and reported only under its new job" {
 test "all of an issue's parts move, and its metal is still withheld" {
   with_three_jobs(shop => {
     metal: Metal = [(gold_18k, "12"), (gold_14k, "4")]
-    id = ask_for_lots(shop.ann, metal).int_at("id")
-    _ = confirm_lots(shop.sam, "/issues/{id}", metal)
+    id = hand_out_lots(shop.sam, shop.ann, metal).int_at("issue.id")
     expect move_to(shop.sam, id, chain).status() == 200
 
     expect reported() == reported("job_id={chain}")

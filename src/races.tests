@@ -6,9 +6,9 @@ import server/db
 import server/scenarios { Reply, wait }
 import server/test_db
 import ./workshop {
-  Shop, ask_for, chain, confirm, conflict, correct_to, declare, hand_back, hand_out, hire, manager,
-  move_to, move_to_and_fro, moves, reported, ring, settle, standing, token_changes, with_server,
-  with_token, with_workshop,
+  Shop, ask_for, chain, confirm, conflict, correct_to, declare, hand_back, hand_out, hire,
+  leave_short, manager, move_to, move_to_and_fro, moves, reported, ring, settle, standing,
+  token_changes, with_server, with_token, with_workshop,
 }
 
 with scenarios, Keys, keys.KeyChecks = workshop.test_keys()
@@ -119,12 +119,8 @@ test "when a correction and a confirmation arrive together, the record agrees wi
 
 // ## A settlement, against a return or a correction
 
-// Ann's issue has 1.5 g of fine gold missing. Its return is weighing 2.
-fn leave_short(shop: Shop) {
-  _ = hand_back(shop.sam, shop.ann, hand_out(shop.sam, shop.ann, "10"), "8")
-}
-
-// What can happen to that issue, and how a settlement of 1.5 g ends if it comes after or before.
+// What can happen to the issue that `leave_short` leaves Ann, whose return is weighing 2, and how a
+// settlement of its 1.5 g ends if it comes after or before.
 table Rival      | refusal: Str        | missing: Str | standing_if_settled: Str {
   declared       | "return_pending"    | "1.5000000"  | "settled"
   handed_back    | "wrong_amount"      | "0.7500000"  | "settled"
@@ -155,7 +151,7 @@ fn expect_outcome(rival: Rival, rival_reply: Reply, is_settled: Bool) {
 test "a settlement is refused if a return or a correction overtakes it" {
   rival = each(Rival.all)
   with_workshop(shop => {
-    leave_short(shop)
+    _ = leave_short(shop.sam, shop.ann)
     (settled, rival_reply) = overtake(
       "lock table settlement in share mode",
       () => settle(manager(), 1, "1.5"),
@@ -170,7 +166,7 @@ test "a settlement is refused if a return or a correction overtakes it" {
 test "a return or a correction that a settlement overtakes still counts, and doesn't undo it" {
   rival = each(Rival.all)
   with_workshop(shop => {
-    leave_short(shop)
+    _ = leave_short(shop.sam, shop.ann)
     lock: Sql = match rival {
       :declared | :handed_back => "lock table metal_return in share mode"
       :corrected_up | :corrected_down => "lock table weighing in share mode"
@@ -186,7 +182,7 @@ test "a return or a correction that a settlement overtakes still counts, and doe
 test "a settlement that arrives together with a return or a correction comes before it or after" {
   rival = each(Rival.declared, :corrected_up, :corrected_down)
   with_workshop(shop => {
-    leave_short(shop)
+    _ = leave_short(shop.sam, shop.ann)
     (settled, rival_reply) = together(() => settle(manager(), 1, "1.5"), () => rival.send(shop))
     is_settled = settled.status() == 201
     expect is_settled or conflict(settled) == rival.refusal

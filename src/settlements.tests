@@ -2,20 +2,15 @@ import keys
 import server/scenarios
 import ./gold { Weight }
 import ./workshop {
-  Shop, ask_for, conflict, correct_to, database_refuses, declare, hand_back, hand_out, manager,
-  outcome, settle, standing, with_workshop, write_directly,
+  Shop, ask_for, conflict, correct_to, database_refuses, declare, hand_back, hand_out, leave_short,
+  manager, outcome, settle, standing, with_workshop, write_directly,
 }
 
 with scenarios, Keys, keys.KeyChecks = workshop.test_keys()
 
-// Ann has 1.5 g of fine gold missing. The return is weighing 2.
-fn short_issue(shop: Shop) -> Int {
-  hand_back(shop.sam, shop.ann, hand_out(shop.sam, shop.ann, "10"), "8").int_at("issue.id")
-}
-
 test "settling a shortfall releases metal, and leaves the shortfall on record" {
   with_workshop(shop => {
-    id = short_issue(shop)
+    id = leave_short(shop.sam, shop.ann)
     for other in [shop.ann, shop.sam] { expect settle(other, id, "1.5").status() == 403 }
     expect conflict(settle(manager(), id, "1.4999999")) == "wrong_amount"
     expect conflict(ask_for(shop.ann, "1")) == "metal_withheld"
@@ -40,7 +35,7 @@ test "a surplus is settled by its negative amount" {
 
 test "gold that's waiting to be weighed isn't written off" {
   with_workshop(shop => {
-    id = short_issue(shop)
+    id = leave_short(shop.sam, shop.ann)
     return_id = declare(shop.ann, id, "2").int_at("id")
     expect conflict(settle(manager(), id, "1.5")) == "return_pending"
     expect shop.sam.post("/returns/{return_id}/cancel", "").status() == 200
@@ -51,7 +46,7 @@ test "gold that's waiting to be weighed isn't written off" {
 
 test "a settlement still holds if gold turns up, but not if more is found missing" {
   with_workshop(shop => {
-    id = short_issue(shop)
+    id = leave_short(shop.sam, shop.ann)
     _ = settle(manager(), id, "1.5")
     expect standing(hand_back(shop.sam, shop.ann, id, "1", kind: "filings")) == "settled"
     expect standing(correct_to(shop.sam, 2, "6.999")) == "outstanding"
@@ -125,7 +120,7 @@ fn settlement(missing: Difference, person_id: Int) -> Sql {
 
 test "the database takes a settlement only from a manager, for what's missing, and keeps it" {
   with_workshop(shop => {
-    id = short_issue(shop)
+    id = leave_short(shop.sam, shop.ann)
     expect database_refuses("manager_settles", settlement(1.5, 4))
     expect database_refuses("settlement_is_exact", settlement(2, 1))
     expect database_refuses(
@@ -179,7 +174,7 @@ test "the database has a settlement shrink by just what's accounted for, and nev
 
 test "the database has an issue covered only by a settlement, and by all of a new one" {
   with_workshop(shop => {
-    _ = short_issue(shop)
+    _ = leave_short(shop.sam, shop.ann)
     expect database_refuses(
       "new_settlement_counts",
       """

@@ -2,9 +2,9 @@
 import keys
 import server/scenarios
 import ./workshop {
-  Metal, ask_for, ask_for_lots, confirm, confirm_lots, conflict, correct_to, database_refuses,
-  declare, declare_lots, gold_14k, gold_18k, hand_back, hand_out, manager, reported, settle,
-  standing, verdict, with_workshop,
+  Metal, ask_for, confirm, conflict, correct_to, database_refuses, declare, gold_14k, gold_18k,
+  hand_back, hand_back_lots, hand_out, hand_out_lots, manager, reported, settle, standing, verdict,
+  with_workshop,
 }
 
 with scenarios, Keys, keys.KeyChecks = workshop.test_keys()
@@ -59,12 +59,8 @@ test "an issue that comes back only as unused stock has to come back exactly" {
 
 test "unused stock of every alloy comes off the weight worked" {
   with_workshop(shop => {
-    issued: Metal = [(gold_18k, "12"), (gold_14k, "4")]
-    id = ask_for_lots(shop.bo, issued).int_at("id")
-    _ = confirm_lots(shop.sam, "/issues/{id}", issued)
-    unused: Metal = [(gold_18k, "2"), (gold_14k, "1")]
-    path = "/returns/{declare_lots(shop.bo, id, unused, "unused").int_at("id")}"
-    _ = confirm_lots(shop.sam, path, unused)
+    id = hand_out_lots(shop.sam, shop.bo, [(gold_18k, "12"), (gold_14k, "4")]).int_at("issue.id")
+    _ = hand_back_lots(shop.sam, shop.bo, id, [(gold_18k, "2"), (gold_14k, "1")], "unused")
     expect verdict(id) == "outstanding: 9.255 missing, 0.1851 allowed"
   })
 }
@@ -116,8 +112,7 @@ test "extra metal that comes back unused leaves an issue as it would be without 
 
     alloy_id = if is_extra_white { gold_14k } else { gold_18k }
     metal: Metal = [(gold_18k, "{needed}"), (alloy_id, "{extra}")]
-    padded = ask_for_lots(shop.bo, metal).int_at("id")
-    _ = confirm_lots(shop.sam, "/issues/{padded}", metal)
+    padded = hand_out_lots(shop.sam, shop.bo, metal).int_at("issue.id")
     if not is_extra_back_first { _ = hand_back(shop.sam, shop.bo, padded, "{finished}") }
     _ = hand_back(shop.sam, shop.bo, padded, "{extra}", alloy_id, "unused")
     if is_extra_back_first { _ = hand_back(shop.sam, shop.bo, padded, "{finished}") }

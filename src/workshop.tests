@@ -116,6 +116,12 @@ pub fn hand_back(
   confirm(keeper, "/returns/{id}", grams, alloy_id)
 }
 
+// Leaves the goldsmith an issue with 1.5 g of fine gold missing, and returns its id. That takes two
+// weighings: 10 g issued, and then 8 g returned.
+pub fn leave_short(keeper: TestClient, goldsmith: TestClient) -> Int {
+  hand_back(keeper, goldsmith, hand_out(keeper, goldsmith, "10"), "8").int_at("issue.id")
+}
+
 // Some lots, each as its alloy's id and its grams.
 pub type Metal = List<(Int, Text)>
 
@@ -140,6 +146,23 @@ pub fn declare_lots(
 
 pub fn confirm_lots(client: TestClient, path: Str, metal: Metal) -> Reply {
   client.post("{path}/confirm", "\{{lots_json(metal)}}")
+}
+
+// Signs these lots out and has them confirmed. The reply has their `weighings` and their `issue`.
+pub fn hand_out_lots(keeper: TestClient, goldsmith: TestClient, metal: Metal) -> Reply {
+  confirm_lots(keeper, "/issues/{ask_for_lots(goldsmith, metal).int_at("id")}", metal)
+}
+
+// The same for a return.
+pub fn hand_back_lots(
+  keeper: TestClient,
+  goldsmith: TestClient,
+  issue_id: Int,
+  metal: Metal,
+  kind: Str = "finished",
+) -> Reply {
+  id = declare_lots(goldsmith, issue_id, metal, kind).int_at("id")
+  confirm_lots(keeper, "/returns/{id}", metal)
 }
 
 pub fn correct_to(
