@@ -3,8 +3,8 @@ import keys
 import server/scenarios
 import server/test_db
 import ./workshop {
-  Shop, ask_for, correct_to, database_refuses, declare, hand_back, hand_out, hire, manager, move_to,
-  settle, with_workshop, write_directly,
+  Shop, add_job, ask_for, correct_to, database_refuses, declare, hand_back, hand_out, hire, manager,
+  move_to, settle, with_workshop, write_directly,
 }
 
 with scenarios, Keys, keys.KeyChecks = workshop.test_keys()
@@ -12,7 +12,7 @@ with scenarios, Keys, keys.KeyChecks = workshop.test_keys()
 // Leaves a record of each kind at each stage, including some that no foreign key refers to.
 fn fill_tables(shop: Shop) {
   _ = hire("newcomer", :goldsmith)
-  _ = manager().post("/jobs", `{"name":"unused","allowed_loss_percent":2}`)
+  _ = add_job("unused", "2")
   id = hand_out(shop.sam, shop.ann, "10")
   _ = correct_to(shop.sam, hand_back(shop.sam, shop.ann, id, "7").int_at("weighing.id"), "8")
   expect settle(manager(), id, "1.5").status() == 201

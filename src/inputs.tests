@@ -1,11 +1,9 @@
 // The names that the report and the lists take in a query.
 import keys
 import server/scenarios { Reply, anonymous, served_routes }
-import ./workshop { ask_for, manager, with_server, with_workshop }
+import ./workshop { ask_for, losses_path, manager, with_server, with_workshop }
 
 with scenarios, Keys, keys.KeyChecks = workshop.test_keys()
-
-const march: Str = "/reports/losses?from=2027-03-01&to=2027-03-31"
 
 // The field that a 400 names.
 fn refused_field(reply: Reply) -> Text {
@@ -16,8 +14,8 @@ fn refused_field(reply: Reply) -> Text {
 test "a filter that's misspelled, or belongs to another list, is refused by name" {
   with_workshop(_ => {
     asked: List<(Text, Text)> = [
-      ("{march}&job=2", "job"),
-      ("{march}&limit=5", "limit"),
+      (losses_path("job=2"), "job"),
+      (losses_path("limit=5"), "limit"),
       ("/reports/losses?form=2027-03-01&to=2027-03-31", "form"),
       ("/returns?goldsmith_id=2", "goldsmith_id"),
       ("/issues?status=outstanding", "status"),
@@ -40,7 +38,7 @@ test "a name is judged as it's decoded, and a value with no name is refused" {
 
 test "a caller who may not ask is told that first" {
   with_workshop(shop => {
-    for path in ["{march}&job=2", "/token-changes?person=2"] {
+    for path in [losses_path("job=2"), "/token-changes?person=2"] {
       expect shop.bo.get(path).status() == 403 and anonymous().get(path).status() == 401
     }
   })
@@ -84,7 +82,7 @@ fn lists() -> List<Text> {
 // The name is either taken or refused, and never ignored. No name has "?" as a good value, so one
 // that's read gets 400 for that too.
 fn expect_not_ignored(pattern: Str, name: Str) {
-  start = if pattern == "/reports/losses" { "{march}&" } else { "{pattern}?" }
+  start = if pattern == "/reports/losses" { "{losses_path()}&" } else { "{pattern}?" }
   asked = "{start}{name.percent_encode()}"
   expect (asked, manager().get("{asked}=%3F").status()) == (asked, 400)
   if names_for(pattern)?.has(name) == true { return }

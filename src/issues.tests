@@ -2,7 +2,8 @@ import keys
 import tasks
 import server/scenarios
 import ./workshop {
-  ask_for, conflict, database_refuses, hand_back, hand_out, manager, with_workshop,
+  ask_for, conflict, database_refuses, hand_back, hand_out, manager, replace_job, ring,
+  with_workshop,
 }
 
 with scenarios, Keys, keys.KeyChecks = workshop.test_keys()
@@ -53,7 +54,7 @@ test "a goldsmith can't see or cancel another's issue" {
 test "a new allowance applies only to later issues" {
   with_workshop(shop => {
     id = ask_for(shop.ann, "10").int_at("id")
-    expect manager().put("/jobs/1", `{"name":"ring","allowed_loss_percent":5}`).status() == 200
+    replace_job(ring, "ring", "5")
     expect shop.ann.get("/issues/{id}").json_at("allowed_loss_percent") == "2.00"
     expect ask_for(shop.bo, "10").json_at("allowed_loss_percent") == "5.00"
     expect database_refuses(

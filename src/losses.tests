@@ -2,15 +2,11 @@ import keys
 import server/scenarios { Reply, kill, start, wait }
 import server/test_db
 import ./workshop {
-  ask_for, chain, confirm, correct_to, gold_14k, hand_back, hand_out, hire, manager, settle,
-  with_workshop, write_directly,
+  ask_for, chain, confirm, correct_to, gold_14k, hand_back, hand_out, hire, losses, losses_path,
+  manager, settle, with_workshop, write_directly,
 }
 
 with scenarios, Keys, keys.KeyChecks = workshop.test_keys()
-
-fn losses(query: Str = "from=2027-03-01&to=2027-03-31") -> Reply {
-  manager().get("/reports/losses?{query}")
-}
 
 test "goldsmiths are ranked by the fine gold they lost, with a line for each job and alloy" {
   with_workshop(shop => {
@@ -30,14 +26,14 @@ test "goldsmiths are ranked by the fine gold they lost, with a line for each job
     expect all.text_at("goldsmiths.1.by_job_and_alloy.0.alloy") == "14k"
     expect all.json_at("goldsmiths.1.totals.lost_fine") == "1.1700000"
 
-    expect losses("from=2027-03-01&to=2027-03-01&job_id=1").text_at("goldsmiths.0.name") == "ann"
-    expect losses("from=2027-03-01&to=2027-03-01&alloy_id=2").int_at("goldsmiths.size") == 1
+    expect losses("job_id=1", to: "2027-03-01").text_at("goldsmiths.0.name") == "ann"
+    expect losses("alloy_id=2", to: "2027-03-01").int_at("goldsmiths.size") == 1
   })
 }
 
 // Each item of the list at `path` in March's report, as JSON.
 fn ranked(rank: Str, path: Str = "goldsmiths") -> List<Text> {
-  reply = losses("from=2027-03-01&to=2027-03-31&rank={rank}")
+  reply = losses("rank={rank}")
   List.filled_by(reply.int_at("{path}.size"), at => reply.json_at("{path}.{at}"))
 }
 
@@ -51,12 +47,10 @@ test "the manager can rank by what's missing, which counts a shortfall before it
 
     usual = losses()
     expect List.filled_by(3, at => usual.text_at("goldsmiths.{at}.name")) == ["di", "cy", "bo"]
-    expect losses("from=2027-03-01&to=2027-03-31&rank=lost").body == usual.body
+    expect losses("rank=lost").body == usual.body
     by_loss = ranked("lost")
     expect ranked("missing") == [by_loss[0], by_loss[2], by_loss[1]]
-    for rank in ["most", "Missing", ""] {
-      expect losses("from=2027-03-01&to=2027-03-31&rank={rank}").status() == 400
-    }
+    for rank in ["most", "Missing", ""] { expect losses("rank={rank}").status() == 400 }
   })
 }
 
@@ -132,11 +126,11 @@ test "an issue counts on the day it left the safe, under its corrected alloy" {
     _ = confirm(shop.sam, "/issues/{signed}", "10")
     _ = correct_to(shop.sam, 1, "10", gold_14k)
 
-    first = losses("from=2027-03-01&to=2027-03-01")
+    first = losses(from: "2027-03-01", to: "2027-03-01")
     expect first.int_at("goldsmiths.size") == 1 and first.text_at("goldsmiths.0.name") == "ann"
     expect first.text_at("goldsmiths.0.by_job_and_alloy.0.alloy") == "14k"
     expect first.json_at("goldsmiths.0.totals.issued_fine") == "5.8500000"
-    second = losses("from=2027-03-02&to=2027-03-02")
+    second = losses(from: "2027-03-02", to: "2027-03-02")
     expect second.int_at("goldsmiths.size") == 1 and second.text_at("goldsmiths.0.name") == "bo"
   })
 }
@@ -160,7 +154,7 @@ fn hand_out_at(moment: Str) {
 }
 
 fn names_between(from: Str, to: Str) -> List<Text> {
-  reply = losses("from={from}&to={to}")
+  reply = losses(from: from, to: to)
   List.filled_by(reply.int_at("goldsmiths.size"), at => reply.text_at("goldsmiths.{at}.name"))
 }
 
@@ -221,19 +215,15 @@ test "midnight in UTC belongs to the day that it begins, whatever the database's
 test "the report is for the manager, and needs a real period" {
   with_workshop(shop => {
     for other in [shop.ann, shop.sam] {
-      expect other.get("/reports/losses?from=2027-03-01&to=2027-03-01").status() == 403
+      expect other.get(losses_path(to: "2027-03-01")).status() == 403
     }
 
-    for query in [
-      "from=2027-03-01",
-      "from=2027-03-02&to=2027-03-01",
-      "from=2027-02-30&to=2027-03-01",
-      "from=0000-01-01&to=2027-03-01",
-    ] {
-      expect losses(query).status() == 400
+    expect manager().get("/reports/losses?from=2027-03-01").status() == 400
+    for from in ["2027-03-02", "2027-02-30", "0000-01-01"] {
+      expect losses(from: from, to: "2027-03-01").status() == 400
     }
 
-    expect losses("from=0001-01-01&to=9999-12-31").json_at("goldsmiths") == "[]"
+    expect losses(from: "0001-01-01", to: "9999-12-31").json_at("goldsmiths") == "[]"
   })
 }
 

@@ -8,7 +8,7 @@ import server/scenarios { Reply }
 import server/test_db
 import ./workshop {
   Metal, ask_for, ask_for_lots, confirm, correct_to, declare, declare_lots, gold_14k, gold_18k,
-  hand_back, hand_out, hire, manager, move_to, settle, with_server, with_workshop,
+  hand_back, hand_out, hire, losses, manager, move_to, settle, with_server, with_workshop,
 }
 
 with scenarios, Keys, keys.KeyChecks = workshop.test_keys()
@@ -37,7 +37,7 @@ fn set_up_goldsmith(name: Str) -> Customer {
   _ = declare_lots(goldsmith, id, two_lots)
   _ = goldsmith.post("/issues/{ask_for(goldsmith, "5").int_at("id")}/cancel", "")
   _ = ask_for_lots(goldsmith, two_lots)
-  _ = manager().get("/reports/losses?from=2027-03-01&to=2027-03-31")
+  _ = losses()
   _ = manager().get("/token-changes")
 
   Customer {

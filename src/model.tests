@@ -4,8 +4,8 @@ import json { Json }
 import keys
 import server/scenarios { Reply, TestClient, move_clock }
 import ./workshop {
-  Shop, ask_for_lots, confirm, confirm_lots, conflict, correct_to, declare_lots, manager, move_to,
-  settle, with_workshop,
+  Shop, ask_for_lots, confirm, confirm_lots, conflict, correct_to, declare_lots, losses, manager,
+  move_to, replace_job, settle, with_workshop,
 }
 
 with scenarios, Keys, keys.KeyChecks = workshop.test_keys()
@@ -362,8 +362,7 @@ fn Model.act(edit self, shop: Shop, action: Action) {
       if is_accepted(reply, 200, [("share_in_use", is_in_use)]) { @shares[alloy] = share }
     }
     :set_allowance(job, percent) => {
-      body = "\{\"name\":\"{job.name}\",\"allowed_loss_percent\":{percent}}"
-      expect manager().put("/jobs/{job.id}", body).status() == 200
+      replace_job(job.id, job.name, "{percent}")
       @percents[job] = percent
     }
     :next_day => if @today < last_day {
@@ -505,11 +504,12 @@ fn Model.report(self, question: Question) -> List<Entry> {
 }
 
 fn Model.expect_same_report(self, question: Question) {
-  var path = "/reports/losses?from=2027-03-0{question.from}&to=2027-03-0{question.to}"
-  if question.job is some(job) { path.add("&job_id={job.id}") }
-  if question.alloy is some(alloy) { path.add("&alloy_id={alloy.id}") }
-  if question.rank is some(rank) { path.add("&rank={rank.name}") }
-  expect manager().get(path).json_at("goldsmiths") == json.encode(@report(question))
+  var filters = List<Text>()
+  if question.job is some(job) { filters.push("job_id={job.id}") }
+  if question.alloy is some(alloy) { filters.push("alloy_id={alloy.id}") }
+  if question.rank is some(rank) { filters.push("rank={rank.name}") }
+  report = losses(filters.join("&"), "2027-03-0{question.from}", "2027-03-0{question.to}")
+  expect report.json_at("goldsmiths") == json.encode(@report(question))
 }
 
 fn every_question() -> List<Question> {

@@ -3,9 +3,9 @@ import keys
 import sql
 import server/scenarios { move_clock }
 import ./workshop {
-  Metal, Shop, ask_for, chain, confirm, conflict, database_refuses, gold_14k, gold_18k, hand_back,
-  hand_out, hand_out_lots, manager, move_to, move_to_and_fro, moves, reported, ring, settle,
-  verdict, with_workshop, write_directly,
+  Metal, Shop, add_job, ask_for, chain, confirm, conflict, database_refuses, gold_14k, gold_18k,
+  hand_back, hand_out, hand_out_lots, losses, manager, move_to, move_to_and_fro, moves, replace_job,
+  reported, ring, settle, verdict, with_workshop, write_directly,
 }
 
 with scenarios, Keys, keys.KeyChecks = workshop.test_keys()
@@ -15,22 +15,14 @@ const brooch = 3
 // Ring, Chain and Brooch each allow 2%.
 fn with_three_jobs(scene: fn(Shop)) {
   with_workshop(shop => {
-    expect manager().put("/jobs/{chain}", `{"name":"chain","allowed_loss_percent":2}`).status()
-      == 200
-    expect manager().post("/jobs", `{"name":"brooch","allowed_loss_percent":2}`).int_at("id")
-      == brooch
+    replace_job(chain, "chain", "2")
+    expect add_job("brooch", "2") == brooch
     scene(shop)
   })
 }
 
 // How many goldsmiths the report has for this job.
-fn reported_for(job_id: Int) -> Int {
-  manager()
-    .get("/reports/losses?from=2027-03-01&to=2027-03-31&job_id={job_id}")
-    .int_at("goldsmiths.size")
-}
-
-// ## The ticket's cases
+fn reported_for(job_id: Int) -> Int { losses("job_id={job_id}").int_at("goldsmiths.size") }
 
 test "a moved issue is listed and reported only under its new job" {
   with_three_jobs(shop => {
@@ -136,7 +128,7 @@ test "a refused move leaves the issue where it was, with no move" {
 
 test "an issue takes 20 moves, and the refusal of one more comes after the others" {
   with_three_jobs(shop => {
-    allow(brooch, 10)
+    replace_job(brooch, "brooch", "10")
     id = ask_for(shop.ann, "20").int_at("id")
     move_to_and_fro(shop.sam, id, 20)
     before = shop.ann.get("/issues/{id}").body
@@ -154,14 +146,9 @@ test "an issue takes 20 moves, and the refusal of one more comes after the other
 
 // ## A pending issue's allowance
 
-fn allow(job_id: Int, percent: Int) {
-  body = "\{\"name\":\"job {job_id}\",\"allowed_loss_percent\":{percent}}"
-  expect manager().put("/jobs/{job_id}", body).status() == 200
-}
-
 test "an issue that's moved before it's confirmed is judged by its new job's allowance, for good" {
   with_three_jobs(shop => {
-    allow(brooch, 10)
+    replace_job(brooch, "brooch", "10")
     id = ask_for(shop.bo, "20", job_id: brooch).int_at("id")
     expect move_to(shop.sam, id, ring).json_at("allowed_loss_percent") == "2.00"
     _ = confirm(shop.sam, "/issues/{id}", "20")
@@ -177,10 +164,10 @@ test "an issue that's moved before it's confirmed is judged by its new job's all
 test "a pending issue takes the allowance that its new job has at the move, whoever moves it" {
   is_by_manager = each(false, true)
   with_three_jobs(shop => {
-    allow(brooch, 10)
+    replace_job(brooch, "brooch", "10")
     id = ask_for(shop.ann, "20").int_at("id")
     _ = move_to(if is_by_manager { manager() } else { shop.sam }, id, brooch)
-    allow(brooch, 1)
+    replace_job(brooch, "brooch", "1")
     _ = confirm(shop.sam, "/issues/{id}", "20")
     expect hand_back(shop.sam, shop.ann, id, "19").json_at("issue.allowed_loss_percent") == "10.00"
     expect verdict(id) == "matched: 0.75 missing, 1.5 allowed"
@@ -193,10 +180,10 @@ test "no move clears a shortfall, whether to a job that allows more or back to a
   is_by_manager = each(false, true)
   with_three_jobs(shop => {
     mover = if is_by_manager { manager() } else { shop.sam }
-    allow(chain, 50)
+    replace_job(chain, "chain", "50")
     id = hand_out(shop.sam, shop.ann, "40")
     balance = hand_back(shop.sam, shop.ann, id, "30").json_at("issue.balance")
-    allow(ring, 50)
+    replace_job(ring, "ring", "50")
 
     for job_id in [chain, ring] {
       moved = move_to(mover, id, job_id)
@@ -208,8 +195,8 @@ test "no move clears a shortfall, whether to a job that allows more or back to a
 
 test "a confirmed issue that's moved to a job which allows less is judged as before" {
   with_three_jobs(shop => {
-    allow(chain, 0)
-    allow(brooch, 0)
+    replace_job(chain, "chain", "0")
+    replace_job(brooch, "brooch", "0")
     id = hand_out(shop.sam, shop.ann, "20")
     expect move_to(shop.sam, id, chain).json_at("allowed_loss_percent") == "2.00"
     _ = hand_back(shop.sam, shop.ann, id, "19.8")
@@ -328,10 +315,10 @@ fn moved_with(percent: Int) -> Sql {
 test "the database gives a moved issue its new job's percentage exactly if it's pending" {
   is_pending = each(true, false)
   with_three_jobs(shop => {
-    allow(chain, 10)
+    replace_job(chain, "chain", "10")
     _ = ask_for(shop.ann, "20")
     if not is_pending { _ = confirm(shop.sam, "/issues/1", "20") }
-    allow(ring, 5)
+    replace_job(ring, "ring", "5")
 
     (right, wrong) = if is_pending { (10, 2) } else { (2, 10) }
     wrongs: List<Sql> = [

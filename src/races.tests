@@ -6,8 +6,8 @@ import server/db
 import server/scenarios { Reply, wait }
 import server/test_db
 import ./workshop {
-  Shop, ask_for, chain, confirm, conflict, correct_to, declare, hand_back, hand_out, hire,
-  leave_short, manager, move_to, move_to_and_fro, moves, reported, ring, settle, standing,
+  Shop, add_job, ask_for, chain, confirm, conflict, correct_to, declare, hand_back, hand_out, hire,
+  job_json, leave_short, manager, move_to, move_to_and_fro, moves, reported, ring, settle, standing,
   token_changes, with_server, with_token, with_workshop,
 }
 
@@ -290,7 +290,7 @@ test "no metal leaves on an issue whose cancellation has been answered" {
 test "two moves that arrive together follow one another, unless they're to the same job" {
   other_job = each(3, chain)
   with_workshop(shop => {
-    _ = manager().post("/jobs", `{"name":"brooch","allowed_loss_percent":2}`)
+    _ = add_job("brooch", "2")
     id = hand_out(shop.sam, shop.ann, "20")
     (by_sam, by_manager) =
       together(() => move_to(shop.sam, id, chain), () => move_to(manager(), id, other_job))
@@ -316,7 +316,7 @@ test "two moves that arrive together follow one another, unless they're to the s
 
 test "of two moves that arrive together at an issue with 19, one is too many" {
   with_workshop(shop => {
-    _ = manager().post("/jobs", `{"name":"brooch","allowed_loss_percent":2}`)
+    _ = add_job("brooch", "2")
     id = hand_out(shop.sam, shop.ann, "20")
     move_to_and_fro(shop.sam, id, 19)
     (a, b) = together(() => move_to(shop.sam, id, ring), () => move_to(manager(), id, 3))
@@ -350,7 +350,7 @@ test "a weighing that a move overtakes counts under the new job" {
 
 // Bo has signed for 20 g under job 3, which allows 10%.
 fn sign_for_casting(shop: Shop) {
-  _ = manager().post("/jobs", `{"name":"casting","allowed_loss_percent":10}`)
+  _ = add_job("casting", "10")
   expect ask_for(shop.bo, "20", job_id: 3).int_at("id") == 1
 }
 
@@ -408,7 +408,7 @@ test "a move that arrives together with a new allowance for its job keeps the on
     sign_for_casting(shop)
     (moved, changed) = together(
       () => move_to(shop.sam, 1, ring),
-      () => manager().put("/jobs/{ring}", `{"name":"ring","allowed_loss_percent":1}`),
+      () => manager().put("/jobs/{ring}", job_json("ring", "1")),
     )
 
     expect changed.status() == 200 and moved.json_at("allowed_loss_percent") is "2.00" | "1.00"

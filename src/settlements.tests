@@ -3,7 +3,7 @@ import server/scenarios
 import ./gold { Weight }
 import ./workshop {
   Shop, ask_for, conflict, correct_to, database_refuses, declare, hand_back, hand_out, leave_short,
-  manager, outcome, settle, standing, with_workshop, write_directly,
+  losses, manager, outcome, settle, standing, with_workshop, write_directly,
 }
 
 with scenarios, Keys, keys.KeyChecks = workshop.test_keys()
@@ -69,7 +69,7 @@ test "a settlement whose gold has turned up doesn't excuse a later shortfall" {
     expect standing(hand_back(shop.sam, shop.ann, id, "10")) == "matched"
     expect outcome(correct_to(shop.sam, 1, "48")) == "outstanding 6.0000000"
     expect conflict(ask_for(shop.ann, "1")) == "metal_withheld"
-    report = manager().get("/reports/losses?from=2027-03-01&to=2027-03-01")
+    report = losses(to: "2027-03-01")
     expect report.json_at("goldsmiths.0.totals.outstanding_fine") == "6.0000000"
     expect report.json_at("goldsmiths.0.totals.lost_fine") == "0.0000000"
 

@@ -41,6 +41,22 @@ pub fn token_changes(query: Str = "") -> List<Text> {
   })
 }
 
+// The body that adds or replaces a job.
+pub fn job_json(name: Str, percent: Str) -> Text {
+  "\{\"name\":\"{name}\",\"allowed_loss_percent\":{percent}}"
+}
+
+// Returns its id.
+pub fn add_job(name: Str, percent: Str) -> Int {
+  added = manager().post("/jobs", job_json(name, percent))
+  expect added.status() == 201
+  added.int_at("id")
+}
+
+pub fn replace_job(id: Int, name: Str, percent: Str) {
+  expect manager().put("/jobs/{id}", job_json(name, percent)).status() == 200
+}
+
 // Ann (2) and Bo (3) are goldsmiths, and Sam (4) is the storekeeper.
 pub data Shop { ann: TestClient, bo: TestClient, sam: TestClient }
 
@@ -54,13 +70,7 @@ pub fn open_shop() -> Shop {
     expect manager().post("/alloys", alloy).status() == 201
   }
 
-  for job in [
-    `{"name":"ring","allowed_loss_percent":2}`,
-    `{"name":"chain","allowed_loss_percent":0}`,
-  ] {
-    expect manager().post("/jobs", job).status() == 201
-  }
-
+  expect add_job("ring", "2") == ring and add_job("chain", "0") == chain
   Shop { ann: hire("ann", :goldsmith), bo: hire("bo", :goldsmith), sam: hire("sam", :storekeeper) }
 }
 
@@ -230,10 +240,20 @@ pub fn moves(issue_id: Int) -> List<Text> {
   })
 }
 
+// The report's path, which is for March unless it's given other days. `filter` is as in "job_id=1".
+pub fn losses_path(filter: Str = "", from: Str = "2027-03-01", to: Str = "2027-03-31") -> Text {
+  path = "/reports/losses?from={from}&to={to}"
+  if filter.is_empty() { path } else { "{path}&{filter}" }
+}
+
+pub fn losses(filter: Str = "", from: Str = "2027-03-01", to: Str = "2027-03-31") -> Reply {
+  manager().get(losses_path(filter, from, to))
+}
+
 // The first goldsmith's lines in the report for March, and then their totals. Each is as in
 // "18k: issues 1, issued 9, returned 8.85, lost 0.15", without the weights that are 0.
 pub fn reported(filter: Str = "") -> List<Text> {
-  report = manager().get("/reports/losses?from=2027-03-01&to=2027-03-31&{filter}")
+  report = losses(filter)
   lines = List.filled_by(report.int_at("goldsmiths.0.by_job_and_alloy.size"), at => {
     path = "goldsmiths.0.by_job_and_alloy.{at}"
     "{report.text_at("{path}.alloy")}: {totals_at(report, "{path}.totals")}"
