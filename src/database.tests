@@ -2,9 +2,10 @@
 import keys
 import server/scenarios
 import server/test_db
+import ./direct { database_refuses, write_directly }
 import ./workshop {
-  Shop, add_job, ask_for, correct_to, database_refuses, declare, hand_back, hand_out, hire, manager,
-  move_to, settle, with_workshop, write_directly,
+  Shop, add_job, ask_for, correct_to, declare, hand_back, hand_out, hire, manager, move_to, settle,
+  with_workshop,
 }
 
 with scenarios, Keys, keys.KeyChecks = workshop.test_keys()

@@ -1,9 +1,9 @@
 import keys
 import tasks
 import server/scenarios
+import ./direct { database_refuses }
 import ./workshop {
-  ask_for, conflict, database_refuses, hand_back, hand_out, manager, replace_job, ring,
-  with_workshop,
+  ask_for, conflict, hand_back, hand_out, manager, replace_job, ring, with_workshop,
 }
 
 with scenarios, Keys, keys.KeyChecks = workshop.test_keys()

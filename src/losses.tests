@@ -1,9 +1,10 @@
 import keys
 import server/scenarios { Reply, kill, start, wait }
 import server/test_db
+import ./direct { NewIssue, confirmed_issue, write_directly }
 import ./workshop {
-  ask_for, chain, confirm, correct_to, gold_14k, hand_back, hand_out, hire, losses, losses_path,
-  manager, settle, with_workshop, write_directly,
+  add_person, ask_for, chain, confirm, correct_to, gold_14k, hand_back, hand_out, hire, losses,
+  losses_path, manager, settle, with_workshop,
 }
 
 with scenarios, Keys, keys.KeyChecks = workshop.test_keys()
@@ -137,20 +138,8 @@ test "an issue counts on the day it left the safe, under its corrected alloy" {
 
 // No request can be timed to the microsecond, so this writes what confirming an issue does. It's
 // for a new goldsmith, who's named after that moment.
-fn hand_out_at(moment: Str) {
-  write_directly("""
-    with smith as (insert into person (name, role) values ({moment}, 'goldsmith') returning id),
-      issued as (
-        insert into issue (goldsmith_id, job_id, allowed_loss_percent, stage, issued_fine, standing)
-        select id, 1, 2, 'confirmed', 3, 'outstanding' from smith returning id, goldsmith_id),
-      signed as (
-        insert into lot (issue_id, goldsmith_id, number, alloy_id, grams)
-        select id, goldsmith_id, 1, 1, 4 from issued),
-      divided as (insert into issue_part select id, goldsmith_id, 1, 3, 3 from issued)
-    insert into weighing
-      (issue_id, goldsmith_id, alloy_id, share, grams, fine_grams, weighed_by, weighed_at)
-    select id, goldsmith_id, 1, 0.75, 4, 3, 4, {moment}::text::timestamptz from issued
-    """)
+fn hand_out_at(moment: Text) {
+  write_directly(confirmed_issue(NewIssue { goldsmith_id: add_person(moment, :goldsmith) }, moment))
 }
 
 fn names_between(from: Str, to: Str) -> List<Text> {

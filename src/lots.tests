@@ -1,12 +1,12 @@
 import keys
 import tasks
 import server/scenarios { Reply }
+import ./direct { database_refuses, write_directly }
 import ./gold { FineGrams }
 import ./workshop {
   Metal, Shop, ask_for, ask_for_lots, by_alloy, confirm, confirm_lots, conflict, correct_to,
-  database_refuses, declare, declare_lots, fine_at, gold_14k, hand_back_lots, hand_out,
-  hand_out_lots, hire, lots_json, manager, outcome, reported, settle, standing, with_workshop,
-  write_directly,
+  declare, declare_lots, fine_at, gold_14k, hand_back_lots, hand_out, hand_out_lots, hire,
+  lots_json, manager, outcome, reported, settle, standing, with_workshop,
 }
 
 with scenarios, Keys, keys.KeyChecks = workshop.test_keys()

@@ -2,10 +2,11 @@
 import keys
 import sql
 import server/scenarios { move_clock }
+import ./direct { NewIssue, database_refuses, pending_issue, write_directly }
 import ./workshop {
-  Metal, Shop, add_job, ask_for, chain, confirm, conflict, database_refuses, gold_14k, gold_18k,
-  hand_back, hand_out, hand_out_lots, losses, manager, move_to, move_to_and_fro, moves, replace_job,
-  reported, ring, settle, verdict, with_workshop, write_directly,
+  Metal, Shop, add_job, ask_for, chain, confirm, conflict, gold_14k, gold_18k, hand_back, hand_out,
+  hand_out_lots, losses, manager, move_to, move_to_and_fro, moves, replace_job, reported, ring,
+  settle, verdict, with_workshop,
 }
 
 with scenarios, Keys, keys.KeyChecks = workshop.test_keys()
@@ -236,10 +237,22 @@ test "a move's reason comes back as it was sent, even once the issue is canceled
 
 // ## What another program can write
 
-// Adds a move of Ann's issue 1, and gives that issue this job and this count of moves.
-fn written(number: Int, from: Int, to: Int, job_id: Int, count: Int, by: Int = 4) -> Sql {
+// Adds a move of Ann's issue 1, and updates that issue to agree with it. The `issue_` parameters
+// give the issue something else. Without one, it keeps its percentage.
+fn move_sql(
+  number: Int,
+  from: Int,
+  to: Int,
+  by: Int = 4,
+  issue_job: Int? = none,
+  issue_count: Int? = none,
+  issue_percent: Int? = none,
+) -> Sql {
   """
-    with moved as (update issue set job_id = {job_id}, move_count = {count} where id = 1)
+    with moved as (
+      update issue set job_id = {issue_job else to}, move_count = {issue_count else number},
+        allowed_loss_percent = coalesce({issue_percent}, allowed_loss_percent)
+      where id = 1)
     insert into issue_move
       (issue_id, goldsmith_id, number, from_job_id, to_job_id, reason, moved_by)
     values (1, 2, {number}, {from}, {to}, 'wrong job', {by})
@@ -250,8 +263,8 @@ test "an issue shows its own moves, oldest first" {
   with_three_jobs(shop => {
     expect ask_for(shop.ann, "20").json_at("moves") == "[]"
     _ = ask_for(shop.bo, "20")
-    write_directly(written(1, ring, brooch, job_id: brooch, count: 1))
-    write_directly(written(2, brooch, chain, job_id: chain, count: 2, by: 1))
+    write_directly(move_sql(1, from: ring, to: brooch))
+    write_directly(move_sql(2, from: brooch, to: chain, by: 1))
 
     expect moves(1) == ["1 to 3 by 4", "3 to 2 by 1"] and moves(2).is_empty()
     expect shop.ann.get("/issues").json_at("items.0") == manager().get("/issues/1").body
@@ -262,9 +275,7 @@ test "the database changes an issue's job only by a move from where it is" {
   has_moved = each(false, true)
   with_three_jobs(shop => {
     _ = hand_out(shop.sam, shop.ann, "20", job_id: if has_moved { chain } else { ring })
-    if has_moved {
-      write_directly(written(1, chain, ring, job_id: ring, count: 1))
-    }
+    if has_moved { write_directly(move_sql(1, from: chain, to: ring)) }
 
     next = if has_moved { 2 } else { 1 }
 
@@ -272,22 +283,28 @@ test "the database changes an issue's job only by a move from where it is" {
       "update issue set job_id = {chain}",
       "update issue set job_id = {chain}, move_count = {next}",
       "update issue set move_count = move_count - 1",
-      written(next, brooch, chain, job_id: chain, count: next),
-      written(next, ring, brooch, job_id: chain, count: next),
-      written(next, chain, ring, job_id: ring, count: next),
-      written(next + 1, ring, chain, job_id: chain, count: next + 1),
+      move_sql(next, from: brooch, to: chain),
+      move_sql(next, from: ring, to: brooch, issue_job: chain),
+      move_sql(next, from: chain, to: ring),
+      move_sql(next + 1, from: ring, to: chain),
     ]
     for statement in unrecorded { expect database_refuses("job_changes_by_a_move", statement) }
 
     for number in [0, next] {
-      expect database_refuses("move_is_counted", written(number, chain, ring, ring, next - 1))
+      expect database_refuses(
+        "move_is_counted",
+        move_sql(number, from: chain, to: ring, issue_count: next - 1),
+      )
     }
 
-    expect database_refuses("move_is_to_another_job", written(next, ring, ring, ring, next))
-    expect database_refuses("staff_move_issues", written(next, ring, chain, chain, next, by: 2))
+    expect database_refuses("move_is_to_another_job", move_sql(next, from: ring, to: ring))
+    expect database_refuses("staff_move_issues", move_sql(next, from: ring, to: chain, by: 2))
 
-    write_directly(written(next, ring, chain, job_id: chain, count: next))
-    expect database_refuses("moves_take_turns", written(next, ring, brooch, chain, next))
+    write_directly(move_sql(next, from: ring, to: chain))
+    expect database_refuses(
+      "moves_take_turns",
+      move_sql(next, from: ring, to: brooch, issue_job: chain),
+    )
     expect database_refuses("move_is_final", "update issue_move set reason = 'another'")
     expect database_refuses("move_stays", "delete from issue_move")
   })
@@ -296,20 +313,9 @@ test "the database changes an issue's job only by a move from where it is" {
 test "the database takes an issue's 20th move, and not its 21st" {
   with_three_jobs(shop => {
     move_to_and_fro(shop.sam, hand_out(shop.sam, shop.ann, "20"), 19)
-    write_directly(written(20, chain, ring, job_id: ring, count: 20))
-    expect database_refuses("at_most_20_moves", written(21, ring, chain, job_id: chain, count: 21))
+    write_directly(move_sql(20, from: chain, to: ring))
+    expect database_refuses("at_most_20_moves", move_sql(21, from: ring, to: chain))
   })
-}
-
-// Moves Ann's issue 1 from the ring to the chain, and gives it this percentage.
-fn moved_with(percent: Int) -> Sql {
-  """
-    with moved as (
-      update issue set job_id = {chain}, move_count = 1, allowed_loss_percent = {percent})
-    insert into issue_move
-      (issue_id, goldsmith_id, number, from_job_id, to_job_id, reason, moved_by)
-    values (1, 2, 1, {ring}, {chain}, 'wrong job', 4)
-    """
 }
 
 test "the database gives a moved issue its new job's percentage exactly if it's pending" {
@@ -322,15 +328,15 @@ test "the database gives a moved issue its new job's percentage exactly if it's 
 
     (right, wrong) = if is_pending { (10, 2) } else { (2, 10) }
     wrongs: List<Sql> = [
-      moved_with(wrong),
-      moved_with(5),
+      move_sql(1, from: ring, to: chain, issue_percent: wrong),
+      move_sql(1, from: ring, to: chain, issue_percent: 5),
       "update issue set allowed_loss_percent = 5",
     ]
     for statement in wrongs {
       expect database_refuses("allowance_follows_a_pending_move", statement)
     }
 
-    write_directly(moved_with(right))
+    write_directly(move_sql(1, from: ring, to: chain, issue_percent: right))
     expect database_refuses("issue_keeps_what_was_signed", "update issue set signed_at = 'epoch'")
   })
 }
@@ -338,16 +344,10 @@ test "the database gives a moved issue its new job's percentage exactly if it's 
 test "the database doesn't let a canceled issue move, or a new one begin with moves" {
   with_three_jobs(shop => {
     _ = shop.ann.post("/issues/{ask_for(shop.ann, "20").int_at("id")}/cancel", "")
-    expect database_refuses("job_changes_by_a_move", written(1, ring, chain, chain, 1))
-    expect database_refuses(
-      "issue_starts_unmoved",
-      """
-        with signed as (
-          insert into issue (goldsmith_id, job_id, allowed_loss_percent, move_count)
-          values (2, 1, 2, 1) returning id)
-        insert into lot (issue_id, goldsmith_id, number, alloy_id, grams)
-        select id, 2, 1, 1, 20 from signed
-        """,
-    )
+    expect database_refuses("job_changes_by_a_move", move_sql(1, from: ring, to: chain))
+    expect database_refuses("issue_starts_unmoved", pending_issue(NewIssue {
+      goldsmith_id: 2,
+      move_count: 1,
+    }))
   })
 }

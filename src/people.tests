@@ -1,9 +1,8 @@
 import keys
 import tasks
 import server/scenarios { anonymous, move_clock, wait }
-import ./workshop {
-  conflict, database_refuses, hire, manager, token_changes, with_server, with_token, write_directly,
-}
+import ./direct { database_refuses, write_directly }
+import ./workshop { conflict, hire, manager, token_changes, with_server, with_token }
 
 with scenarios, Keys, keys.KeyChecks = workshop.test_keys()
 

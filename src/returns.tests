@@ -1,6 +1,7 @@
 import keys
 import server/scenarios
-import ./workshop { ask_for, conflict, database_refuses, declare, hand_out, with_workshop }
+import ./direct { database_refuses }
+import ./workshop { ask_for, conflict, declare, hand_out, with_workshop }
 
 with scenarios, Keys, keys.KeyChecks = workshop.test_keys()
 

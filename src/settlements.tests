@@ -1,9 +1,10 @@
 import keys
 import server/scenarios
+import ./direct { NewIssue, database_refuses, pending_issue, write_directly }
 import ./gold { Weight }
 import ./workshop {
-  Shop, ask_for, conflict, correct_to, database_refuses, declare, hand_back, hand_out, leave_short,
-  losses, manager, outcome, settle, standing, with_workshop, write_directly,
+  Shop, ask_for, conflict, correct_to, declare, hand_back, hand_out, leave_short, losses, manager,
+  outcome, settle, standing, with_workshop,
 }
 
 with scenarios, Keys, keys.KeyChecks = workshop.test_keys()
@@ -183,15 +184,9 @@ test "the database has an issue covered only by a settlement, and by all of a ne
         values (1, 2, 1.5, 'spilled', 1)
         """,
     )
-    expect database_refuses(
-      "issue_starts_unsettled",
-      """
-        with signed as (
-          insert into issue (goldsmith_id, job_id, allowed_loss_percent, settled_fine)
-          values (3, 1, 2, 3) returning id)
-        insert into lot (issue_id, goldsmith_id, number, alloy_id, grams)
-        select id, 3, 1, 1, 4 from signed
-        """,
-    )
+    expect database_refuses("issue_starts_unsettled", pending_issue(NewIssue {
+      goldsmith_id: 3,
+      settled_fine: 3,
+    }))
   })
 }

@@ -1,9 +1,10 @@
 // The allowance is on the metal that's worked, so unused stock earns none.
 import keys
 import server/scenarios
+import ./direct { NewIssue, database_refuses, pending_issue }
 import ./workshop {
-  Metal, ask_for, confirm, conflict, correct_to, database_refuses, declare, gold_14k, gold_18k,
-  hand_back, hand_back_lots, hand_out, hand_out_lots, manager, reported, settle, standing, verdict,
+  Metal, ask_for, confirm, conflict, correct_to, declare, gold_14k, gold_18k, hand_back,
+  hand_back_lots, hand_out, hand_out_lots, manager, reported, settle, standing, verdict,
   with_workshop,
 }
 
@@ -80,16 +81,10 @@ test "the database keeps an issue's unused total, and its standing by the weight
       "issue_keeps_allowance_basis",
       "update issue set unused_fine = null, standing = 'matched'",
     )
-    expect database_refuses(
-      "new_issue_counts_unused",
-      """
-        with signed as (
-          insert into issue (goldsmith_id, job_id, allowed_loss_percent, unused_fine)
-          values (2, 1, 2, null) returning id)
-        insert into lot (issue_id, goldsmith_id, number, alloy_id, grams)
-        select id, 2, 1, 1, 20 from signed
-        """,
-    )
+    expect database_refuses("new_issue_counts_unused", pending_issue(NewIssue {
+      goldsmith_id: 2,
+      unused_fine: none,
+    }))
   })
 }
 

@@ -6,11 +6,12 @@ import server/db { Schema }
 import server/scenarios { TestClient, anonymous, becomes_true, start }
 import server/test_db
 import ./database
+import ./direct { database_refuses }
 import ./gold { Weight }
 import ./main
 import ./workshop {
-  by_alloy, confirm, conflict, correct_to, database_refuses, hand_back, hand_out, hire, manager,
-  move_to, moves, outcome, reported, token_changes, verdict, with_token,
+  by_alloy, confirm, conflict, correct_to, hand_back, hand_out, hire, manager, move_to, moves,
+  outcome, reported, token_changes, verdict, with_token,
 }
 
 with scenarios, Keys, keys.KeyChecks = workshop.test_keys()

@@ -1,9 +1,10 @@
 import keys
 import tasks
 import server/scenarios
+import ./direct { NewIssue, confirmed_issue, database_refuses, write_directly }
 import ./workshop {
-  ask_for, by_alloy, chain, confirm, conflict, correct_to, database_refuses, declare, gold_14k,
-  hand_back, hand_out, hire, manager, standing, with_workshop, write_directly,
+  ask_for, by_alloy, chain, confirm, conflict, correct_to, declare, gold_14k, hand_back, hand_out,
+  hire, manager, standing, with_workshop,
 }
 
 with scenarios, Keys, keys.KeyChecks = workshop.test_keys()
@@ -91,20 +92,7 @@ test "the database keeps a confirmed weight, and a balance that agrees with it" 
 test "the database withholds metal by itself" {
   with_workshop(shop => {
     _ = hand_out(shop.sam, shop.ann, "10")
-    expect database_refuses(
-      "metal_is_withheld",
-      """
-        with second as (
-            insert into issue (goldsmith_id, job_id, allowed_loss_percent, stage, issued_fine, standing)
-            values (2, 1, 2, 'confirmed', 3, 'outstanding') returning id),
-          signed as (
-            insert into lot (issue_id, goldsmith_id, number, alloy_id, grams)
-            select id, 2, 1, 1, 4 from second),
-          divided as (insert into issue_part select id, 2, 1, 3, 3 from second)
-        insert into weighing (issue_id, goldsmith_id, alloy_id, share, grams, fine_grams, weighed_by)
-        select id, 2, 1, 0.75, 4, 3, 4 from second
-        """,
-    )
+    expect database_refuses("metal_is_withheld", confirmed_issue(NewIssue { goldsmith_id: 2 }))
   })
 }
 

@@ -2,7 +2,6 @@
 // simulated network and a clock that starts on 2027-03-01.
 import json
 import keys { FakeKeys }
-import sql
 import server/db { Schema }
 import server/scenarios { Reply, TestClient, as_user }
 import server/test_db
@@ -26,10 +25,14 @@ pub fn with_token(name: Str, token: Str) -> TestClient {
 
 pub fn manager() -> TestClient { with_token("manager", manager_token) }
 
-pub fn hire(name: Str, role: Role) -> TestClient {
+// Returns their id.
+pub fn add_person(name: Str, role: Role) -> Int {
   body = json.object().text("name", name).text("role", role.name).finish()
-  id = manager().post("/people", body).int_at("id")
-  with_token(name, manager().post("/people/{id}/token", "").text_at("token"))
+  manager().post("/people", body).int_at("id")
+}
+
+pub fn hire(name: Str, role: Role) -> TestClient {
+  with_token(name, manager().post("/people/{add_person(name, role)}/token", "").text_at("token"))
 }
 
 // The entries that this query finds, newest first, each as in "3 revoked by 1".
@@ -281,21 +284,4 @@ pub fn fine_at(reply: Reply, path: Str) -> Text {
 pub fn conflict(reply: Reply) -> Text {
   expect reply.status() == 409
   reply.text_at("code")
-}
-
-// Sends a statement straight to the database, as another program might, and returns whether the
-// constraint or the rule with this name refused it.
-pub fn database_refuses(rule: Str, statement: Sql) -> Bool {
-  with db.Pool = db.new_pool(), db.Db = test_db.of_scene() {
-    _ = db.execute(db.unchecked(statement)) catch e { return "{e.detail()}".contains(rule) }
-  }
-
-  false
-}
-
-// Like `database_refuses`, for a statement that has to work.
-pub fn write_directly(statement: Sql) {
-  with db.Pool = db.new_pool(), db.Db = test_db.of_scene() {
-    _ = db.execute(db.unchecked(statement))
-  }
 }
