@@ -1,17 +1,11 @@
 #!/usr/bin/env python3
 """Asks for a report on 100,000 issues. Each has a job of its own and lots of different alloys, so
 that every lot makes a line. There are three to an issue, unless an argument says how many."""
-import json
-import os
-import shutil
-import subprocess
 import sys
-import time
-import urllib.request
 from decimal import Decimal
 
-MANAGER = "the-manager-token-for-this-script"
-URL = f"http://127.0.0.1:{os.environ['PORT']}"
+from harness import MANAGER, expect, run_sql, serving, skip_without_psql
+
 ISSUES, GOLDSMITHS = 100_000, 50
 LOTS = int(sys.argv[1]) if len(sys.argv) > 1 else 3
 
@@ -50,27 +44,10 @@ ROWS = f"""
 """
 
 
-def wait_until_ready():
-    for _ in range(300):
-        try:
-            return urllib.request.urlopen(f"{URL}/healthz", timeout=5).close()
-        except OSError:
-            time.sleep(0.1)
-    raise SystemExit("the server didn't start")
-
-
 def check_report(query, lots):
     """Every goldsmith has the same share of the issues, and `lots` lines for each."""
-    request = urllib.request.Request(
-        f"{URL}/reports/losses?from=2000-01-01&to=9999-12-31&{query}",
-        headers={"authorization": f"Bearer {MANAGER}"},
-    )
-    began = time.monotonic()
-    with urllib.request.urlopen(request, timeout=300) as reply:
-        body = reply.read()
-    print(f"{query}: {len(body):,} bytes in {time.monotonic() - began:.1f} s")
-
-    goldsmiths = json.loads(body, parse_float=Decimal)["goldsmiths"]
+    path = f"/reports/losses?from=2000-01-01&to=9999-12-31&{query}"
+    goldsmiths = expect(200, MANAGER, path, timeout=300)["goldsmiths"]
     issues = ISSUES // GOLDSMITHS
     assert len(goldsmiths) == GOLDSMITHS
     for goldsmith in goldsmiths:
@@ -80,21 +57,9 @@ def check_report(query, lots):
         assert totals["lost_fine"] == Decimal("0.25") * issues, totals
 
 
-if not shutil.which("psql"):
-    with open(os.environ["SKIP_FILE"], "w") as reason:
-        reason.write("psql isn't installed")
-    sys.exit()
-
-with open("server.log", "w") as log:
-    settings = {**os.environ, "MANAGER_TOKEN": MANAGER}
-    server = subprocess.Popen([os.environ["PROGRAM"]], env=settings, stdout=log, stderr=log)
-try:
-    wait_until_ready()
-    psql = ["psql", "--quiet", "--set=ON_ERROR_STOP=1", os.environ["DATABASE_URL"]]
-    subprocess.run(psql, input=ROWS, text=True, check=True)
+skip_without_psql()
+with serving():
+    run_sql(ROWS)
     check_report("alloy_id=2", 1)
     check_report("rank=lost", LOTS)
     check_report("rank=missing", LOTS)
-finally:
-    server.terminate()
-    server.wait()
