@@ -1,11 +1,11 @@
 import keys
 import tasks
-import server/scenarios { Reply, TestClient, anonymous, served_routes, wait }
+import server/scenarios { TestClient, anonymous, served_routes, wait }
 import server/test_db
 import server/two_worlds
 import ./workshop {
-  Shop, ask_for, correct_to, declare, hand_back, hand_out, hire, leave_short, manager, move_to,
-  open_shop, settle, with_server, with_token, with_workshop,
+  Shop, ask_for, correct_to, declare, hand_back, hand_out, hire, ids_by_pages, ids_in, leave_short,
+  manager, move_to, open_shop, settle, with_server, with_token, with_workshop,
 }
 
 with scenarios, Keys, keys.KeyChecks = workshop.test_keys()
@@ -135,21 +135,6 @@ test "no route lets in a token that has ended since the request began" {
       }
     }
   })
-}
-
-fn ids_in(page: Reply) -> List<Int> {
-  List.filled_by(page.int_at("items.size"), at => page.int_at("items.{at}.id"))
-}
-
-// Reads a whole list, one item to a page. `filter` is empty or begins with &.
-fn ids_by_pages(client: TestClient, path: Str, filter: Str = "") -> List<Int> {
-  var ids = List<Int>(), after = ""
-  loop {
-    page = client.get("{path}?limit=1&after={after}{filter}")
-    ids.append(ids_in(page))
-    if not page.body.contains(`"next":"`) { return ids }
-    after = page.text_at("next")
-  }
 }
 
 test "every page of a list has only the goldsmith's own records, and none is skipped" {

@@ -1,6 +1,6 @@
 import keys
 import server/scenarios
-import ./workshop { hire, manager, with_server }
+import ./workshop { hire, manager, refused_field, with_server }
 
 with scenarios, Keys, keys.KeyChecks = workshop.test_keys()
 
@@ -25,5 +25,19 @@ test "a share that's out of range, or would have to be rounded, is refused" {
       reply = manager().post("/alloys", "\{\"name\":\"22k\",\"share\":{share}}")
       expect reply.status() == 400 and reply.text_at("field") == "share"
     }
+  })
+}
+
+fn named(name: Str) -> Text { "\{\"name\":\"{name}\",\"share\":0.585}" }
+
+test "a name has up to 200 characters, and is unique by its exact spelling" {
+  with_server(() => {
+    for name in ["yellow", "white", "Yellow", "é".repeat(200)] {
+      expect manager().post("/alloys", named(name)).status() == 201
+    }
+
+    expect refused_field(manager().post("/alloys", named("é".repeat(201)))) == "name"
+    expect manager().put("/alloys/2", named("yellow")).status() == 409
+    expect manager().get("/alloys").text_at("items.1.name") == "white"
   })
 }

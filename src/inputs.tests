@@ -1,15 +1,11 @@
-// The names that the report and the lists take in a query.
+// What the report and the lists take in a query.
 import keys
-import server/scenarios { Reply, anonymous, served_routes }
-import ./workshop { ask_for, losses_path, manager, with_server, with_workshop }
+import server/scenarios { anonymous, served_routes }
+import ./workshop {
+  ask_for, ids_by_pages, ids_in, losses_path, manager, refused_field, with_server, with_workshop,
+}
 
 with scenarios, Keys, keys.KeyChecks = workshop.test_keys()
-
-// The field that a 400 names.
-fn refused_field(reply: Reply) -> Text {
-  expect reply.status() == 400
-  reply.text_at("field")
-}
 
 test "a filter that's misspelled, or belongs to another list, is refused by name" {
   with_workshop(_ => {
@@ -50,6 +46,26 @@ test "a list takes its own names even if they're empty, and other routes take an
     expect manager().get("/issues?job_id=&limit=5").int_at("items.size") == 1
     for path in ["/me?x=1", "/issues/1?x=1", "/healthz?x=1"] {
       expect manager().get(path).status() == 200
+    }
+  })
+}
+
+test "people and alloys are listed oldest first and jobs newest first, up to 100 to a page" {
+  with_workshop(_ => {
+    lists: List<(Text, List<Text>, List<Int>)> = [
+      ("/people", ["Manager", "ann", "bo", "sam"], [1, 2, 3, 4]),
+      ("/alloys", ["18k", "14k"], [1, 2]),
+      ("/jobs", ["chain", "ring"], [2, 1]),
+    ]
+    for (path, names, ids) in lists {
+      page = manager().get(path)
+      expect List.filled_by(page.int_at("items.size"), at => page.text_at("items.{at}.name"))
+        == names
+      expect ids_in(page) == ids and ids_by_pages(manager(), path) == ids
+      expect manager().get("{path}?limit=100").status() == 200
+      for limit in [0, 101] {
+        expect refused_field(manager().get("{path}?limit={limit}")) == "limit"
+      }
     }
   })
 }

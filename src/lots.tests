@@ -6,7 +6,7 @@ import ./gold { FineGrams }
 import ./workshop {
   Metal, Shop, ask_for, ask_for_lots, by_alloy, confirm, confirm_lots, conflict, correct_to,
   declare, declare_lots, fine_at, gold_14k, hand_back_lots, hand_out, hand_out_lots, hire,
-  lots_json, manager, outcome, reported, settle, standing, with_workshop,
+  lots_json, manager, outcome, refused_field, reported, settle, standing, with_workshop,
 }
 
 with scenarios, Keys, keys.KeyChecks = workshop.test_keys()
@@ -123,6 +123,30 @@ test "a request has 1 to 10 lots, in just one of the two forms" {
     }
 
     expect client.post(path, "\{{others}{lots_json(ten)}}").status() == 201
+  })
+}
+
+test "the form of a request's lots is refused first, and an unknown alloy much later" {
+  with_workshop(shop => {
+    _ = hand_out(shop.sam, shop.bo, "20")
+    pending = ask_for(shop.ann, "5").int_at("id")
+    expect refused_field(ask_for(shop.bo, "1", alloy_id: 99, job_id: 99)) == "job_id"
+    expect refused_field(ask_for(shop.bo, "1", alloy_id: 99)) == "alloy_id"
+    expect conflict(ask_for(shop.bo, "1")) == "metal_withheld"
+    expect conflict(declare(shop.sam, pending, "1", alloy_id: 99)) == "not_confirmed"
+
+    both_forms = lots_json([(yellow, "1")]) + `,"alloy_id":1,"grams":1`
+    for (path, others) in [
+      ("/issues/99/confirm", ""),
+      ("/returns/99/confirm", ""),
+      ("/issues/99/returns", `"kind":"unused",`),
+    ] {
+      expect refused_field(shop.sam.post(path, "\{{others}{both_forms}}")) == "lots"
+    }
+
+    issue = "/issues/{pending}"
+    expect conflict(confirm_lots(shop.sam, issue, [(99, "1"), (99, "1")])) == "lots_differ"
+    expect refused_field(confirm_lots(shop.sam, issue, [(99, "1")])) == "lots[0].alloy_id"
   })
 }
 

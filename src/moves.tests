@@ -175,6 +175,17 @@ test "a pending issue takes the allowance that its new job has at the move, whoe
   })
 }
 
+test "a pending issue that's moved away and back takes the percentage that its job has by then" {
+  with_workshop(shop => {
+    casting = add_job("casting", "10")
+    id = ask_for(shop.bo, "20").int_at("id")
+    replace_job(ring, "ring", "3")
+    expect shop.bo.get("/issues/{id}").json_at("allowed_loss_percent") == "2.00"
+    expect move_to(shop.sam, id, casting).json_at("allowed_loss_percent") == "10.00"
+    expect move_to(shop.sam, id, ring).json_at("allowed_loss_percent") == "3.00"
+  })
+}
+
 // ## What a move leaves alone
 
 test "no move clears a shortfall, whether to a job that allows more or back to a new allowance" {

@@ -3,8 +3,8 @@ import server/scenarios
 import ./direct { NewIssue, database_refuses, pending_issue, write_directly }
 import ./gold { Weight }
 import ./workshop {
-  Shop, ask_for, conflict, correct_to, declare, hand_back, hand_out, leave_short, losses, manager,
-  outcome, settle, standing, with_workshop,
+  Shop, ask_for, conflict, correct_to, declare, gold_14k, hand_back, hand_out, leave_short, losses,
+  manager, outcome, settle, standing, with_workshop,
 }
 
 with scenarios, Keys, keys.KeyChecks = workshop.test_keys()
@@ -99,6 +99,23 @@ test "a settlement covers nothing once the difference has changed side" {
     expect outcome(misread) == "surplus -7.5000000"
     corrected = correct_to(shop.sam, misread.int_at("weighing.id"), "2")
     expect outcome(corrected) == "outstanding 6.0000000"
+  })
+}
+
+test "the order of two corrections decides whether a settlement outlasts them" {
+  is_return_first = each(true, false)
+  with_workshop(shop => {
+    id = hand_out(shop.sam, shop.bo, "40")
+    _ = hand_back(shop.sam, shop.bo, id, "32")
+    expect standing(settle(manager(), id, "6")) == "settled"
+
+    if is_return_first {
+      expect outcome(correct_to(shop.sam, 2, "32", gold_14k)) == "outstanding 11.2800000"
+      expect outcome(correct_to(shop.sam, 1, "40", gold_14k)) == "settled 4.6800000"
+    } else {
+      expect outcome(correct_to(shop.sam, 1, "40", gold_14k)) == "surplus -0.6000000"
+      expect outcome(correct_to(shop.sam, 2, "32", gold_14k)) == "outstanding 4.6800000"
+    }
   })
 }
 

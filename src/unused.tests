@@ -3,7 +3,7 @@ import keys
 import server/scenarios
 import ./direct { NewIssue, database_refuses, pending_issue }
 import ./workshop {
-  Metal, ask_for, confirm, conflict, correct_to, declare, gold_14k, gold_18k, hand_back,
+  Metal, ask_for, by_alloy, confirm, conflict, correct_to, declare, gold_14k, gold_18k, hand_back,
   hand_back_lots, hand_out, hand_out_lots, manager, reported, settle, standing, verdict,
   with_workshop,
 }
@@ -63,6 +63,34 @@ test "unused stock of every alloy comes off the weight worked" {
     id = hand_out_lots(shop.sam, shop.bo, [(gold_18k, "12"), (gold_14k, "4")]).int_at("issue.id")
     _ = hand_back_lots(shop.sam, shop.bo, id, [(gold_18k, "2"), (gold_14k, "1")], "unused")
     expect verdict(id) == "outstanding: 9.255 missing, 0.1851 allowed"
+  })
+}
+
+test "a return of the wrong kind is put right by voiding it and declaring it again" {
+  with_workshop(shop => {
+    id = hand_out(shop.sam, shop.bo, "50")
+    filings = hand_back(shop.sam, shop.bo, id, "40", kind: "filings").int_at("weighing.id")
+    _ = hand_back(shop.sam, shop.bo, id, "9.5")
+    expect verdict(id) == "matched: 0.375 missing, 0.75 allowed"
+
+    _ = correct_to(shop.sam, filings, "0")
+    _ = hand_back(shop.sam, shop.bo, id, "40", kind: "unused")
+    expect verdict(id) == "outstanding: 0.375 missing, 0.15 allowed"
+    expect shop.bo.get("/returns?issue_id={id}").int_at("items.size") == 3
+    expect shop.bo.get("/weighings?issue_id={id}").int_at("items.size") == 5
+  })
+}
+
+test "unused stock of an alloy that wasn't issued comes off by its fine weight" {
+  with_workshop(shop => {
+    id = hand_out(shop.sam, shop.bo, "20")
+    unused = hand_back(shop.sam, shop.bo, id, "4", gold_14k, "unused").int_at("weighing.id")
+    _ = hand_back(shop.sam, shop.bo, id, "16.6")
+    expect verdict(id) == "matched: 0.21 missing, 0.2532 allowed"
+    expect by_alloy(id) == ["alloy 1: 0.21 of 15"]
+
+    _ = correct_to(shop.sam, unused, "4", gold_18k)
+    expect verdict(id) == "surplus: -0.45 missing, 0.24 allowed"
   })
 }
 

@@ -280,8 +280,29 @@ pub fn fine_at(reply: Reply, path: Str) -> Text {
   json.decode<FineGrams>(reply.json_at(path)).text().without_trailing_zeros()
 }
 
+pub fn ids_in(page: Reply) -> List<Int> {
+  List.filled_by(page.int_at("items.size"), at => page.int_at("items.{at}.id"))
+}
+
+// Reads a whole list, one item to a page. `filter` is empty or begins with &.
+pub fn ids_by_pages(client: TestClient, path: Str, filter: Str = "") -> List<Int> {
+  var ids = List<Int>(), after = ""
+  loop {
+    page = client.get("{path}?limit=1&after={after}{filter}")
+    ids.append(ids_in(page))
+    if not page.body.contains(`"next":"`) { return ids }
+    after = page.text_at("next")
+  }
+}
+
 // The code of a 409.
 pub fn conflict(reply: Reply) -> Text {
   expect reply.status() == 409
   reply.text_at("code")
+}
+
+// The field that a 400 names.
+pub fn refused_field(reply: Reply) -> Text {
+  expect reply.status() == 400
+  reply.text_at("field")
 }
