@@ -54,7 +54,7 @@ fn in_full(worker: Worker, rows: sql.Writable<Issues, sql.Everyone>) -> sql.Rows
   """
     select issue.*,
       to_json(array(
-        select json_build_object('alloy_id', alloy_id, 'grams', grams) from {access.lots_of(worker)}
+        select shown from {lots.shown_to(worker)} lot
         where issue_id = issue.id and return_id is null order by number)) as signed_lots,
       to_json(array(
         select json_build_object(
@@ -186,9 +186,9 @@ data NewIssue is Json { job_id: Int, metal: Flat<lots.Given> }
 
 // The issue takes the job's percentage as it is now, which is what the goldsmith signs for.
 fn sign_out(goldsmith: Goldsmith, edit tx: Tx, new: NewIssue) -> Created<IssueView> {
-  signed = new.metal.value.list()
+  asked = new.metal.value.check_form()
   job = jobs.named_by(edit tx, new.job_id)
-  _ = new.metal.value.find_alloys(edit tx)
+  signed = asked.find_alloys(edit tx)
   me = goldsmith.worker
   must_be_clear(edit tx, me, me.id)
   id = tx.execute_one<Int>("""

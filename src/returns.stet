@@ -41,7 +41,7 @@ fn returns_seen_by(worker: Worker) -> sql.Rows<Return> {
   """
     select metal_return.*,
       to_json(array(
-        select json_build_object('alloy_id', alloy_id, 'grams', grams) from {access.lots_of(worker)}
+        select shown from {lots.shown_to(worker)} lot
         where return_id = metal_return.id order by number)) as declared_lots
     from {access.returns_of(worker)}
     """
@@ -125,9 +125,9 @@ data NewReturn is Json { kind: Kind, metal: Flat<lots.Given> }
 // Staff may declare one too, as when they clear the bench of someone who has left. An issue that's
 // already accounted for still takes returns, since filings can turn up late.
 fn add_return(worker: Worker, edit tx: Tx, id: Int, new: NewReturn) -> Created<ReturnView> {
-  declared = new.metal.value.list()
+  given = new.metal.value.check_form()
   issue = issues.find_confirmed(edit tx, worker, id)
-  _ = new.metal.value.find_alloys(edit tx)
+  declared = given.find_alloys(edit tx)
   return_id = row.required(tx.execute_one<Int>("""
     insert into {access.returns_of(worker)} (issue_id, goldsmith_id, kind, lot_count, declared_by)
     values ({issue.id}, {issue.goldsmith_id}, {new.kind}, {declared.size}, {worker.id})

@@ -15,7 +15,7 @@ import ./balance { Difference, Side }
 import ./gold { FineWeight, Share, Weight }
 import ./inputs { LotWeight, OnlyNamesOf, Paging, Reason }
 import ./issues { Issue, IssueView }
-import ./lots { Given, Lot }
+import ./lots { Given, KnownLot, Lot }
 import ./parts { AlloyTotals, Part }
 import ./returns { Return }
 
@@ -59,37 +59,34 @@ data Recorded is Json { weighings: List<Weighing>, weighing: Weighing?, issue: I
 
 // This is when the metal leaves the safe.
 fn confirm_issue(keeper: Storekeeper, edit tx: Tx, id: Int, given: Given) -> Created<Recorded> {
-  count = given.list().size
+  readings = given.check_form()
   issue = issues.find(edit tx, keeper.staff.worker, id)
   issue.stage.must_be_pending()
-  must_weigh_each(issue.signed_lots.value, count)
+  must_weigh_each(issue.signed_lots.value, readings)
   issues.must_be_clear(edit tx, keeper.staff.worker, issue.goldsmith_id)
-  entries = entries_for(edit tx, given)
+  entries = entries_for(readings.find_alloys(edit tx))
   Created(record(edit tx, keeper.staff, issue, none, entries))
 }
 
 fn confirm_return(keeper: Storekeeper, edit tx: Tx, id: Int, given: Given) -> Created<Recorded> {
-  count = given.list().size
+  readings = given.check_form()
   confirmed = returns.mark_confirmed(edit tx, keeper, id)
-  must_weigh_each(confirmed.declared_lots.value, count)
+  must_weigh_each(confirmed.declared_lots.value, readings)
   issue = issues.find(edit tx, keeper.staff.worker, confirmed.issue_id)
-  entries = entries_for(edit tx, given)
+  entries = entries_for(readings.find_alloys(edit tx))
   Created(record(edit tx, keeper.staff, issue, confirmed, entries))
 }
 
-fn must_weigh_each(waiting: [Lot], reading_count: Int) {
-  if reading_count != waiting.size {
+fn must_weigh_each(waiting: [Lot], readings: lots.WellFormed) {
+  if readings.count() != waiting.size {
     fail error.conflict("Give one reading for each lot, in order.", code: "lots_differ")
   }
 }
 
 // A reading's alloy has no default, because the fine weight depends on it as much as on the scale.
 // So neither is ever taken on the goldsmith's word.
-fn entries_for(edit tx: Tx, given: Given) -> List<Entry> {
-  (readings, found) = (given.list(), given.find_alloys(edit tx))
-  List.filled_by(readings.size, at => {
-    Entry { lot: at + 1, alloy: found[at], grams: readings[at].grams }
-  })
+fn entries_for(readings: [KnownLot]) -> List<Entry> {
+  readings.map(reading => Entry { lot: reading.number, alloy: reading.alloy, grams: reading.grams })
 }
 
 // A weight of 0 voids a weighing that should never have been made.
