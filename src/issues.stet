@@ -5,15 +5,14 @@ import json { Json }
 import sql { Row }
 import server/db { Page, Tx }
 import server/http { Created }
-import server/row_ids
 import server/verbs { Verbs }
 import ./access { Bearer, Goldsmith, Issues, Staff, Worker }
-import ./alloys
 import ./balance { Balance, Difference, Standing }
 import ./gold { AllowedLoss, FineWeight, Weight }
-import ./inputs { LotWeight, OnlyNamesOf, Paging, Reason }
+import ./inputs { OnlyNamesOf, Paging }
 import ./jobs
 import ./lots { Lot }
+import ./moves { Move }
 import ./parts { Part }
 import ./stage { Stage }
 
@@ -22,7 +21,6 @@ pub fn add_routes(edit router: http.Router<Bearer>) {
   router.read("GET /issues/:id", show_issue)
   router.change("POST /issues", sign_out)
   router.change("POST /issues/:id/cancel", cancel)
-  router.change("POST /issues/:id/move", move_to_job)
 }
 
 pub data Issue is Row {
@@ -37,17 +35,6 @@ pub data Issue is Row {
   by_alloy: json.AsText<List<Part>>,
   moves: json.AsText<List<Move>>,
 }
-
-pub data Move is Json {
-  from_job_id: Int,
-  to_job_id: Int,
-  reason: Text,
-  moved_by: Int,
-  moved_at: Moment,
-}
-
-// A move is never deleted, so a retry may always be shown its reason.
-pub Move is row_ids.Searchable { skip reason }
 
 // Each of these rows, with what other tables hold of it.
 fn in_full(worker: Worker, rows: sql.Writable<Issues, sql.Everyone>) -> sql.Rows<Issue> {
@@ -94,7 +81,7 @@ pub data BalanceView is Json {
   by_alloy: List<Part>,
 }
 
-fn Issue.view(self) -> IssueView {
+pub fn Issue.view(self) -> IssueView {
   only_lot = lots.only(@signed_lots.value)
   IssueView {
     id: @id,
@@ -209,48 +196,4 @@ fn cancel(worker: Worker, edit tx: Tx, id: Int) -> IssueView {
     where id = {id}
     """)
   Issue { ..issue, stage: :canceled, canceled_by: worker.id }.view()
-}
-
-const max_moves = 20
-
-data NewMove is Json { job_id: Int, reason: Reason }
-
-// A pending issue takes the new job's percentage. A confirmed one keeps its own, or a move could
-// clear a shortfall that only the manager may settle.
-fn move_to_job(staff: Staff, edit tx: Tx, id: Int, new: NewMove) -> IssueView {
-  worker = staff.worker
-  issue = find(edit tx, worker, id)
-  if issue.stage is :canceled {
-    fail error.conflict("It has been canceled.", code: "canceled")
-  }
-
-  job = jobs.named_by(edit tx, new.job_id)
-  if job.id.value == issue.job_id {
-    fail error.conflict("It's on that job already.", code: "same_job")
-  }
-
-  if issue.moves.value.size >= max_moves {
-    fail error.conflict("It can't be moved any more times.", code: "too_many_moves")
-  }
-
-  percent = if issue.stage is :pending {
-    job.allowed_loss_percent
-  } else {
-    issue.balance.allowed_loss_percent
-  }
-
-  // If two moves arrive together, the second waits at this update, and is then run again.
-  number = issue.moves.value.size + 1
-  tx.must_change("""
-    update {access.issues_of(worker)}
-    set job_id = {job.id}, move_count = {number}, allowed_loss_percent = {percent}
-    where id = {id}
-    """)
-  tx.execute("""
-    insert into {access.moves_to_add(staff)}
-      (issue_id, goldsmith_id, number, from_job_id, to_job_id, reason, moved_by)
-    values
-      ({id}, {issue.goldsmith_id}, {number}, {issue.job_id}, {job.id}, {new.reason}, {worker.id})
-    """)
-  find(edit tx, worker, id).view()
 }

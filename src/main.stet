@@ -15,6 +15,7 @@ import ./database
 import ./issues
 import ./jobs
 import ./losses
+import ./moves
 import ./people
 import ./returns
 import ./settlements
@@ -29,6 +30,7 @@ fn add_routes(edit router: http.Router<Bearer>) {
   // usual limits, and an issue from a build that didn't limit its moves can have far more.
   router.with(http.Options { cpu: 5s, memory: 1 << 30 }, group => {
     issues.add_routes(edit group)
+    moves.add_routes(edit group)
     weighings.add_routes(edit group)
     returns.add_routes(edit group)
     settlements.add_routes(edit group)

@@ -1,4 +1,3 @@
-// Moving an issue to another job.
 import keys
 import sql
 import server/scenarios { move_clock }

@@ -8,9 +8,8 @@ import server/http { Created }
 import server/row
 import server/verbs { Verbs }
 import ./access { Bearer, Storekeeper, Worker }
-import ./alloys
 import ./gold { Weight }
-import ./inputs { LotWeight, OnlyNamesOf, Paging }
+import ./inputs { OnlyNamesOf, Paging }
 import ./issues
 import ./lots { Lot }
 import ./stage { Stage }

@@ -10,9 +10,16 @@ pub Stage is Row
 pub fn Stage.must_be_pending(self) {
   claim succeeds == (self is :pending)
 
-  match self {
-    :pending => {}
-    :confirmed => fail error.conflict("It has been confirmed already.", code: "already_confirmed")
-    :canceled => fail error.conflict("It has been canceled.", code: "canceled")
+  @must_not_be_canceled()
+  if self is :confirmed {
+    fail error.conflict("It has been confirmed already.", code: "already_confirmed")
+  }
+}
+
+pub fn Stage.must_not_be_canceled(self) {
+  claim succeeds == (self is not :canceled)
+
+  if self is :canceled {
+    fail error.conflict("It has been canceled.", code: "canceled")
   }
 }

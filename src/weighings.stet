@@ -13,7 +13,7 @@ import ./access { Bearer, Staff, Storekeeper, Weighings, Worker }
 import ./alloys { Alloy }
 import ./balance { Difference, Side }
 import ./gold { FineWeight, Share, Weight }
-import ./inputs { LotWeight, OnlyNamesOf, Paging, Reason }
+import ./inputs { OnlyNamesOf, Paging, Reason }
 import ./issues { Issue, IssueView }
 import ./lots { Given, KnownLot, Lot }
 import ./parts { AlloyTotals, Part }
