@@ -12,13 +12,14 @@ import server/http
 import ./access { Bearer }
 import ./alloys
 import ./database
-import ./issues
+import ./issue_views
 import ./jobs
 import ./losses
 import ./moves
 import ./people
 import ./returns
 import ./settlements
+import ./signing
 import ./weighings
 
 fn add_routes(edit router: http.Router<Bearer>) {
@@ -29,7 +30,8 @@ fn add_routes(edit router: http.Router<Bearer>) {
   // These read an issue with all its moves. A full page can have 24 MB of them, which is near the
   // usual limits, and an issue from a build that didn't limit its moves can have far more.
   router.with(http.Options { cpu: 5s, memory: 1 << 30 }, group => {
-    issues.add_routes(edit group)
+    issue_views.add_routes(edit group)
+    signing.add_routes(edit group)
     moves.add_routes(edit group)
     weighings.add_routes(edit group)
     returns.add_routes(edit group)

@@ -7,7 +7,8 @@ import server/row_ids
 import server/verbs { Verbs }
 import ./access { Bearer, Staff }
 import ./inputs { Reason }
-import ./issues { IssueView }
+import ./issue_views { IssueView }
+import ./issues
 import ./jobs
 
 pub fn add_routes(edit router: http.Router<Bearer>) {
@@ -64,5 +65,5 @@ fn move_to_job(staff: Staff, edit tx: Tx, id: Int, new: NewMove) -> IssueView {
     values
       ({id}, {issue.goldsmith_id}, {number}, {issue.job_id}, {job.id}, {new.reason}, {worker.id})
     """)
-  issues.find(edit tx, worker, id).view()
+  issue_views.find(edit tx, worker, id)
 }

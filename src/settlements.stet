@@ -11,7 +11,8 @@ import server/verbs { Verbs }
 import ./access { Bearer, Manager, Settlements, Worker }
 import ./balance { Difference }
 import ./inputs { OnlyNamesOf, Paging, Reason }
-import ./issues { IssueView }
+import ./issue_views { IssueView }
+import ./issues
 import ./returns
 
 pub fn add_routes(edit router: http.Router<Bearer>) {
@@ -67,5 +68,6 @@ fn add_settlement(manager: Manager, edit tx: Tx, id: Int, new: NewSettlement) ->
     returning *
     """))
 
-  Created(Settled { settlement, issue: issues.save_balance(edit tx, manager.staff, id, balance) })
+  issues.save_stage_and_balance(edit tx, manager.staff, id, issue.stage, balance)
+  Created(Settled { settlement, issue: issue_views.find(edit tx, worker, id) })
 }

@@ -14,10 +14,12 @@ import ./alloys { Alloy }
 import ./balance { Difference, Side }
 import ./gold { FineWeight, Share, Weight }
 import ./inputs { OnlyNamesOf, Paging, Reason }
-import ./issues { Issue, IssueView }
+import ./issue_views { IssueView }
+import ./issues { Issue }
 import ./lots { Given, KnownLot, Lot }
 import ./parts { AlloyTotals, Part }
 import ./returns { Return }
+import ./withholding
 
 pub fn add_routes(edit router: http.Router<Bearer>) {
   router.read("GET /weighings", list_weighings)
@@ -63,9 +65,10 @@ fn confirm_issue(keeper: Storekeeper, edit tx: Tx, id: Int, given: Given) -> Cre
   issue = issues.find(edit tx, keeper.staff.worker, id)
   issue.stage.must_be_pending()
   must_weigh_each(issue.signed_lots.value, readings)
-  issues.must_be_clear(edit tx, keeper.staff.worker, issue.goldsmith_id)
+  withholding.must_be_clear(edit tx, keeper.staff.worker, issue.goldsmith_id)
   entries = entries_for(readings.find_alloys(edit tx))
-  Created(record(edit tx, keeper.staff, issue, none, entries))
+  confirmed = Issue { ..issue, stage: :confirmed }
+  Created(record(edit tx, keeper.staff, confirmed, none, entries))
 }
 
 fn confirm_return(keeper: Storekeeper, edit tx: Tx, id: Int, given: Given) -> Created<Recorded> {
@@ -116,8 +119,8 @@ fn correct(staff: Staff, edit tx: Tx, id: Int, new: Correction) -> Created<Recor
 data Entry { lot: Int, alloy: Alloy, grams: Weight, replaces: Replaced? = none }
 data Replaced { id: Int, fine_grams: FineWeight, reason: Text }
 
-// Adds a weighing for each entry, and counts them in their issue's balance. With no return, they're
-// of the metal issued.
+// Adds a weighing for each entry, and saves `issue` with them counted in its balance. With no
+// return, they're of the metal issued.
 fn record(edit tx: Tx, staff: Staff, issue: Issue, back: Return?, entries: [Entry]) -> Recorded {
   side: Side = match back?.kind {
     none => :issued
@@ -144,7 +147,8 @@ fn record(edit tx: Tx, staff: Staff, issue: Issue, back: Return?, entries: [Entr
   }
 
   save_parts(edit tx, staff, issue, balance.missing())
-  saved = issues.save_balance(edit tx, staff, issue.id, balance)
+  issues.save_stage_and_balance(edit tx, staff, issue.id, issue.stage, balance)
+  saved = issue_views.find(edit tx, staff.worker, issue.id)
   Recorded { weighings, weighing: lots.only(weighings), issue: saved }
 }
 
