@@ -114,6 +114,25 @@ fn let_in(edit tx: Tx, bearer: Bearer, allowed: [Role]) -> Worker {
 }
 
 // ## Tables
+// A function's name says what its rows are for:
+// - `_seen_by` gives those that a worker may read.
+// - `_of` gives those that they may read and write.
+// - `_to_add`, `_to_manage` and `_to_replace` give a whole table, to the role that writes it.
+// - A table's plain name gives all of it, to whoever may reach any of it.
+
+// A goldsmith reaches only their own rows, and can't write one that would be another's. The
+// storekeeper and the manager reach everyone's.
+fn within_reach<T: tables.Shared>(
+  worker: Worker,
+  is_own: sql.Where<T>,
+) -> sql.Writable<T, sql.Everyone> {
+  if worker.role == :goldsmith { T.rows().restrict_to(is_own) } else { T.rows() }
+}
+
+// The same for a table whose rows each name their goldsmith.
+fn records_of<T: tables.Shared>(worker: Worker) -> sql.Writable<T, sql.Everyone> {
+  within_reach<T>(worker, "goldsmith_id = {worker.id}")
+}
 
 pub type People {}
 
@@ -122,10 +141,8 @@ People is tables.Shared {
   fixed = ["role"]
 }
 
-// Goldsmiths see only themselves.
 pub fn people_seen_by(worker: Worker) -> sql.Rows<People> {
-  if worker.role == :goldsmith { return People.rows().where("id = {worker.id}").read_only() }
-  People.rows().read_only()
+  within_reach<People>(worker, "id = {worker.id}").read_only()
 }
 
 pub fn people_to_manage(_: Manager) -> sql.Writable<People, sql.Everyone> { People.rows() }
@@ -150,43 +167,27 @@ pub fn jobs_to_manage(_: Manager) -> sql.Writable<Jobs, sql.Everyone> { Jobs.row
 pub type Issues {}
 Issues is tables.Shared { name = "issue" }
 
-// A goldsmith reaches only their own, and the storekeeper and the manager reach everyone's.
 pub fn issues_of(worker: Worker) -> sql.Writable<Issues, sql.Everyone> {
-  if worker.role == :goldsmith {
-    return Issues.rows().restrict_to("goldsmith_id = {worker.id}")
-  }
-
-  Issues.rows()
+  records_of<Issues>(worker)
 }
 
 pub type Returns {}
 Returns is tables.Shared { name = "metal_return" }
 
 pub fn returns_of(worker: Worker) -> sql.Writable<Returns, sql.Everyone> {
-  if worker.role == :goldsmith {
-    return Returns.rows().restrict_to("goldsmith_id = {worker.id}")
-  }
-
-  Returns.rows()
+  records_of<Returns>(worker)
 }
 
 pub type Lots {}
 Lots is tables.Shared { name = "lot" }
 
-pub fn lots_of(worker: Worker) -> sql.Writable<Lots, sql.Everyone> {
-  if worker.role == :goldsmith { return Lots.rows().restrict_to("goldsmith_id = {worker.id}") }
-  Lots.rows()
-}
+pub fn lots_of(worker: Worker) -> sql.Writable<Lots, sql.Everyone> { records_of<Lots>(worker) }
 
 pub type Weighings {}
 Weighings is tables.Shared { name = "weighing" }
 
 pub fn weighings_seen_by(worker: Worker) -> sql.Rows<Weighings> {
-  if worker.role == :goldsmith {
-    return Weighings.rows().where("goldsmith_id = {worker.id}").read_only()
-  }
-
-  Weighings.rows().read_only()
+  records_of<Weighings>(worker).read_only()
 }
 
 pub fn weighings_to_add(_: Staff) -> sql.Writable<Weighings, sql.Everyone> { Weighings.rows() }
@@ -194,13 +195,7 @@ pub fn weighings_to_add(_: Staff) -> sql.Writable<Weighings, sql.Everyone> { Wei
 pub type Parts {}
 Parts is tables.Shared { name = "issue_part" }
 
-pub fn parts_seen_by(worker: Worker) -> sql.Rows<Parts> {
-  if worker.role == :goldsmith {
-    return Parts.rows().where("goldsmith_id = {worker.id}").read_only()
-  }
-
-  Parts.rows().read_only()
-}
+pub fn parts_seen_by(worker: Worker) -> sql.Rows<Parts> { records_of<Parts>(worker).read_only() }
 
 pub fn parts_to_replace(_: Staff) -> sql.Writable<Parts, sql.Everyone> { Parts.rows() }
 
@@ -208,11 +203,7 @@ pub type Settlements {}
 Settlements is tables.Shared { name = "settlement" }
 
 pub fn settlements_seen_by(worker: Worker) -> sql.Rows<Settlements> {
-  if worker.role == :goldsmith {
-    return Settlements.rows().where("goldsmith_id = {worker.id}").read_only()
-  }
-
-  Settlements.rows().read_only()
+  records_of<Settlements>(worker).read_only()
 }
 
 pub fn settlements_to_add(_: Manager) -> sql.Writable<Settlements, sql.Everyone> {
@@ -222,13 +213,7 @@ pub fn settlements_to_add(_: Manager) -> sql.Writable<Settlements, sql.Everyone>
 pub type Moves {}
 Moves is tables.Shared { name = "issue_move" }
 
-pub fn moves_seen_by(worker: Worker) -> sql.Rows<Moves> {
-  if worker.role == :goldsmith {
-    return Moves.rows().where("goldsmith_id = {worker.id}").read_only()
-  }
-
-  Moves.rows().read_only()
-}
+pub fn moves_seen_by(worker: Worker) -> sql.Rows<Moves> { records_of<Moves>(worker).read_only() }
 
 pub fn moves_to_add(_: Staff) -> sql.Writable<Moves, sql.Everyone> { Moves.rows() }
 

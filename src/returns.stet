@@ -36,7 +36,8 @@ pub data Return is Row {
   canceled_by: Int?,
 }
 
-fn returns_seen_by(worker: Worker) -> sql.Rows<Return> {
+// The returns that this worker reaches, each with its lots.
+fn in_full(worker: Worker) -> sql.Rows<Return> {
   """
     select metal_return.*,
       to_json(array(
@@ -78,7 +79,7 @@ fn Return.view(self) -> ReturnView {
 }
 
 pub fn find(edit tx: Tx, worker: Worker, id: Int) -> Return {
-  error.found(tx.find<Return>(returns_seen_by(worker), id))
+  error.found(tx.find<Return>(in_full(worker), id))
 }
 
 // Fails with 409 if it's no longer pending.
@@ -112,7 +113,7 @@ fn list_returns(
   filter: Filter,
   paging: Paging,
 ) -> Page<ReturnView> {
-  var rows = returns_seen_by(worker)
+  var rows = in_full(worker)
   if filter.issue_id is some(id) { rows = rows.where("issue_id = {id}") }
   if filter.stage is some(wanted) { rows = rows.where("stage = {wanted}") }
   page = db.page<Return>(rows, "id desc", paging.page())
