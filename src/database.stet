@@ -1,4 +1,95 @@
 // The tables, and the rules that the database itself keeps, whichever route or program writes.
+//
+// ## What's in force
+// The steps below are a history, in which later ones undo some earlier ones. This is where they end
+// up: each table's columns, and then its named rules. The tables also have the foreign keys and the
+// checks of single rows that their steps give. database.tests compares the names in backquotes with
+// a real database, so add to them when you add a step.
+//
+// ### person
+// `id`, `name`, `role`, `token_hash`
+// - `person_stays`, `person_keeps_id`, `role_is_for_good`: nobody is removed or changes role.
+// - `person_starts_without_token`, `token_change_leaves_entry`: a token changes only with an entry.
+//
+// ### token_change
+// `id`, `person_id`, `change`, `changed_by`, `changed_at`
+// - `token_change_stays`, `token_change_is_final`: an entry is never removed or changed.
+// - `manager_changes_tokens`: it names a manager.
+//
+// ### alloy
+// `id`, `name`, `share`
+// A name is unique. A weighing's foreign key keeps the share from changing once it has been used.
+//
+// ### job
+// `id`, `name`, `allowed_loss_percent`
+//
+// ### issue
+// What was signed: `id`, `goldsmith_id`, `signed_at`, `lot_count`
+// Where it is now: `stage`, `canceled_by`, `job_id`, `move_count`, `allowed_loss_percent`
+// Its balance: `issued_fine`, `returned_fine`, `unused_fine`, `settled_fine`, `standing`
+// - `issue_stays`, `issue_keeps_id`, `issue_keeps_what_was_signed`: it's never removed, what was
+//   signed never changes, and nor does its stage once it's no longer pending.
+// - `one_pending_issue`: a goldsmith has at most one that's pending.
+// - `issue_has_its_lots`, `issue_is_weighed_whole`: it has as many lots as it says. Each has one
+//   first weighing if it's confirmed, and otherwise none has.
+// - `issue_starts_unmoved`, `job_changes_by_a_move`: its job changes only by its next move.
+// - `allowance_follows_a_pending_move`: its percentage changes only if it's moved while pending.
+// - `issue_adds_up`, `unused_adds_up`: its totals agree with its weighings.
+// - `new_issue_counts_unused`, `issue_keeps_allowance_basis`: the unused total is null just in an
+//   issue from a build that didn't keep one, whose allowance is on the whole weight.
+// - `issue_starts_unsettled`, `settlement_only_shrinks`: what's settled shrinks with the
+//   difference, and only a new settlement raises it.
+// - `standing_is_right`: its standing follows from those figures, and is null unless it's
+//   confirmed. The step add_unused_to_issue has the calculation that's in force.
+// - `parts_add_up`, `only_a_shortage_is_charged`: its parts agree with its weighings.
+//
+// ### issue_part
+// `issue_id`, `goldsmith_id`, `alloy_id`, `issued_fine`, `missing_fine`
+// These are written afresh at each weighing, under their issue's rules.
+//
+// ### issue_move
+// `id`, `issue_id`, `goldsmith_id`, `number`, `from_job_id`, `to_job_id`, `reason`, `moved_by`,
+// `moved_at`
+// - `move_stays`, `move_is_final`: it's never removed or changed.
+// - `staff_move_issues`, `move_is_to_another_job`: a storekeeper or a manager made it, to a new
+//   job.
+// - `moves_take_turns`, `move_is_counted`, `at_most_20_moves`: an issue's moves are numbered from 1
+//   to its count, and no new one is past 20.
+//
+// ### metal_return
+// `id`, `issue_id`, `goldsmith_id`, `kind`, `lot_count`, `declared_by`, `declared_at`, `stage`,
+// `canceled_by`
+// - `return_stays`, `return_keeps_id`, `only_a_pending_return_changes`: it's never removed, and is
+//   final once it's confirmed or canceled.
+// - `return_has_its_lots`, `return_keeps_lot_count`: it has the lots that it began with.
+// - `confirmed_return_is_weighed`, `return_is_weighed_whole`: each has one first weighing if it's
+//   confirmed, and otherwise none has.
+//
+// ### lot
+// `id`, `issue_id`, `goldsmith_id`, `return_id`, `number`, `alloy_id`, `grams`
+// - `lot_stays`, `lot_is_final`: it's never removed or changed.
+// - `signed_lot`, `declared_lot`: its number is unique in its issue, or in its return if it has
+//   one.
+//
+// ### weighing
+// `id`, `issue_id`, `goldsmith_id`, `return_id`, `lot`, `alloy_id`, `share`, `grams`, `fine_grams`,
+// `weighed_by`, `weighed_at`, `corrects_id`, `reason`
+// - `weighing_stays`, `weighing_is_final`: it's never removed or changed.
+// - `nothing_is_rounded`: its fine weight is exactly its weight times its share.
+// - `storekeeper_confirms`, `never_their_own`: a storekeeper made it, or for a correction perhaps a
+//   manager, and never the metal's goldsmith.
+// - `issue_confirmed_once`, `return_confirmed_once`: a lot has only one first weighing.
+// - `correction_is_of_the_same_metal`, `correction_keeps_its_lot`: a correction is of the same lot.
+// - `metal_is_withheld`: no issue is confirmed while another of its goldsmith's is outstanding or
+//   in surplus.
+//
+// ### settlement
+// `id`, `issue_id`, `goldsmith_id`, `missing_fine`, `reason`, `settled_by`, `settled_at`
+// - `settlement_stays`, `settlement_is_final`: it's never removed or changed.
+// - `manager_settles`: it names a manager.
+// - `settlement_is_exact`, `new_settlement_counts`: it's for the issue's whole difference, all of
+//   which is then covered.
+
 import server/db
 import server/db_rules
 import server/idempotency_sql
@@ -6,7 +97,7 @@ import server/idempotency_sql
 pub type Migrations {}
 
 // At startup the server runs any of these that it hasn't run before. To change a table, add a step
-// at the end, and never edit one that has run.
+// at the end, and never edit one that has run. If it undoes part of an earlier one, say so there.
 pub Migrations is db.Schema {
   steps = [
     db.app_id("44bc8f2ad347d10e"),
@@ -41,6 +132,8 @@ pub Migrations is db.Schema {
           allowed_loss_percent numeric(4, 2) not null check (allowed_loss_percent >= 0))
         """,
     ),
+
+    // Dropped later: signed_alloy_id and signed_grams, by drop_single_lot_columns.
     db.step(
       "create_issue",
       """
@@ -61,6 +154,9 @@ pub Migrations is db.Schema {
         create unique index one_pending_issue on issue (goldsmith_id) where stage = 'pending'
         """,
     ),
+
+    // Dropped later. issue_keeps_what_was_signed, job_changes_by_a_move and
+    // allowance_follows_a_pending_move do its work now.
     db_rules.on_update(
       "issue_terms_are_final",
       "issue",
@@ -74,6 +170,7 @@ pub Migrations is db.Schema {
 
     // An issue keeps its totals and its standing, so that finding what a goldsmith still owes
     // doesn't mean reading their whole history. The rules below hold those to the record.
+    // Replaced later: standing_is_right, by add_unused_to_issue.
     db.step(
       "add_balance_to_issue",
       """
@@ -94,6 +191,8 @@ pub Migrations is db.Schema {
           where standing in ('outstanding', 'surplus')
         """,
     ),
+
+    // Dropped later: declared_alloy_id and declared_grams, by drop_single_lot_columns.
     db.step(
       "create_metal_return",
       """
@@ -119,6 +218,7 @@ pub Migrations is db.Schema {
     db_rules.on_update("only_a_pending_return_changes", "metal_return", "old.stage = 'pending'"),
 
     // The key to the alloy has its share too, which keeps that from changing once it has been used.
+    // Replaced later: issue_confirmed_once and return_confirmed_once, by add_lot_to_weighing.
     db.step(
       "create_weighing",
       """
@@ -233,6 +333,9 @@ pub Migrations is db.Schema {
       "settlement",
       "new.missing_fine = (select issued_fine - returned_fine from issue where id = new.issue_id)",
     ),
+
+    // Dropped later. issue_starts_unsettled, new_settlement_counts and settlement_only_shrinks do
+    // its work now.
     db_rules.always(
       "latest_settlement_counts",
       "issue",
@@ -242,6 +345,7 @@ pub Migrations is db.Schema {
           0)
         """,
     ),
+
     db.step(
       "index_issues_by_day",
       """
@@ -368,6 +472,8 @@ pub Migrations is db.Schema {
         """,
     ),
     db_rules.on_update("return_keeps_lot_count", "metal_return", "new.lot_count = old.lot_count"),
+
+    // Dropped later, like issue_terms_are_final, whose place it takes here.
     db_rules.on_update(
       "issue_keeps_its_terms",
       "issue",
@@ -524,6 +630,8 @@ pub Migrations is db.Schema {
             and from_job_id = old.job_id and to_job_id = new.job_id)
         """,
     ),
+
+    // Dropped later, like issue_keeps_its_terms, whose place it takes here.
     db_rules.on_update(
       "issue_keeps_other_terms",
       "issue",
@@ -596,7 +704,7 @@ pub Migrations is db.Schema {
     db_rules.drop("issue_keeps_other_terms"),
 
     // An issue is shown with all its moves. This only sees new ones, so an issue keeps any more
-    // that it has already.
+    // that it has already. max_moves in moves.stet has the same limit.
     db_rules.on_insert("at_most_20_moves", "issue_move", "new.number <= 20"),
   ]
 }

@@ -1,11 +1,11 @@
-// What another program can't do to any of the tables. Each rule's own test is beside its routes'.
+// Tests of all the tables at once. Each rule's own test is beside its routes'.
 import keys
 import server/scenarios
 import server/test_db
 import ./direct { database_refuses, write_directly }
 import ./workshop {
   Shop, add_job, ask_for, correct_to, declare, hand_back, hand_out, hire, manager, move_to, settle,
-  with_workshop,
+  with_server, with_workshop,
 }
 
 with scenarios, Keys, keys.KeyChecks = workshop.test_keys()
@@ -69,5 +69,50 @@ test "the database lets no row be removed or replaced, apart from an alloy or a 
     expected: List<Text> = if removal is :truncate { [] } else { ["alloy", "job"] }
     allowed = table_names().filter(name => allows(removal, name))
     expect allowed == expected
+  })
+}
+
+// ## The summary in database.stet
+
+const source: Str = embed "database.stet"
+
+// The names in backquotes under each table's heading, as in "issue.stage".
+fn summarized() -> List<Text> {
+  var names = List<Text>(), table_name = ""
+  for line in source.lines() {
+    if line.starts_with("import ") { break }
+    if line.strip_prefix("// ### ") is some(heading) { table_name = heading }
+    for at, piece in line.split('`').list() {
+      if at % 2 == 1 { names.push("{table_name}.{piece}") }
+    }
+  }
+
+  names
+}
+
+// Each column, rule and partial unique index, and each constraint that Postgres didn't name. A
+// rule's first trigger is on its own table.
+fn in_force() -> List<Text> {
+  test_db.rows("""
+    select relname || '.' || name from pg_class join (
+        select attrelid, attname::text from pg_attribute where attnum > 0 and not attisdropped
+        union select tgrelid, substring(tgname from '^st_rule_(.*)_1$') from pg_trigger
+        union select indrelid, indexrelid::regclass::text from pg_index
+          where indisunique and indpred is not null
+        union select conrelid, conname::text from pg_constraint
+          where contype <> 't' and not starts_with(conname, conrelid::regclass || '_')
+      ) named (table_id, name) on table_id = pg_class.oid
+    where relnamespace = 'public'::regnamespace and relkind = 'r' and name is not null
+      and relname !~ '^st_' and relname <> 'acted_once'
+    """)
+    .map(row => row[0] else panic("nothing here is null"))
+}
+
+test "the summary names just the columns and the rules that are in force" {
+  with_server(() => {
+    (told, real) = (summarized(), in_force())
+    expect real.has("issue.standing_is_right") and real.has("issue.issue_stays")
+    expect real.filter(name => not told.has(name)) == []
+    expect told.filter(name => not real.has(name)) == []
   })
 }
