@@ -11,8 +11,8 @@ import ./gold { FineGrams }
 import ./inputs { OnlyNamesOf }
 
 pub fn add_routes(edit router: http.Router<Bearer>) {
-  // 100,000 issues can make a million lines. That takes about 15 s, of which 2 are spent here, and
-  // a gigabyte, so the usual limits would stop it.
+  // 100,000 issues can make a million lines, which the usual limits would stop. README.md says how
+  // much time and memory they take.
   limits = http.Options { time_limit: 2m, cpu: 20s, memory: 2560 << 20 }
   router.with(limits, group => group.read("GET /reports/losses", report))
 }
@@ -64,6 +64,8 @@ fn report(manager: Manager, _: OnlyNamesOf<Question>, question: Question) -> Rep
   Report { from: question.from, to: question.to, goldsmiths }
 }
 
+// `stet test` tries a statement with every fragment of the type that it takes. So those that order
+// the lines have a type of their own, which only serves to tell them from any others.
 type LineOrder {}
 
 // An issue belongs to the day of its first weighing, and has a part in one line for each alloy.
@@ -156,14 +158,7 @@ fn rank(lines: [GoldsmithLine], ranking: Ranking) -> List<Goldsmith> {
 
   claim every listed in result { is_entry_for(listed, lines) }
 
-  // Nobody is listed below someone who did better, by the measure that the manager chose.
-  claim every i in 1..result.size {
-    match ranking {
-      :lost => result[i - 1].totals.lost_fine >= result[i].totals.lost_fine
-      :missing => missing_units(result[i - 1].totals) >= missing_units(result[i].totals)
-    }
-  }
-
+  // They go by the measure that the manager chose, worst first.
   claim every i in 1..result.size { ranks_before(result[i - 1], result[i], ranking) }
 
   // No loss drops out of the report, or is counted twice.
@@ -185,7 +180,7 @@ fn rank(lines: [GoldsmithLine], ranking: Ranking) -> List<Goldsmith> {
       )
 
     by_job_and_alloy = own.map(each => each.line)
-    totals = Totals { ..add_up(by_job_and_alloy), issues: own[0].goldsmith_issues }
+    totals = add_up(by_job_and_alloy, own[0].goldsmith_issues)
     goldsmiths.push(Goldsmith { id, name: own[0].goldsmith, totals, by_job_and_alloy })
   }
 
@@ -210,11 +205,12 @@ fn Totals.ranked_by(self, ranking: Ranking) -> FineGrams {
   }
 }
 
-fn add_up(lines: [Line]) -> Totals {
-  claim has_weights_of(result, lines)
+// Only the weights are sums. An issue can be in several lines, so the count of issues is given.
+fn add_up(lines: [Line], issues: Int) -> Totals {
+  claim has_weights_of(result, lines) and result.issues == issues
 
   var sum = Totals {
-    issues: 0,
+    issues,
     issued_fine: 0,
     returned_fine: 0,
     lost_fine: 0,
@@ -222,14 +218,14 @@ fn add_up(lines: [Line]) -> Totals {
     surplus_fine: 0,
   }
 
-  for line in lines { sum = sum.plus(line.totals) }
+  for line in lines { sum = sum.plus_weights(line.totals) }
 
   sum
 }
 
-fn Totals.plus(self, other: Totals) -> Totals {
+fn Totals.plus_weights(self, other: Totals) -> Totals {
   Totals {
-    issues: @issues + other.issues,
+    issues: @issues,
     issued_fine: @issued_fine + other.issued_fine,
     returned_fine: @returned_fine + other.returned_fine,
     lost_fine: @lost_fine + other.lost_fine,
