@@ -7,7 +7,7 @@ import sql { Row }
 import server/auth
 import server/db { Tx }
 import server/http { SignedIn }
-import server/row_ids { Id }
+import server/row_ids
 import server/tables
 import server/verbs
 

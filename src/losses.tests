@@ -1,5 +1,5 @@
 import keys
-import server/scenarios { Reply, kill, start, wait }
+import server/scenarios { kill, start, wait }
 import server/test_db
 import ./direct { NewIssue, confirmed_issue, write_directly }
 import ./workshop {

@@ -1,10 +1,9 @@
 // Tests of the server as a whole, which find each route by themselves or make things fail.
 import keys
 import sim
-import tasks
 import server/access_test { Customer }
 import server/request_search
-import server/scenarios { Reply }
+import server/scenarios
 import server/test_db
 import ./workshop {
   Metal, ask_for, ask_for_lots, confirm, correct_to, declare, declare_lots, gold_14k, gold_18k,
