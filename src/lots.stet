@@ -67,8 +67,8 @@ pub fn save(edit tx: Tx, worker: Worker, owner: Owner, lots: [KnownLot]) {
   _ = tx.insert_all(access.lots_of(worker), rows)
 }
 
-// `shown` is the JSON of a Lot, for an issue or a return to gather its own into a list.
-pub data ShownLot is Row { issue_id: Int, return_id: Int?, number: Int, shown: Text }
+// A lot as a reply shows it, with the columns by which an issue or a return gathers its own.
+pub data ShownLot is Row { issue_id: Int, return_id: Int?, number: Int, shown: json.AsText<Lot> }
 
 pub fn shown_to(worker: Worker) -> sql.Rows<ShownLot> {
   """
