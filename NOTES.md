@@ -37,9 +37,7 @@ None.
 ## Other rules that a user would notice
 
 ### People and tokens
-- A person has one role, for good. The program can't tell that two accounts are one human, so the
-  manager mustn't give anyone an account at the bench and another at the safe.
-- People and tokens outlast the manager who made them.
+- A person has one role, for good. People and tokens outlast the manager who made them.
 - A new token leaves one entry, even if it replaces another. So does a revocation that succeeds,
   even if there was no token to revoke. A refused request leaves none, and nor does a change to the
   setting MANAGER_TOKEN, or a retried revocation that's sent its first reply.
@@ -50,6 +48,7 @@ None.
 ### Alloys, jobs and lists
 - A name has 1 to 200 characters and a reason 1 to 2,000, and neither may be blank.
 - An alloy's name is unique, by its exact spelling, so "18k" and "18K" are two alloys.
+- Any job is open to any goldsmith, for good.
 - People and alloys are listed oldest first, and everything else newest first.
 
 ### Issues and returns
@@ -66,30 +65,16 @@ None.
 - A weight, and an issue's fine total on either side, is at most a tonne. The total is only checked
   as lots are weighed, so more than that can be signed for or declared, but not confirmed.
 - A pending issue that's moved away and back takes the percentage that its job has by then.
-- A goldsmith picks their job, and so their allowance. Any job is open to anyone, for good, so the
-  storekeeper has to move or cancel an issue under the wrong one before confirming it.
 
 ### Corrections and settlements
 - A correction is of one lot, and only the latest weighing of that lot can be corrected.
 - In `by_alloy` and the report, a corrected lot counts under its corrected alloy, and a voided one
   still gives its alloy an entry and counts among that line's `issues`.
-- The storekeeper is trusted to correct a weight, and to declare a return and confirm it, so either
-  can end a shortfall with nobody else taking part.
-- An alloy's share can be changed only until some of it has been weighed. After that, add a new
-  alloy, and correct any weighing that should have named it.
 - Pending returns have no cap, so a goldsmith can put off a settlement until their token is revoked.
 - A settlement covers only the smallest difference that its issue has had since it was made, whether
   that's a shortfall or a surplus. Once the difference reaches zero or changes side, it covers
   nothing, for good. A larger difference is `settled` again if it comes back to what's still
   covered, and otherwise needs a new settlement. The settlement's own record never changes.
-
-### The report
-- A loss belongs to the day on which the metal left the safe, in UTC. So a late return or a
-  correction changes the report for that earlier period, and so does a move.
-- Ties in loss go to whoever has more outstanding, and then to whoever was added first. A
-  goldsmith's lines go by loss and then by what's outstanding too, and then by which job and alloy
-  were added first. With `rank=missing`, ties go as with `rank=lost`.
-- Any other `rank` gets 400, even an empty one.
 
 ### Which refusal comes first
 - A request with lots is refused first for their form, as when it has `lots` beside `alloy_id` or
